@@ -1,0 +1,95 @@
+// The number formats that a stage can have, and how a plan spells them.
+import ./libc { Notation }
+
+pub type Format = storage(Storage) | export(Export)
+pub type Storage = float | double | integer(Integer) | decimal(FixedPoint) | text
+pub type Export = exact | printf(notation: Notation, precision: Size)
+
+pub table Integer | bytes: Int | lowest: Str            | highest: Str {
+  int8            | 1          | "-128"                 | "127"
+  int16           | 2          | "-32768"               | "32767"
+  int32           | 4          | "-2147483648"          | "2147483647"
+  int64           | 8          | "-9223372036854775808" | "9223372036854775807"
+  uint8           | 1          | "0"                    | "255"
+  uint16          | 2          | "0"                    | "65535"
+  uint32          | 4          | "0"                    | "4294967295"
+  uint64          | 8          | "0"                    | "18446744073709551615"
+}
+
+// SQL's DECIMAL: `precision` digits in all, of which `scale` come after the point.
+pub data FixedPoint { precision: Size, scale: Size } where 1 <= precision and scale <= precision
+
+const printf_default_precision = 6
+
+// Text has no fixed size, and is wider than any type that has one.
+pub fn Storage.width(self) -> Int {
+  match self {
+    :float => 4
+    :double => 8
+    :integer(integer) => integer.bytes
+    :decimal(fixed) => fixed.precision / 2 + 1
+    :text => Int.max_value()
+  }
+}
+
+table letter(notation: Notation) -> Str {
+  :fixed      => "f"
+  :scientific => "e"
+  :general    => "g"
+}
+
+fn parse_count(text: Str) -> Size? { Size.of(try text.parse_digits(10)) }
+
+fn FixedPoint.read(text: Str) -> FixedPoint? {
+  arguments = try (try text.strip_prefix("decimal(")).strip_suffix(")")
+  (first, second) = arguments.cut(',')
+  precision = try parse_count(first.trim())
+  scale = try parse_count((try second).trim())
+  if 1 <= precision and scale <= precision { FixedPoint { precision, scale } } else { none }
+}
+
+pub fn Storage.read(text: Str) -> Storage? {
+  match text {
+    "float" => :float
+    "double" => :double
+    "text" => :text
+    else => {
+      if Integer.from_name(text) is some(integer) { return :integer(integer) }
+      :decimal(try FixedPoint.read(text))
+    }
+  }
+}
+
+pub fn Export.read(text: Str) -> Export? {
+  if text == "exact" { return :exact }
+  notation = try Notation.all.first_where(each => text.ends_with(letter(each)))
+  head = text.trim_suffix(letter(notation))
+  if head == "%" { return :printf(notation, printf_default_precision) }
+  :printf(notation, try parse_count(try head.strip_prefix("%.")))
+}
+
+pub Format is FromText {
+  misfit = "must be a format, such as float, double, int32, decimal(9,2), text, exact or %.2f"
+
+  fn read(text: Str) -> Format? {
+    if Storage.read(text) is some(storage) {
+      :storage(storage)
+    } else {
+      :export(try Export.read(text))
+    }
+  }
+}
+
+pub Format is Shown {
+  fn text(self) -> Text {
+    match self {
+      :storage(:float) => "float"
+      :storage(:double) => "double"
+      :storage(:integer(integer)) => integer.name
+      :storage(:decimal(fixed)) => "decimal({fixed.precision},{fixed.scale})"
+      :storage(:text) => "text"
+      :export(:exact) => "exact"
+      :export(:printf(notation, precision)) => "%.{precision}{letter(notation)}"
+    }
+  }
+}

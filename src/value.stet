@@ -1,0 +1,82 @@
+// What a stage holds, and what each format does to it.
+import ./formats { FixedPoint, Format, Integer }
+import ./libc { Libc }
+import ./number { Number }
+
+// A number together with its spelling, which tells the identifiers 007 and 7 apart.
+pub type Numeral { pub readonly text: Text, pub readonly number: Number }
+
+pub fn Numeral.parse(text: Str) -> Numeral { Numeral { text, number: Number.parse(text) } }
+
+pub type Value =
+  | verbatim(Numeral)  // No stage has read it as a number yet.
+  | finite(Number)
+  | infinite(is_negative: Bool)
+  | rejected  // It was out of range, at this stage or an earlier one.
+
+pub fn Value.number(self) -> read Number? {
+  match self {
+    :verbatim(numeral) => numeral.number
+    :finite(number) => number
+    :infinite(_) | :rejected => none
+  }
+}
+
+pub fn Value.equals(self, expected: Number) -> Bool {
+  claim result
+    == (self == :finite(expected) or (self is :verbatim(numeral) and numeral.number == expected))
+
+  @number() is some(held) and held == expected
+}
+
+pub Value is Shown {
+  fn text(self) -> Text {
+    match self {
+      :verbatim(numeral) => numeral.text
+      :finite(number) => "{number}"
+      :infinite(is_negative) => if is_negative { "-inf" } else { "inf" }
+      :rejected => "rejected"
+    }
+  }
+}
+
+// A binary float is carried as its exact decimal value, which C reads back to the same bits.
+pub fn Value.converted(self, format: Format) -> Value {
+  if self is :rejected { return :rejected }
+  match format {
+    :storage(:text) | :export(:exact) => self
+    :storage(:float) => from_libc(Libc.through_float("{self}"))
+    :storage(:double) => from_libc(Libc.through_double("{self}"))
+    :storage(:integer(integer)) => @in_integer(integer)
+    :storage(:decimal(fixed)) => @in_decimal(fixed)
+    :export(:printf(notation, precision)) => {
+      // Any more precision would only print more zeros.
+      from_libc(Libc.through_printf("{self}", notation, min(precision, libc.exact_precision)))
+    }
+  }
+}
+
+fn from_libc(printed: Str) -> Value {
+  match printed {
+    "inf" => :infinite(false)
+    "-inf" => :infinite(true)
+    else => :finite(Number.parse(printed) catch _ { panic("snprintf prints a decimal number") })
+  }
+}
+
+fn Value.in_integer(self, integer: Integer) -> Value {
+  held = @number() else return :rejected
+  whole = held.rounded(0)
+  is_outside = whole.is_below(bound(integer.lowest)) or bound(integer.highest).is_below(whole)
+  if is_outside { :rejected } else { :finite(whole) }
+}
+
+fn bound(text: Str) -> Number {
+  Number.parse(text) catch _ { panic("an integer type's bounds are numbers") }
+}
+
+fn Value.in_decimal(self, fixed: FixedPoint) -> Value {
+  held = @number() else return :rejected
+  rounded = held.rounded(fixed.scale)
+  if rounded.whole_digits() > fixed.precision - fixed.scale { :rejected } else { :finite(rounded) }
+}
