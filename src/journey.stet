@@ -1,0 +1,71 @@
+// Passes one value through a chain of formats, and judges what comes out.
+import ./formats { Format }
+import ./number { Number }
+import ./value { Numeral, Value }
+
+// The format at each stage.
+pub type Chain = List<Format> where it.size > 0
+
+// A supplied value, and the line of the dataset that it's on.
+pub data Sample { line: Size, original: Numeral }
+
+// A sample, and what each stage held for it.
+pub type Journey { pub readonly sample: Sample, pub readonly held: List<Value> }
+  claim @held.size > 0
+
+pub fn Journey.rehearse(sample: Sample, chain: Chain) -> Journey {
+  claim result.sample == sample and result.held.size == chain.size
+
+  start = Value.verbatim(sample.original)
+  var held = List<Value>()
+  held.reserve(chain.size)
+  for format in chain {
+    next = if held.last() is some(last) { last.converted(format) } else { start.converted(format) }
+    held.push(next)
+  }
+
+  Journey { sample, held }
+}
+
+pub fn Journey.final(self) -> read Value { @held[@held.size - 1] }
+
+pub fn Journey.is_exact_at(self, stage: Int) -> Bool {
+  @held[stage].equals(@sample.original.number)
+}
+
+pub fn Journey.is_preserved(self) -> Bool {
+  // A value is preserved just when its final decimal value equals the original.
+  claim result == match @held[@held.size - 1] {
+    :verbatim(numeral) => numeral.number == @sample.original.number
+    :finite(number) => number == @sample.original.number
+    :infinite(_) | :rejected => false
+  }
+
+  @final().equals(@sample.original.number)
+}
+
+// Whether rounding would still bring the original back, as it does 19.99 from 19.98999977.
+fn has_digits_of(value: Value, original: Number) -> Bool {
+  value.number() is some(held) and held.rounded(original.last_place()) == original
+}
+
+// The first stage that does lasting damage. A double holds few decimals exactly, so stray digits
+// are only blamed if no stage goes on to lose one of the original's.
+pub fn Journey.damaging_stage(self) -> Int? {
+  claim (result is none) == @is_preserved()
+
+  // The value is wrong from that stage to the end.
+  claim if result is some(blamed) {
+    0 <= blamed < @held.size and every stage in blamed..@held.size { not @is_exact_at(stage) }
+  }
+
+  if @is_preserved() { return none }
+  original = @sample.original.number
+  last_exact = @held.find_last_where(value => value.equals(original))
+  wrong_from = if last_exact is some(stage) { stage + 1 } else { 0 }
+  for stage in wrong_from..@held.size {
+    if not has_digits_of(@held[stage], original) { return stage }
+  }
+
+  wrong_from
+}

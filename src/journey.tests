@@ -1,0 +1,41 @@
+import ./helpers { journeys_of }
+
+fn is_preserved(text: Str, chain: Str) -> Bool { journeys_of(text, chain)[0].is_preserved() }
+
+fn blamed(text: Str, chain: Str) -> Int? { journeys_of(text, chain)[0].damaging_stage() }
+
+test "near isn't preserved, and another spelling is" {
+  expect not is_preserved("0.1", each("double", "float", "double %.17g"))
+  expect is_preserved("0.10", each("double %.15g", "float %.3e", "decimal(9,5)", "text"))
+  expect is_preserved("0.5", "float")
+}
+
+test "overflow, underflow and rejection are damage" {
+  expect blamed(each("1e39", "1e-46"), "text float") == 1
+  expect blamed("300", "int16 int8 int16") == 1
+}
+
+// C guarantees these, as FLT_DIG and DBL_DIG.
+test "a float keeps 6 digits, and a double 15" (digits: Int, exponent: i8) {
+  expect is_preserved("{digits % 1_000_000}e{exponent % 30}", "float %.6g")
+  expect is_preserved("{digits % 1_000_000_000_000_000}e{exponent}", "double %.15g")
+}
+
+test "the stage that loses a digit is blamed, and not an inexact one before it" {
+  expect blamed("1234567.89", "double float %.2f") == 1
+  expect blamed("1.005", "double %.2f float") == 1
+  expect blamed("1e300", "double float") == 1
+}
+
+test "the first of two stages that lose digits is blamed" {
+  expect blamed("16777217", "float %.3g") == 0
+}
+
+test "stray digits are blamed on the stage after the last exact one" {
+  expect blamed("19.99", "double %.2f float %.9g") == 2
+}
+
+test "a lost digit that comes back by luck isn't damage" {
+  expect blamed("16777216", "%.7g") == 0
+  expect blamed("1073741824", "%.9g float") is none
+}
