@@ -1,0 +1,52 @@
+// These tests run the real main, and the real C library, on a simulated machine.
+import server/scenarios { CommandResult, run_command }
+
+// Runs the scene on a machine whose file `plan` has the stages db and export, and these fields.
+fn with_fields(fields: Str, scene: fn()) {
+  source = `{"stages": ["db", "export"], "fields": [` + fields + "]}"
+  scenarios.run(main, autostart: false, files: [("plan", source), ("empty", "")], scene)
+}
+
+const price = `{"column": "price", "formats": ["float", "%.2f"]}`
+
+test "a migration that preserves everything passes" with scenarios {
+  with_fields(price, () => {
+    expect run_command("plan -", input: "price\n19.99\n0.1\n")
+      == CommandResult { stdout: "price: float -> %.2f\n  2 of 2 values preserved\n\nPASSED\n" }
+  })
+}
+
+test "damaged values are listed under their stage" with scenarios {
+  with_fields(price, () => {
+    stdout = """
+      price: float -> %.2f
+        1 of 5 values preserved
+        3 values first damaged at db (float):
+          line 3: 1234567.89 -> 1234567.875 -> 1234567.88
+          line 5: 1e39 -> inf -> inf
+          and 1 more
+        1 value first damaged at export (%.2f):
+          line 4: 0.001 -> 0.00100000004749745130538940... -> 0
+
+      FAILED: price
+
+      """
+    input = "price\n19.99\n1234567.89\n0.001\n1e39\n16777217\n"
+    expect run_command("plan - --examples 2", input: input)
+      == CommandResult { exit_code: 1, stdout }
+  })
+}
+
+test "input that can't be used gives no verdict" with scenarios {
+  with_fields(price, () => {
+    expect run_command("plan absent")
+      == CommandResult { exit_code: 2, stderr: "rehearse: absent: no such file or folder\n" }
+    expect run_command("plan empty") == CommandResult {
+      exit_code: 2,
+      stderr: "rehearse: empty: there's no column named \"price\"\n",
+    }
+
+    expect run_command("empty empty") is CommandResult { exit_code: 2, stdout: "", .. }
+    expect run_command("plan") is CommandResult { exit_code: 2, stdout: "", .. }
+  })
+}

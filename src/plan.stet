@@ -1,0 +1,39 @@
+// The proposed migration, which the user writes in JSON.
+import json { Json }
+import ./journey { Chain }
+
+// Every field has one format for each stage.
+pub type Plan { pub readonly stages: Stages, pub readonly fields: Fields }
+
+pub data Field { column: Text, formats: Chain }
+
+pub type Stages = List<Text> where it.size > 0
+pub type Fields = List<Field> where it.size > 0
+
+Plan is Json
+
+pub data Invalid { message: Text }
+
+pub fn Plan.parse(source: [u8]) -> Plan {
+  plan = json.decode_strict<Plan>(source) catch e { fail Invalid { message: "{e}" } }
+  check_distinct("stage", plan.stages)
+  check_distinct("column", plan.columns())
+  for field in plan.fields { plan.check_field(field) }
+  plan
+}
+
+pub fn Plan.columns(self) -> List<Text> { @fields.map(field => field.column) }
+
+fn check_distinct(kind: Str, names: [Text]) {
+  for at, name in names {
+    if names[..at].has(name) {
+      fail Invalid { message: "the {kind} \"{name}\" is listed twice" }
+    }
+  }
+}
+
+fn Plan.check_field(self, field: Field) {
+  if field.formats.size != @stages.size {
+    fail Invalid { message: "{field.column} needs one format for each stage: {@stages.join(", ")}" }
+  }
+}

@@ -1,0 +1,32 @@
+fn complaint(source: Str) -> Text {
+  _ = Plan.parse(source) catch e { return e.message }
+  "none"
+}
+
+// Tries a plan of one stage that has these fields.
+fn complaint_about(fields: Str) -> Text {
+  complaint(`{"stages": ["db"], "fields": [` + fields + "]}")
+}
+
+const price = `{"column": "price", "formats": ["float"]}`
+
+test "a plan needs stages and fields, with distinct names" {
+  expect complaint_about(price) == "none"
+  expect complaint_about("") == `"fields": must have at least 1 item`
+  expect complaint_about("{price}, {price}") == `the column "price" is listed twice`
+  expect complaint(`{"stages": [], "fields": [` + price + "]}")
+    == `"stages": must have at least 1 item`
+  expect complaint(`{"stages": ["a", "a"], "fields": [` + price + "]}")
+    == `the stage "a" is listed twice`
+}
+
+test "a field needs a known format for each stage" {
+  expect complaint_about(`{"column": "x", "formats": ["float", "%g"]}`)
+    == "x needs one format for each stage: db"
+  expect complaint_about(`{"column": "x", "formats": ["%n"]}`).contains("must be a format")
+}
+
+test "a misspelled key isn't ignored" {
+  expect complaint_about(`{"column": "x", "formats": ["float"], "identifer": true}`)
+    == `"fields[0]": line 1: the name at column 69 isn't allowed here`
+}
