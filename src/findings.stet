@@ -1,9 +1,12 @@
 // Rehearses a whole plan, and gathers what there is to report about each field.
+import ./collisions { Collision }
 import ./journey { Sample }
 import ./plan { Field, Plan }
 import ./rehearsal { Rehearsal }
 
-pub data Findings { field: Field, rehearsal: Rehearsal }
+pub data Findings { field: Field, rehearsal: Rehearsal, collisions: List<Collision> }
+
+pub fn Findings.has_passed(self) -> Bool { @rehearsal.preserves_all() and @collisions.is_empty() }
 
 // `columns` has the samples of each of the plan's fields.
 pub fn gather(plan: Plan, columns: [List<Sample>]) -> List<Findings> {
@@ -11,7 +14,9 @@ pub fn gather(plan: Plan, columns: [List<Sample>]) -> List<Findings> {
 
   var gathered = List<Findings>()
   for at, field in plan.fields {
-    gathered.push(Findings { field, rehearsal: Rehearsal.run(columns[at], field.formats) })
+    rehearsed = Rehearsal.run(columns[at], field.formats)
+    merged = if field.identifier { collisions.find(rehearsed) } else { List<Collision>() }
+    gathered.push(Findings { field, rehearsal: rehearsed, collisions: merged })
   }
 
   gathered

@@ -13,6 +13,11 @@ pub data Sample { line: Size, original: Numeral }
 pub type Journey { pub readonly sample: Sample, pub readonly held: List<Value> }
   claim @held.size > 0
 
+  // A rejected value goes no further.
+  claim every stage in 1..@held.size {
+    if @held[stage - 1] == :rejected { @held[stage] == :rejected }
+  }
+
 pub fn Journey.rehearse(sample: Sample, chain: Chain) -> Journey {
   claim result.sample == sample and result.held.size == chain.size
 

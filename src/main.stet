@@ -29,7 +29,7 @@ fn run(options: Options) -> Bool {
   text = io.reader_or_stdin(options.dataset.path()).read_all().utf8_lossy()
   fields = findings.gather(migration, dataset.read_columns(text, migration.columns()))
   io.write_stdout(report.render(migration.stages, fields, options.examples))
-  fields.all(field => field.rehearsal.has_passed())
+  fields.all(field => field.has_passed())
 }
 
 fn main() -> u8 {

@@ -37,6 +37,26 @@ test "damaged values are listed under their stage" with scenarios {
   })
 }
 
+test "every collision is listed, and fails even if the values are preserved" with scenarios {
+  with_fields(`{"column": "id", "formats": ["int32", "exact"], "identifier": true}`, () => {
+    stdout = """
+      id: int32 -> exact
+        6 of 6 values preserved
+        2 identifiers become 7 at db (int32):
+          line 2: 007 (in 2 rows)
+          line 4: 7
+        2 identifiers become 1000 at db (int32):
+          line 6: 1e3
+          line 7: 1000
+
+      FAILED: id
+
+      """
+    expect run_command("plan - -n 0", input: "id\n007\n8\n7\n007\n1e3\n1000\n")
+      == CommandResult { exit_code: 1, stdout }
+  })
+}
+
 test "input that can't be used gives no verdict" with scenarios {
   with_fields(price, () => {
     expect run_command("plan absent")

@@ -5,7 +5,7 @@ import ./journey { Chain }
 // Every field has one format for each stage.
 pub type Plan { pub readonly stages: Stages, pub readonly fields: Fields }
 
-pub data Field { column: Text, formats: Chain }
+pub data Field { column: Text, formats: Chain, identifier: Bool = false }
 
 pub type Stages = List<Text> where it.size > 0
 pub type Fields = List<Field> where it.size > 0

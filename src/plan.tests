@@ -28,5 +28,5 @@ test "a field needs a known format for each stage" {
 
 test "a misspelled key isn't ignored" {
   expect complaint_about(`{"column": "x", "formats": ["float"], "identifer": true}`)
-    == `"fields[0]": line 1: the name at column 69 isn't allowed here`
+    == `"fields[0]": line 1: identifer isn't allowed here. Did you mean identifier?`
 }

@@ -12,4 +12,4 @@ pub fn Rehearsal.run(samples: [Sample], chain: Chain) -> Rehearsal {
   Rehearsal { chain, journeys: samples.map(sample => Journey.rehearse(sample, chain)) }
 }
 
-pub fn Rehearsal.has_passed(self) -> Bool { @journeys.all(journey => journey.is_preserved()) }
+pub fn Rehearsal.preserves_all(self) -> Bool { @journeys.all(journey => journey.is_preserved()) }

@@ -1,5 +1,6 @@
 // Words the findings for a person to read.
 import printf
+import ./collisions { Collision }
 import ./findings { Findings }
 import ./journey { Journey }
 import ./rehearsal { Rehearsal }
@@ -14,8 +15,7 @@ pub fn render(stages: [Text], fields: [Findings], max_examples: Size) -> Text {
   var report = Report { stages, max_examples }
   for findings in fields { report.add_field(findings) }
 
-  failed =
-    fields.filter_map(each => if each.rehearsal.has_passed() { none } else { each.field.column })
+  failed = fields.filter_map(each => if each.has_passed() { none } else { each.field.column })
   report.add_line(0, if failed.is_empty() { "PASSED" } else { "FAILED: {failed.join(", ")}" })
   report.text
 }
@@ -26,7 +26,9 @@ fn Report.add_line(edit self, depth: Size, line: Str) {
 
 fn Report.add_examples<T>(edit self, items: [T], describe: fn(T) -> Text) {
   for item in items.first_items(@max_examples) { @add_line(2, describe(item)) }
-  if items.size > @max_examples { @add_line(2, "and {items.size - @max_examples} more") }
+  if items.size > @max_examples {
+    @add_line(2, "and {(items.size - @max_examples).with_commas()} more")
+  }
 }
 
 fn Report.add_field(edit self, findings: Findings) {
@@ -36,6 +38,7 @@ fn Report.add_field(edit self, findings: Findings) {
     @add_line(1, "no values to rehearse")
   } else {
     @add_damage(rehearsal)
+    if findings.field.identifier { @add_collisions(rehearsal, findings.collisions) }
   }
 
   @add_line(0, "")
@@ -44,7 +47,7 @@ fn Report.add_field(edit self, findings: Findings) {
 fn Report.add_damage(edit self, rehearsal: Rehearsal) {
   journeys = rehearsal.journeys
   preserved = journeys.count(journey => journey.is_preserved())
-  @add_line(1, "{preserved} of {values(journeys.size)} preserved")
+  @add_line(1, "{preserved.with_commas()} of {values(journeys.size)} preserved")
 
   var damaged_at = List.filled(@stages.size, List<Int>())
   for at, journey in journeys {
@@ -53,12 +56,29 @@ fn Report.add_damage(edit self, rehearsal: Rehearsal) {
 
   for stage, damaged in damaged_at {
     if damaged.is_empty() { continue }
-    @add_line(
-      1,
-      "{values(damaged.size)} first damaged at {@stages[stage]} ({rehearsal.chain[stage]}):",
-    )
+    @add_line(1, "{values(damaged.size)} first damaged at {@stage_label(rehearsal, stage)}:")
     @add_examples(damaged, at => trail(journeys[at]))
   }
+}
+
+// Collisions are never cut short, whatever `max_examples` is.
+fn Report.add_collisions(edit self, rehearsal: Rehearsal, found: [Collision]) {
+  if found.is_empty() { @add_line(1, "no identifiers collide") }
+  for collision in found {
+    samples = collision.members.map(at => rehearsal.journeys[at].sample)
+    identifiers = samples.group_by(sample => sample.original.text)
+    shared = held_at(rehearsal.journeys[collision.members[0]], collision.stage)
+    place = @stage_label(rehearsal, collision.stage)
+    @add_line(1, "{identifiers.size.with_commas()} identifiers become {shared} at {place}:")
+    for text, rows in identifiers {
+      repeats = if rows.size > 1 { " (in {rows.size.with_commas()} rows)" } else { "" }
+      @add_line(2, "line {rows[0].line}: {text}{repeats}")
+    }
+  }
+}
+
+fn Report.stage_label(self, rehearsal: Rehearsal, stage: Int) -> Text {
+  "{@stages[stage]} ({rehearsal.chain[stage]})"
 }
 
 fn values(count: Int) -> Text { count.with_noun("value", "values") }

@@ -42,6 +42,8 @@ pub Value is Shown {
 
 // A binary float is carried as its exact decimal value, which C reads back to the same bits.
 pub fn Value.converted(self, format: Format) -> Value {
+  claim if self == :rejected { result == :rejected }
+
   if self is :rejected { return :rejected }
   match format {
     :storage(:text) | :export(:exact) => self
