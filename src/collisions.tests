@@ -1,8 +1,8 @@
-import ./helpers { chain_of, samples_of }
+import ./helpers { rehearsal_of }
 
 // Returns each collision as its stage and its members' positions.
 fn found(identifiers: Str, formats: Str) -> Text {
-  find(Rehearsal.run(samples_of(identifiers), chain_of(formats)))
+  find(rehearsal_of(identifiers, formats))
     .map(collision => "{collision.stage}: {collision.members}")
     .join("; ")
 }

@@ -1,5 +1,6 @@
 // Rehearses a whole plan, and gathers what there is to report about each field.
 import ./collisions { Collision }
+import ./comparisons { Comparison, Crossing }
 import ./journey { Sample }
 import ./plan { Field, Plan }
 import ./rehearsal { Rehearsal }
@@ -20,4 +21,20 @@ pub fn gather(plan: Plan, columns: [List<Sample>]) -> List<Findings> {
   }
 
   gathered
+}
+
+pub fn of_column(fields: [Findings], name: Str) -> read Findings {
+  from fields
+
+  fields.first_where(each => each.field.column == name)
+    else panic("a plan only compares its own fields")
+}
+
+// Returns the rows of this field for which a comparison changes its answer.
+pub fn Findings.crossings(self, comparison: Comparison, fields: [Findings]) -> List<Crossing> {
+  match comparison.operand {
+    :threshold(numeral) => comparison.operator.against_threshold(@rehearsal, numeral)
+    :column(name) =>
+      comparison.operator.against_column(@rehearsal, of_column(fields, name).rehearsal)
+  }
 }

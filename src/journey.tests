@@ -1,8 +1,10 @@
-import ./helpers { journeys_of }
+import ./helpers { rehearsal_of }
 
-fn is_preserved(text: Str, chain: Str) -> Bool { journeys_of(text, chain)[0].is_preserved() }
+fn is_preserved(text: Str, chain: Str) -> Bool {
+  rehearsal_of(text, chain).journeys[0].is_preserved()
+}
 
-fn blamed(text: Str, chain: Str) -> Int? { journeys_of(text, chain)[0].damaging_stage() }
+fn blamed(text: Str, chain: Str) -> Int? { rehearsal_of(text, chain).journeys[0].damaging_stage() }
 
 test "near isn't preserved, and another spelling is" {
   expect not is_preserved("0.1", each("double", "float", "double %.17g"))

@@ -57,6 +57,40 @@ test "every collision is listed, and fails even if the values are preserved" wit
   })
 }
 
+test "a comparison's changed answers are listed" with scenarios {
+  cost =
+    `{"column": "cost", "formats": ["int8", "exact"], "comparisons": ["> 0", ">= 2", "< price"]}`
+  with_fields("{cost}, {price}", () => {
+    stdout = """
+      cost: int8 -> exact
+        1 of 2 values preserved
+        1 value first damaged at db (int8):
+          line 3: 1.5 -> 2 -> 2
+        cost > 0 never changes its answer
+        cost >= 2 changes its answer for 1 row:
+          line 3: turns true at db: 1.5 -> 2 -> 2
+        cost < price changes its answer for 1 row:
+          line 3: turns false at db: 1.5 -> 2 -> 2, against 1.75 -> 1.75 -> 1.75
+
+      price: float -> %.2f
+        1 of 1 value preserved
+
+      FAILED: cost
+
+      """
+    expect run_command("plan -", input: "cost,price\n1,\n1.5,1.75\n")
+      == CommandResult { exit_code: 1, stdout }
+  })
+}
+
+test "an answer that changes back is listed, but doesn't fail" with scenarios {
+  with_fields(`{"column": "rate", "formats": ["float", "%g"], "comparisons": ["> 0.1"]}`, () => {
+    outcome = run_command("plan -", input: "rate\n0.1\n")
+    expect outcome.exit_code == 0
+      and outcome.stdout.contains("line 2: turns true at db, but ends false")
+  })
+}
+
 test "input that can't be used gives no verdict" with scenarios {
   with_fields(price, () => {
     expect run_command("plan absent")

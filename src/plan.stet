@@ -1,11 +1,17 @@
 // The proposed migration, which the user writes in JSON.
 import json { Json }
+import ./comparisons { Comparison }
 import ./journey { Chain }
 
 // Every field has one format for each stage.
 pub type Plan { pub readonly stages: Stages, pub readonly fields: Fields }
 
-pub data Field { column: Text, formats: Chain, identifier: Bool = false }
+pub data Field {
+  column: Text,
+  formats: Chain,
+  identifier: Bool = false,
+  comparisons: List<Comparison> = [],
+}
 
 pub type Stages = List<Text> where it.size > 0
 pub type Fields = List<Field> where it.size > 0
@@ -35,5 +41,13 @@ fn check_distinct(kind: Str, names: [Text]) {
 fn Plan.check_field(self, field: Field) {
   if field.formats.size != @stages.size {
     fail Invalid { message: "{field.column} needs one format for each stage: {@stages.join(", ")}" }
+  }
+
+  for comparison in field.comparisons {
+    if comparison.operand is :column(name) and not @columns().has(name) {
+      fail Invalid {
+        message: "{field.column} is compared with \"{name}\", which isn't a number or a field",
+      }
+    }
   }
 }

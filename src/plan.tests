@@ -30,3 +30,9 @@ test "a misspelled key isn't ignored" {
   expect complaint_about(`{"column": "x", "formats": ["float"], "identifer": true}`)
     == `"fields[0]": line 1: identifer isn't allowed here. Did you mean identifier?`
 }
+
+test "a comparison can only name a field of the plan" {
+  cost = `{"column": "cost", "formats": ["float"], "comparisons": ["> 0", "< price"]}`
+  expect complaint_about("{cost}, {price}") == "none"
+  expect complaint_about(cost) == `cost is compared with "price", which isn't a number or a field`
+}

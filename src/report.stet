@@ -1,6 +1,7 @@
 // Words the findings for a person to read.
 import printf
 import ./collisions { Collision }
+import ./comparisons { Comparison, Flip }
 import ./findings { Findings }
 import ./journey { Journey }
 import ./rehearsal { Rehearsal }
@@ -8,11 +9,11 @@ import ./rehearsal { Rehearsal }
 // A double's exact value can run to hundreds of digits, of which this many show its error.
 const shown_digits = 24
 
-type Report { stages: [Text], max_examples: Size, text: Text = "" }
+type Report { stages: [Text], fields: [Findings], max_examples: Size, text: Text = "" }
 
 // Lists up to `max_examples` values under each finding.
 pub fn render(stages: [Text], fields: [Findings], max_examples: Size) -> Text {
-  var report = Report { stages, max_examples }
+  var report = Report { stages, fields, max_examples }
   for findings in fields { report.add_field(findings) }
 
   failed = fields.filter_map(each => if each.has_passed() { none } else { each.field.column })
@@ -39,6 +40,7 @@ fn Report.add_field(edit self, findings: Findings) {
   } else {
     @add_damage(rehearsal)
     if findings.field.identifier { @add_collisions(rehearsal, findings.collisions) }
+    for comparison in findings.field.comparisons { @add_comparison(findings, comparison) }
   }
 
   @add_line(0, "")
@@ -57,7 +59,7 @@ fn Report.add_damage(edit self, rehearsal: Rehearsal) {
   for stage, damaged in damaged_at {
     if damaged.is_empty() { continue }
     @add_line(1, "{values(damaged.size)} first damaged at {@stage_label(rehearsal, stage)}:")
-    @add_examples(damaged, at => trail(journeys[at]))
+    @add_examples(damaged, at => "line {journeys[at].sample.line}: {trail(journeys[at])}")
   }
 }
 
@@ -77,6 +79,33 @@ fn Report.add_collisions(edit self, rehearsal: Rehearsal, found: [Collision]) {
   }
 }
 
+fn Report.add_comparison(edit self, subject: Findings, comparison: Comparison) {
+  (stages, fields) = (@stages, @fields)
+  crossings = subject.crossings(comparison, fields)
+  outcome = if crossings.is_empty() {
+    "never changes its answer"
+  } else {
+    "changes its answer for {crossings.size.with_noun("row", "rows")}:"
+  }
+
+  @add_line(1, "{subject.field.column} {comparison} {outcome}")
+  @add_examples(crossings, crossing => {
+    journey = subject.rehearsal.journeys[crossing.row]
+    var line =
+      "line {journey.sample.line}: {describe_flip(crossing.flip, stages)}: {trail(journey)}"
+    if comparison.operand is :column(name) and crossing.other_row is some(row) {
+      line += ", against {trail(findings.of_column(fields, name).rehearsal.journeys[row])}"
+    }
+
+    line
+  })
+}
+
+fn describe_flip(flip: Flip, stages: [Text]) -> Text {
+  ending = if flip.is_restored { ", but ends {flip.was}" } else { "" }
+  "turns {not flip.was} at {stages[flip.stage]}{ending}"
+}
+
 fn Report.stage_label(self, rehearsal: Rehearsal, stage: Int) -> Text {
   "{@stages[stage]} ({rehearsal.chain[stage]})"
 }
@@ -85,7 +114,7 @@ fn values(count: Int) -> Text { count.with_noun("value", "values") }
 
 fn trail(journey: Journey) -> Text {
   steps = List.filled_by(journey.held.size, stage => held_at(journey, stage))
-  "line {journey.sample.line}: {journey.sample.original.text} -> {steps.join(" -> ")}"
+  "{journey.sample.original.text} -> {steps.join(" -> ")}"
 }
 
 fn held_at(journey: Journey, stage: Int) -> Text {
