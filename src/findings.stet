@@ -1,11 +1,17 @@
 // Rehearses a whole plan, and gathers what there is to report about each field.
+import ./advice { Advice }
 import ./collisions { Collision }
 import ./comparisons { Comparison, Crossing }
 import ./journey { Sample }
 import ./plan { Field, Plan }
 import ./rehearsal { Rehearsal }
 
-pub data Findings { field: Field, rehearsal: Rehearsal, collisions: List<Collision> }
+pub data Findings {
+  field: Field,
+  rehearsal: Rehearsal,
+  collisions: List<Collision>,
+  advice: Advice,
+}
 
 pub fn Findings.has_passed(self) -> Bool { @rehearsal.preserves_all() and @collisions.is_empty() }
 
@@ -17,7 +23,12 @@ pub fn gather(plan: Plan, columns: [List<Sample>]) -> List<Findings> {
   for at, field in plan.fields {
     rehearsed = Rehearsal.run(columns[at], field.formats)
     merged = if field.identifier { collisions.find(rehearsed) } else { List<Collision>() }
-    gathered.push(Findings { field, rehearsal: rehearsed, collisions: merged })
+    gathered.push(Findings {
+      field,
+      rehearsal: rehearsed,
+      collisions: merged,
+      advice: Advice.find(columns[at], field, plan.offered),
+    })
   }
 
   gathered

@@ -3,7 +3,7 @@ import server/scenarios { CommandResult, run_command }
 
 // Runs the scene on a machine whose file `plan` has the stages db and export, and these fields.
 fn with_fields(fields: Str, scene: fn()) {
-  source = `{"stages": ["db", "export"], "fields": [` + fields + "]}"
+  source = `{"stages": ["db", "export"], "offered": ["text exact"], "fields": [` + fields + "]}"
   scenarios.run(main, autostart: false, files: [("plan", source), ("empty", "")], scene)
 }
 
@@ -11,8 +11,15 @@ const price = `{"column": "price", "formats": ["float", "%.2f"]}`
 
 test "a migration that preserves everything passes" with scenarios {
   with_fields(price, () => {
-    expect run_command("plan -", input: "price\n19.99\n0.1\n")
-      == CommandResult { stdout: "price: float -> %.2f\n  2 of 2 values preserved\n\nPASSED\n" }
+    stdout = """
+      price: float -> %.2f
+        2 of 2 values preserved
+        narrowest format: text exact (rehearsed as text -> exact)
+
+      PASSED
+
+      """
+    expect run_command("plan -", input: "price\n19.99\n0.1\n") == CommandResult { stdout }
   })
 }
 
@@ -27,6 +34,7 @@ test "damaged values are listed under their stage" with scenarios {
           and 1 more
         1 value first damaged at export (%.2f):
           line 4: 0.001 -> 0.00100000004749745130538940... -> 0
+        narrowest format: text exact (rehearsed as text -> exact)
 
       FAILED: price
 
@@ -48,6 +56,7 @@ test "every collision is listed, and fails even if the values are preserved" wit
         2 identifiers become 1000 at db (int32):
           line 6: 1e3
           line 7: 1000
+        narrowest format: text exact (rehearsed as text -> exact)
 
       FAILED: id
 
@@ -71,9 +80,11 @@ test "a comparison's changed answers are listed" with scenarios {
           line 3: turns true at db: 1.5 -> 2 -> 2
         cost < price changes its answer for 1 row:
           line 3: turns false at db: 1.5 -> 2 -> 2, against 1.75 -> 1.75 -> 1.75
+        narrowest format: text exact (rehearsed as text -> exact)
 
       price: float -> %.2f
         1 of 1 value preserved
+        narrowest format: text exact (rehearsed as text -> exact)
 
       FAILED: cost
 
@@ -88,6 +99,27 @@ test "an answer that changes back is listed, but doesn't fail" with scenarios {
     outcome = run_command("plan -", input: "rate\n0.1\n")
     expect outcome.exit_code == 0
       and outcome.stdout.contains("line 2: turns true at db, but ends false")
+  })
+}
+
+test "a plan with no offers gets the usual ones, and each refusal has its reason" with scenarios {
+  source = `{"stages": ["db"], "fields": [{"column": "a", "formats": ["double"]}, `
+    + `{"column": "b", "formats": ["double"]}]}`
+  scenarios.run(main, autostart: false, files: [("plan", source)], () => {
+    stdout = """
+      a: double
+        2 of 2 values preserved
+        narrowest format: int32 exact (rehearsed as int32 -> exact)
+          with int8 exact, the chain damages line 2: 200 -> rejected -> rejected
+          with int16 exact, the chain damages line 3: 40000 -> rejected -> rejected
+
+      b: double
+        no values to rehearse
+
+      PASSED
+
+      """
+    expect run_command("plan -", input: "a,b\n200,\n40000,\n") == CommandResult { stdout }
   })
 }
 

@@ -2,9 +2,14 @@
 import json { Json }
 import ./comparisons { Comparison }
 import ./journey { Chain }
+import ./offer { Offer }
 
 // Every field has one format for each stage.
-pub type Plan { pub readonly stages: Stages, pub readonly fields: Fields }
+pub type Plan {
+  pub readonly stages: Stages,
+  pub readonly fields: Fields,
+  pub readonly offered: List<Offer> = offer.usual_offers,
+}
 
 pub data Field {
   column: Text,

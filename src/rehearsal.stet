@@ -12,4 +12,24 @@ pub fn Rehearsal.run(samples: [Sample], chain: Chain) -> Rehearsal {
   Rehearsal { chain, journeys: samples.map(sample => Journey.rehearse(sample, chain)) }
 }
 
+pub data Damaged { journey: Journey }
+
+// Like `run`, but fails at the first value that isn't preserved.
+pub fn Rehearsal.run_unless_damaged(samples: [Sample], chain: Chain) -> Rehearsal {
+  claim if succeeds {
+    result.chain == chain and result.journeys.size == samples.size and every at, sample in samples {
+      result.journeys[at].sample == sample and result.journeys[at].is_preserved()
+    }
+  }
+
+  var journeys = List<Journey>()
+  for sample in samples {
+    journey = Journey.rehearse(sample, chain)
+    if not journey.is_preserved() { fail Damaged { journey } }
+    journeys.push(journey)
+  }
+
+  Rehearsal { chain, journeys }
+}
+
 pub fn Rehearsal.preserves_all(self) -> Bool { @journeys.all(journey => journey.is_preserved()) }

@@ -3,7 +3,7 @@ import printf
 import ./collisions { Collision }
 import ./comparisons { Comparison, Flip }
 import ./findings { Findings }
-import ./journey { Journey }
+import ./journey { Chain, Journey }
 import ./rehearsal { Rehearsal }
 
 // A double's exact value can run to hundreds of digits, of which this many show its error.
@@ -34,13 +34,14 @@ fn Report.add_examples<T>(edit self, items: [T], describe: fn(T) -> Text) {
 
 fn Report.add_field(edit self, findings: Findings) {
   rehearsal = findings.rehearsal
-  @add_line(0, "{findings.field.column}: {rehearsal.chain.map(format => "{format}").join(" -> ")}")
+  @add_line(0, "{findings.field.column}: {describe_chain(rehearsal.chain)}")
   if rehearsal.journeys.is_empty() {
     @add_line(1, "no values to rehearse")
   } else {
     @add_damage(rehearsal)
     if findings.field.identifier { @add_collisions(rehearsal, findings.collisions) }
     for comparison in findings.field.comparisons { @add_comparison(findings, comparison) }
+    @add_advice(findings)
   }
 
   @add_line(0, "")
@@ -59,7 +60,7 @@ fn Report.add_damage(edit self, rehearsal: Rehearsal) {
   for stage, damaged in damaged_at {
     if damaged.is_empty() { continue }
     @add_line(1, "{values(damaged.size)} first damaged at {@stage_label(rehearsal, stage)}:")
-    @add_examples(damaged, at => "line {journeys[at].sample.line}: {trail(journeys[at])}")
+    @add_examples(damaged, at => located_trail(journeys[at]))
   }
 }
 
@@ -106,11 +107,33 @@ fn describe_flip(flip: Flip, stages: [Text]) -> Text {
   "turns {not flip.was} at {stages[flip.stage]}{ending}"
 }
 
+fn Report.add_advice(edit self, findings: Findings) {
+  choice = match findings.advice.recommended {
+    some(offer) =>
+      "{offer} (rehearsed as {describe_chain(offer.applied_to(findings.field.formats))})"
+    none => "none of those offered"
+  }
+
+  @add_line(1, "narrowest format: {choice}")
+  for refusal in findings.advice.refusals {
+    reason = match refusal.obstacle {
+      :damaged(journey) => "damages {located_trail(journey)}"
+      :collision => "makes identifiers collide"
+    }
+
+    @add_line(2, "with {refusal.offer}, the chain {reason}")
+  }
+}
+
 fn Report.stage_label(self, rehearsal: Rehearsal, stage: Int) -> Text {
   "{@stages[stage]} ({rehearsal.chain[stage]})"
 }
 
 fn values(count: Int) -> Text { count.with_noun("value", "values") }
+
+fn describe_chain(chain: Chain) -> Text { chain.map(format => "{format}").join(" -> ") }
+
+fn located_trail(journey: Journey) -> Text { "line {journey.sample.line}: {trail(journey)}" }
 
 fn trail(journey: Journey) -> Text {
   steps = List.filled_by(journey.held.size, stage => held_at(journey, stage))

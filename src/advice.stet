@@ -1,0 +1,58 @@
+// Finds the narrowest offered format that preserves a field.
+import ./collisions
+import ./journey { Journey, Sample }
+import ./offer { Offer }
+import ./plan { Field }
+import ./rehearsal { Rehearsal }
+
+pub type Obstacle = damaged(Journey) | collision
+pub data Refusal { offer: Offer, obstacle: Obstacle }
+
+// `refusals` has the offers that were tried before the recommended one, or all of them if none is.
+pub type Advice { pub readonly recommended: Offer?, pub readonly refusals: List<Refusal> }
+
+// Offers of the same width are tried in the order given.
+pub fn Advice.find(samples: [Sample], field: Field, offers: [Offer]) -> Advice {
+  claim if result.recommended is some(chosen) {
+    samples.size > 0 and offers.has(chosen) and obstacle_to(chosen, samples, field) returned none
+  }
+
+  // An offer is only passed over if it's no narrower than the recommended one, or if it failed.
+  claim every each in offers {
+    samples.is_empty()
+      or (result.recommended is some(chosen) and chosen.storage.width() <= each.storage.width())
+      or obstacle_to(each, samples, field) returned some(_)
+  }
+
+  // With no values, every offer would pass without showing anything.
+  if samples.is_empty() { return Advice { recommended: none, refusals: [] } }
+
+  var refusals = List<Refusal>()
+  for candidate in offers.sorted_by(each => each.storage.width()) {
+    obstacle = obstacle_to(candidate, samples, field)
+      else return Advice { recommended: candidate, refusals }
+    refusals.push(Refusal { offer: candidate, obstacle })
+  }
+
+  Advice { recommended: none, refusals }
+}
+
+fn obstacle_to(candidate: Offer, samples: [Sample], field: Field) -> Obstacle? {
+  claim if result is none {
+    any Rehearsal.run_unless_damaged(given, chain) returned passed {
+      given == samples
+        and chain == candidate.applied_to(field.formats)
+        and (not field.identifier or collisions.find(passed).is_empty())
+    }
+  }
+
+  claim if result is some(:damaged(journey)) {
+    samples.has(journey.sample) and not journey.is_preserved()
+  }
+
+  rehearsed = Rehearsal.run_unless_damaged(samples, candidate.applied_to(field.formats)) catch e {
+    return :damaged(e.journey)
+  }
+
+  if field.identifier and not collisions.find(rehearsed).is_empty() { :collision } else { none }
+}

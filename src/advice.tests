@@ -1,0 +1,40 @@
+import ./helpers { chain_of, samples_of }
+
+fn best(numbers: Str, planned: Str, offered: [Str], identifier: Bool = false) -> Text {
+  field = Field { column: "x", formats: chain_of(planned), identifier }
+  offers = offered.map(name => Offer.read(name) else panic("it's an offer"))
+  Advice.find(samples_of(numbers), field, offers).recommended.map(chosen => "{chosen}") else "none"
+}
+
+test "the narrowest offer that passes wins, wherever it's listed" {
+  offered: [Str] = ["text", "double", "decimal(9,2)", "float", "int16"]
+  expect best("1 2", "double %.2f", offered) == "int16"
+  expect best("1 19.99", "double %.2f", offered) == "float"
+  expect best("1 1234567.89", "double %.2f", offered) == "decimal(9,2)"
+  expect best("1 12345678.91", "double %.2f", offered) == "double"
+  expect best("1 12345678.91", "double", offered) == "text"
+}
+
+test "a tie goes to the offer that's listed first" {
+  expect best("1", "double", ["float", "int32"]) == "float"
+  expect best("1", "double", ["int32", "float"]) == "int32"
+}
+
+test "the last of many values can rule an offer out" {
+  expect best("{"1 ".repeat(1000)}128", "double", ["int8", "int16"]) == "int16"
+}
+
+test "no storage type makes up for a planned export" {
+  expect best("0.125", "double %.2f", ["float", "text"]) == "none"
+  expect best("0.125", "double %.2f", ["float", "double %g"]) == "double %.6g"
+}
+
+test "an offer that merges identifiers is refused" {
+  expect best("007 7", "double", ["int8", "text"]) == "int8"
+  expect best("007 7", "double", ["int8", "text"], identifier: true) == "text"
+}
+
+test "nothing is recommended without values or offers" {
+  expect best("", "double", ["int8"]) == "none"
+  expect best("1", "double", []) == "none"
+}
