@@ -1,0 +1,33 @@
+#!/bin/sh
+# Runs the built program, $PROGRAM, on many rows and on a very long number.
+set -eu
+
+cat > plan <<'END'
+{
+  "stages": ["db", "export"],
+  "fields": [{"column": "id", "formats": ["float", "%.1g"], "identifier": true}]
+}
+END
+
+# Rehearses standard input, which should fail, and saves the report in the file out.
+rehearse() {
+  code=0
+  "$PROGRAM" plan - --examples 0 > out || code=$?
+  [ "$code" = 1 ] || { echo "expected exit code 1, but got $code"; exit 1; }
+}
+
+expect_text() {
+  grep -qF -- "$1" out || { echo "expected '$1' in: $(head -c 2000 out)"; exit 1; }
+}
+
+# Every member of one huge collision is listed.
+{ echo id; seq 20000000 20199999; } | rehearse
+expect_text '1 of 200,000 values preserved'
+expect_text '200,000 identifiers become 20000000 at export (%.1g):'
+expect_text 'narrowest format: int32 exact'
+[ "$(sed -n '/200,000 identifiers/,$p' out | grep -c '^    line')" = 200000 ]
+
+# A difference in the millionth place counts.
+printf 'id\n1.%01000000d\n' 1 | rehearse
+expect_text '0 of 1 value preserved'
+expect_text 'narrowest format: text exact'
