@@ -3,8 +3,9 @@
 ## Open questions
 - **Which stage is "first damaging"?** A double holds 19.99 inexactly, yet a `%.2f` export brings it
   back, so the first stage that differs is often innocent. Among the stages from which a value never
-  recovers, we blame the first that loses one of its significant digits. If they all only add stray
-  digits, we blame the first of them.
+  recovers, we blame the first whose value no longer rounds to the original, with an exact tie
+  counted as lost. We round at the original's last significant digit, or further along if that's
+  where the final value first shows an error.
 - **Where in the chain does an offered format go?** We put it in place of every storage type of the
   field, and keep the planned exports unless the offer names its own.
 - **What is "narrowest"?** We count bytes of storage, and take a `decimal(p,s)` to be packed, at

@@ -19,6 +19,18 @@ pub fn Findings.has_passed(self) -> Bool { @rehearsal.preserves_all() and @colli
 pub fn gather(plan: Plan, columns: [List<Sample>]) -> List<Findings> {
   require columns.size == plan.fields.size
 
+  // Each field is rehearsed with its own formats, and each identifier is searched for collisions.
+  claim result.size == plan.fields.size
+  claim every at, found in result {
+    found.field == plan.fields[at]
+      and found.rehearsal.chain == found.field.formats
+      and found.rehearsal.journeys.size == columns[at].size
+  }
+
+  claim every found in result {
+    if found.field.identifier { found.collisions == collisions.find(found.rehearsal) }
+  }
+
   var gathered = List<Findings>()
   for at, field in plan.fields {
     rehearsed = Rehearsal.run(columns[at], field.formats)

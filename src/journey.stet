@@ -1,6 +1,5 @@
 // Passes one value through a chain of formats, and judges what comes out.
 import ./formats { Format }
-import ./number { Number }
 import ./value { Numeral, Value }
 
 // The format at each stage.
@@ -50,12 +49,21 @@ pub fn Journey.is_preserved(self) -> Bool {
 }
 
 // Whether rounding would still bring the original back, as it does 19.99 from 19.98999977.
-fn has_digits_of(value: Value, original: Number) -> Bool {
-  value.number() is some(held) and held.rounded(original.last_place()) == original
+fn Journey.is_right_to(self, stage: Int, places: Int) -> Bool {
+  @held[stage].number() is some(held) and held.rounds_to(@sample.original.number, places)
 }
 
-// The first stage that does lasting damage. A double holds few decimals exactly, so stray digits
-// are only blamed if no stage goes on to lose one of the original's.
+// The fewest decimal places that show all of the original, and that the final value is wrong.
+fn Journey.places_showing_damage(self) -> Int {
+  require not @is_preserved()
+
+  var places = @sample.original.number.last_place()
+  while @is_right_to(@held.size - 1, places) { places += 1 }
+  places
+}
+
+// The first stage that does lasting damage. A double holds few decimals exactly, so a stage isn't
+// blamed for an error that's too small to show beside the one that the value ends with.
 pub fn Journey.damaging_stage(self) -> Int? {
   claim (result is none) == @is_preserved()
 
@@ -68,9 +76,10 @@ pub fn Journey.damaging_stage(self) -> Int? {
   original = @sample.original.number
   last_exact = @held.find_last_where(value => value.equals(original))
   wrong_from = if last_exact is some(stage) { stage + 1 } else { 0 }
-  for stage in wrong_from..@held.size {
-    if not has_digits_of(@held[stage], original) { return stage }
+  places = @places_showing_damage()
+  for stage in wrong_from..@held.size - 1 {
+    if not @is_right_to(stage, places) { return stage }
   }
 
-  wrong_from
+  @held.size - 1
 }

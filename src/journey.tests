@@ -41,3 +41,24 @@ test "a lost digit that comes back by luck isn't damage" {
   expect blamed("16777216", "%.7g") == 0
   expect blamed("1073741824", "%.9g float") is none
 }
+
+test "of two stages that add stray digits, the one whose digits show is blamed" {
+  expect blamed("714736.80", "double float %.2f") == 1
+  expect blamed("0.1", "double float double") == 1
+}
+
+test "a stage that leaves a digit to a tie is blamed, and not the export that breaks it" {
+  expect blamed("180340.63", "double float %.2f") == 1
+}
+
+test "only the float is ever blamed for an amount in cents" (cents: i32) {
+  expect blamed("{cents}e-2", "double float %.2f") is none | some(1)
+}
+
+test "the stage that's blamed did change the value" (digits: Int, exponent: i8, chain: Chain) {
+  original = Numeral.parse("{digits}e{exponent}")
+  journey = Journey.rehearse(Sample { line: 1, original }, chain)
+  stage = journey.damaging_stage() else return
+  received = if stage == 0 { Value.verbatim(original) } else { journey.held[stage - 1] }
+  expect received.number() is some(number) and not journey.held[stage].equals(number)
+}

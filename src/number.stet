@@ -86,6 +86,12 @@ pub fn Number.rounded(self, places: Int) -> Number {
   Number.normalized(@is_negative, concat([@digits[..raised], [@digits[raised] + 1]]), @point)
 }
 
+// Whether it rounds to `other` at this place, whichever way a half is rounded.
+pub fn Number.rounds_to(self, other: Number, places: Int) -> Bool {
+  is_halfway = @last_place() == places + 1 and @digits.ends_with("5")
+  not is_halfway and @rounded(places) == other
+}
+
 // Prints the number, with "..." in place of any significant digits beyond `max_digits`.
 pub fn Number.abbreviated(self, max_digits: Size) -> Text {
   require max_digits > 0
