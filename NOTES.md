@@ -22,3 +22,21 @@
 4. No format is recommended when a narrower one on offer would have done.
 5. Every value that isn't preserved is blamed on a stage, and that stage did change it.
 6. No comparison changes its answer without being reported.
+
+## Other rules
+- Spaces around a cell or a column's name are ignored, even in an identifier.
+- An empty cell isn't a value, and its row is left out of that column's comparisons. A field with no
+  values passes, but gets no recommendation.
+- Any other cell of a field has to be a decimal number, with an exponent of at most 18 digits. One
+  such as `NaN`, `inf`, `0x10` or `1,000` stops the run with its line and column, and no verdict.
+- -0 equals 0.
+- A rejected value goes no further. From there on it collides with nothing, and crosses no threshold.
+  Infinities of one sign do collide.
+- A group of colliding identifiers is listed where it forms, and again at each stage where it grows.
+- A threshold is exact, and isn't converted to a stage's format. If it could also be a column's name,
+  as `2024` could, it's a number.
+- Of two offers of the same width, the one that's listed first wins.
+- If a chain has no storage type, an offered one is put at its start. If it has no export, an offered
+  one is put at its end.
+- A stage's value is shown to 24 significant digits, or the original's number if that's more, and
+  then `...`. Every digit is compared.

@@ -136,3 +136,20 @@ test "input that can't be used gives no verdict" with scenarios {
     expect run_command("plan") is CommandResult { exit_code: 2, stdout: "", .. }
   })
 }
+
+const readme: Str = embed "../README.md"
+const example_plan: Str = embed "../example/plan.json"
+const example_data: Str = embed "../example/accounts.csv"
+
+test "the README shows the example's files and its report" with scenarios {
+  scenarios.run(
+    main,
+    autostart: false,
+    files: [("plan", example_plan), ("accounts", example_data)],
+    () => {
+      outcome = run_command("plan accounts")
+      expect outcome.exit_code == 1 and readme.contains("```text\n{outcome.stdout}```")
+      expect readme.contains(example_plan) and readme.contains(example_data)
+    },
+  )
+}
