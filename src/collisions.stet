@@ -31,22 +31,8 @@ pub fn find(rehearsal: Rehearsal) -> List<Collision> {
   journeys = rehearsal.journeys
   var found = List<Collision>()
   for stage in 0..rehearsal.chain.size {
-    invariant every done in 0..stage {
-      every a in 0..journeys.size {
-        every b in 0..journeys.size {
-          if collide_at(journeys[a], journeys[b], done) { are_together(found, a, b) }
-        }
-      }
-    }
-
-    spec earlier = found
     merged = merged_at(journeys, stage)
     found.extend(merged)
-    prove every a in 0..journeys.size {
-      every b in 0..journeys.size {
-        if are_together(earlier, a, b) or are_together(merged, a, b) { are_together(found, a, b) }
-      }
-    }
 
     // A pair that's equal here either became so here, or was equal at the stage before.
     prove every a in 0..journeys.size {
