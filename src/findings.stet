@@ -13,7 +13,12 @@ pub data Findings {
   advice: Advice,
 }
 
-pub fn Findings.has_passed(self) -> Bool { @rehearsal.preserves_all() and @collisions.is_empty() }
+pub fn Findings.has_passed(self) -> Bool {
+  claim result
+    == (@collisions.is_empty() and every journey in @rehearsal.journeys { journey.is_preserved() })
+
+  @rehearsal.preserves_all() and @collisions.is_empty()
+}
 
 // `columns` has the samples of each of the plan's fields.
 pub fn gather(plan: Plan, columns: [List<Sample>]) -> List<Findings> {

@@ -23,6 +23,21 @@ Options is cli.Cli {
 
 // Prints the report, and returns whether every field passed.
 fn run(options: Options) -> Bool {
+  // The verdict and the report are both about all of the findings.
+  claim if succeeds {
+    any findings.gather(_, _) returned fields {
+      result == (every field in fields { field.has_passed() })
+        and any report.render(_, shown, _) returned text {
+          shown == fields and io.printed() == text
+        }
+    }
+  }
+
+  // The findings are about the plan that was read, and all that was read of its columns.
+  claim before findings.gather(migration, columns) {
+    Plan.parse returned migration and dataset.read_columns(_, migration.columns()) returned columns
+  }
+
   migration = Plan.parse(io.read(options.plan.path()))
 
   // Numbers are ASCII, so it does no harm if other columns are in an encoding such as Latin-1.
@@ -33,6 +48,13 @@ fn run(options: Options) -> Bool {
 }
 
 fn main() -> u8 {
+  // Unless the command line is wrong or asks for help, the exit code is the verdict.
+  claim cli.read<Options> failed _ or match result {
+    0 => run returned true
+    1 => run returned false
+    else => result == 2 and run failed _
+  }
+
   options = cli.read<Options>("rehearse") catch e { return cli.report(e) }
   has_passed = run(options) catch failure {
     message = match failure {

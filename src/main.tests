@@ -123,6 +123,17 @@ test "a plan with no offers gets the usual ones, and each refusal has its reason
   })
 }
 
+test "one bad value fails the run, whichever row and field it's in" with scenarios {
+  with_fields(`{"column": "count", "formats": ["int8", "exact"]}, ` + price, () => {
+    (row, verdict) = each(("128,1\n", "FAILED: count\n"), ("1,0.001\n", "FAILED: price\n"))
+    good = "1,1\n".repeat(1100)
+    outcome = run_command("plan -", input: "count,price\n" + each(row + good, good + row))
+    expect outcome.exit_code == 1
+      and outcome.stdout.ends_with(verdict)
+      and outcome.stdout.contains("1,100 of 1,101 values preserved")
+  })
+}
+
 test "input that can't be used gives no verdict" with scenarios {
   with_fields(price, () => {
     expect run_command("plan absent")

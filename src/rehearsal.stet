@@ -32,4 +32,8 @@ pub fn Rehearsal.run_unless_damaged(samples: [Sample], chain: Chain) -> Rehearsa
   Rehearsal { chain, journeys }
 }
 
-pub fn Rehearsal.preserves_all(self) -> Bool { @journeys.all(journey => journey.is_preserved()) }
+pub fn Rehearsal.preserves_all(self) -> Bool {
+  claim result == every journey in @journeys { journey.is_preserved() }
+
+  @journeys.all(journey => journey.is_preserved())
+}
