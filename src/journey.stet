@@ -20,6 +20,16 @@ pub type Journey { pub readonly sample: Sample, pub readonly held: List<Value> }
 pub fn Journey.rehearse(sample: Sample, chain: Chain) -> Journey {
   claim result.sample == sample and result.held.size == chain.size
 
+  // Each stage applies its own format to what the one before it held.
+  claim every stage, held in result.held {
+    Value.converted(result.received_by(stage), chain[stage]) returned held
+  }
+
+  // So a chain that never reads the value as a number leaves it as it was.
+  claim if every format in chain { format is :storage(:text) | :export(:exact) } {
+    every held in result.held { held == :verbatim(sample.original) }
+  }
+
   start = Value.verbatim(sample.original)
   var held = List<Value>()
   held.reserve(chain.size)
@@ -29,6 +39,10 @@ pub fn Journey.rehearse(sample: Sample, chain: Chain) -> Journey {
   }
 
   Journey { sample, held }
+}
+
+spec fn Journey.received_by(self, stage: Int) -> Value {
+  if stage == 0 { :verbatim(@sample.original) } else { @held[stage - 1] }
 }
 
 pub fn Journey.final(self) -> read Value { @held[@held.size - 1] }
@@ -56,6 +70,7 @@ fn Journey.is_right_to(self, stage: Int, places: Int) -> Bool {
 // The fewest decimal places that show all of the original, and that the final value is wrong.
 fn Journey.places_showing_damage(self) -> Int {
   require not @is_preserved()
+  claim not @is_right_to(@held.size - 1, result)
 
   var places = @sample.original.number.last_place()
   while @is_right_to(@held.size - 1, places) { places += 1 }
@@ -70,6 +85,11 @@ pub fn Journey.damaging_stage(self) -> Int? {
   // The value is wrong from that stage to the end.
   claim if result is some(blamed) {
     0 <= blamed < @held.size and every stage in blamed..@held.size { not @is_exact_at(stage) }
+  }
+
+  // No stage is blamed for a number that it only passed on.
+  claim if result is some(blamed) {
+    @received_by(blamed).number() is some(received) and not @held[blamed].equals(received)
   }
 
   if @is_preserved() { return none }

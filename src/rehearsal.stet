@@ -7,7 +7,9 @@ pub type Rehearsal { pub readonly chain: Chain, pub readonly journeys: List<Jour
 pub fn Rehearsal.run(samples: [Sample], chain: Chain) -> Rehearsal {
   // No value is left out.
   claim result.chain == chain and result.journeys.size == samples.size
-  claim every at, sample in samples { result.journeys[at].sample == sample }
+  claim every at, journey in result.journeys {
+    journey.sample == samples[at] and Journey.rehearse(samples[at], chain) returned journey
+  }
 
   Rehearsal { chain, journeys: samples.map(sample => Journey.rehearse(sample, chain)) }
 }
@@ -17,9 +19,22 @@ pub data Damaged { journey: Journey }
 // Like `run`, but fails at the first value that isn't preserved.
 pub fn Rehearsal.run_unless_damaged(samples: [Sample], chain: Chain) -> Rehearsal {
   claim if succeeds {
-    result.chain == chain and result.journeys.size == samples.size and every at, sample in samples {
-      result.journeys[at].sample == sample and result.journeys[at].is_preserved()
+    result.chain == chain and result.journeys.size == samples.size
+  }
+
+  claim if succeeds {
+    every at, journey in result.journeys {
+      journey.sample == samples[at]
+        and Journey.rehearse(samples[at], chain) returned journey
+        and journey.is_preserved()
     }
+  }
+
+  // It only fails for a value that this chain did damage.
+  claim if fails Damaged { journey } {
+    samples.has(journey.sample)
+      and Journey.rehearse(journey.sample, chain) returned journey
+      and not journey.is_preserved()
   }
 
   var journeys = List<Journey>()

@@ -43,6 +43,7 @@ pub Value is Shown {
 // A binary float is carried as its exact decimal value, which C reads back to the same bits.
 pub fn Value.converted(self, format: Format) -> Value {
   claim if self == :rejected { result == :rejected }
+  claim if format is :storage(:text) | :export(:exact) { result == self }
 
   if self is :rejected { return :rejected }
   match format {
