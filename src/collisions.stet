@@ -15,6 +15,19 @@ pub spec fn are_together(collisions: [Collision], a: Int, b: Int) -> Bool {
   any collision in collisions { collision.members.has(a) and collision.members.has(b) }
 }
 
+// Whether the stage holds all of the members as one value, though two were different until then.
+pub spec fn Collision.is_real(self, journeys: [Journey]) -> Bool {
+  is_in_range = every at in @members {
+    0 <= at < journeys.size and 0 <= @stage < journeys[at].held.size
+  }
+
+  if @members.is_empty() or not is_in_range { return false }
+  first = journeys[@members[0]]
+  first.held[@stage] != :rejected
+    and @members.all(at => journeys[at].held[@stage] == first.held[@stage])
+    and @members.any(at => journeys[at].received_by(@stage) != first.received_by(@stage))
+}
+
 // Lists a group at the stage where it forms, and again at each stage where it grows. Looking only
 // at the end would miss identifiers that are merged by one stage and rejected by the next.
 pub fn find(rehearsal: Rehearsal) -> List<Collision> {
@@ -27,6 +40,8 @@ pub fn find(rehearsal: Rehearsal) -> List<Collision> {
       }
     }
   }
+
+  claim every collision in result { collision.is_real(rehearsal.journeys) }
 
   journeys = rehearsal.journeys
   var found = List<Collision>()
@@ -67,9 +82,19 @@ fn merged_at(journeys: [Journey], stage: Int) -> List<Collision> {
     }
   }
 
+  claim every collision in result { collision.is_real(journeys) }
+
   accepted =
     List.filled_by(journeys.size, at => at).filter(at => journeys[at].held[stage] != :rejected)
   groups = accepted.group_by(at => journeys[at].held[stage])
+
+  // Each member of a group holds that group's key.
+  prove every held, members in groups {
+    every at in members {
+      0 <= at < journeys.size and journeys[at].held[stage] == held and held != :rejected
+    }
+  }
+
   merged = groups.values()
     .filter(members => members.any(at => differ_before(journeys[members[0]], journeys[at], stage)))
   merged.map(members => Collision { stage, members })

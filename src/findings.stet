@@ -6,11 +6,11 @@ import ./journey { Sample }
 import ./plan { Field, Plan }
 import ./rehearsal { Rehearsal }
 
-pub data Findings {
-  field: Field,
-  rehearsal: Rehearsal,
-  collisions: List<Collision>,
-  advice: Advice,
+pub type Findings {
+  pub readonly field: Field,
+  pub readonly rehearsal: Rehearsal,
+  pub readonly collisions: List<Collision>,
+  pub readonly advice: Advice,
 }
 
 pub fn Findings.has_passed(self) -> Bool {
@@ -33,7 +33,11 @@ pub fn gather(plan: Plan, columns: [List<Sample>]) -> List<Findings> {
   }
 
   claim every found in result {
-    if found.field.identifier { found.collisions == collisions.find(found.rehearsal) }
+    if found.field.identifier {
+      found.collisions == collisions.find(found.rehearsal)
+    } else {
+      found.collisions.is_empty()
+    }
   }
 
   var gathered = List<Findings>()

@@ -41,7 +41,7 @@ pub fn Journey.rehearse(sample: Sample, chain: Chain) -> Journey {
   Journey { sample, held }
 }
 
-spec fn Journey.received_by(self, stage: Int) -> Value {
+pub spec fn Journey.received_by(self, stage: Int) -> Value {
   if stage == 0 { :verbatim(@sample.original) } else { @held[stage - 1] }
 }
 
