@@ -17,11 +17,17 @@ pub fn Advice.find(samples: [Sample], field: Field, offers: [Offer]) -> Advice {
     samples.size > 0 and offers.has(chosen) and obstacle_to(chosen, samples, field) returned none
   }
 
-  // An offer is only passed over if it's no narrower than the recommended one, or if it failed.
+  // An offer is only passed over if it's no narrower than the recommended one, or is refused.
   claim every each in offers {
     samples.is_empty()
       or (result.recommended is some(chosen) and chosen.storage.width() <= each.storage.width())
-      or obstacle_to(each, samples, field) returned some(_)
+      or any refusal in result.refusals { refusal.offer == each }
+  }
+
+  // A refused offer was tried on these values, and the obstacle is the one that it met.
+  claim every refusal in result.refusals {
+    met = refusal.obstacle
+    offers.has(refusal.offer) and obstacle_to(refusal.offer, samples, field) returned some(met)
   }
 
   // With no values, every offer would pass without showing anything.
@@ -46,8 +52,20 @@ fn obstacle_to(candidate: Offer, samples: [Sample], field: Field) -> Obstacle? {
     }
   }
 
+  // No offer is refused needlessly.
   claim if result is some(:damaged(journey)) {
-    samples.has(journey.sample) and not journey.is_preserved()
+    samples.has(journey.sample)
+      and Journey.rehearse(journey.sample, candidate.applied_to(field.formats)) returned journey
+      and not journey.is_preserved()
+  }
+
+  claim if result is some(:collision) {
+    field.identifier
+      and any Rehearsal.run_unless_damaged(given, chain) returned passed {
+        given == samples
+          and chain == candidate.applied_to(field.formats)
+          and not collisions.find(passed).is_empty()
+      }
   }
 
   rehearsed = Rehearsal.run_unless_damaged(samples, candidate.applied_to(field.formats)) catch e {

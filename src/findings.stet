@@ -24,14 +24,26 @@ pub fn Findings.has_passed(self) -> Bool {
 pub fn gather(plan: Plan, columns: [List<Sample>]) -> List<Findings> {
   require columns.size == plan.fields.size
 
-  // Each field is rehearsed with its own formats, and each identifier is searched for collisions.
+  // Each field is rehearsed with its own formats, on all of its own values.
   claim result.size == plan.fields.size
   claim every at, found in result {
     found.field == plan.fields[at]
       and found.rehearsal.chain == found.field.formats
       and found.rehearsal.journeys.size == columns[at].size
+      and every row, journey in found.rehearsal.journeys { journey.sample == columns[at][row] }
   }
 
+  // Its advice is about those same values, and all of the plan's offers.
+  claim every at, found in result {
+    any Advice.find(samples, field, offers) returned given {
+      given == found.advice
+        and samples == columns[at]
+        and field == found.field
+        and offers == plan.offered
+    }
+  }
+
+  // Each identifier is searched for collisions, and no other field has any.
   claim every found in result {
     if found.field.identifier {
       found.collisions == collisions.find(found.rehearsal)

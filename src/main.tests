@@ -123,6 +123,24 @@ test "a plan with no offers gets the usual ones, and each refusal has its reason
   })
 }
 
+test "the last row and the last offer both count toward the advice" with scenarios {
+  source = `{"stages": ["db"], "fields": [{"column": "a", "formats": ["double"]}], `
+    + `"offered": ["text", "double", "int64", "int32", "float", "int8", "uint8", "int16"]}`
+  scenarios.run(main, autostart: false, files: [("plan", source)], () => {
+    stdout = """
+      a: double
+        1,101 of 1,101 values preserved
+        narrowest format: int16 (rehearsed as int16)
+          with int8, the chain damages line 1102: 256 -> rejected
+          with uint8, the chain damages line 1102: 256 -> rejected
+
+      PASSED
+
+      """
+    expect run_command("plan -", input: "a\n{"1\n".repeat(1100)}256\n") == CommandResult { stdout }
+  })
+}
+
 test "one bad value fails the run, whichever row and field it's in" with scenarios {
   with_fields(`{"column": "count", "formats": ["int8", "exact"]}, ` + price, () => {
     (row, verdict) = each(("128,1\n", "FAILED: count\n"), ("1,0.001\n", "FAILED: price\n"))

@@ -39,6 +39,19 @@ pub fn Offer.applied_to(self, planned: Chain) -> Chain {
   claim result.has(:storage(@storage))
   claim if @export is some(export) { result.has(:export(export)) }
 
+  // Each format is the offer's, or a planned export that the offer has no replacement for.
+  claim every format in result {
+    match format {
+      :storage(storage) => storage == @storage
+      :export(export) => if @export is none { planned.has(format) } else { @export == export }
+    }
+  }
+
+  // No such export is left out, since an offer could then pass that the real chain would damage.
+  claim if @export is none {
+    every format in planned { format is :storage(_) or result.has(format) }
+  }
+
   var chain = planned.map(format => @replacing(format))
   if not chain.has(:storage(@storage)) { chain.insert(0, :storage(@storage)) }
   if @export is some(export) { chain.push_unique(:export(export)) }
