@@ -1,6 +1,7 @@
 // The comparisons that matter to the business, and the rows for which their answers change.
 import ./journey { Journey, Sample }
 import ./formats { Format }
+import ./number
 import ./rehearsal { Rehearsal }
 import ./value { Numeral, Value }
 
@@ -58,6 +59,20 @@ fn is_below(left: Value, right: Value) -> Bool? {
 }
 
 fn Operator.answer(self, left: Value, right: Value) -> Bool? {
+  claim (result is none) == (left is :rejected or right is :rejected)
+  claim if left.number() is some(a) and right.number() is some(b) {
+    result == match self {
+      :below => a.is_below(b)
+      :at_most => a.is_below(b) or a == b
+      :equal => a == b
+      :unequal => a != b
+      :at_least => b.is_below(a) or a == b
+      :above => b.is_below(a)
+    }
+  } by {
+    if left.number() is some(a) and right.number() is some(b) { number.order_is_strict(a, b) }
+  }
+
   if try is_below(left, right) { return @if_below }
   if try is_below(right, left) { @if_above } else { @if_equal }
 }
@@ -96,12 +111,62 @@ fn Operator.flip(self, left: Journey, right: Journey) -> Flip? {
 // in the rehearsal of the column that it's compared with, if any.
 pub data Crossing { flip: Flip, row: Int, other_row: Int? }
 
+// Whether the row is listed, as changing its answer no later than this stage.
+spec fn lists(crossings: [Crossing], row: Int, stage: Int) -> Bool {
+  any crossing in crossings { crossing.row == row and crossing.flip.stage <= stage }
+}
+
+spec fn has_each_row_once(crossings: [Crossing]) -> Bool {
+  every at in 1..crossings.size { crossings[at - 1].row < crossings[at].row }
+}
+
+// Whether a stage gives the opposite answer to the originals'.
+spec fn Operator.crosses(self, journey: Journey, threshold: Numeral, stage: Int) -> Bool {
+  0 <= stage < journey.held.size
+    and @answer(journey.held[stage], :verbatim(threshold)) is some(now)
+    and now != @answer(:verbatim(journey.sample.original), :verbatim(threshold))
+}
+
+// The same, for two values from one line of the dataset.
+spec fn Operator.reverses(self, left: Journey, right: Journey, stage: Int) -> Bool {
+  left.sample.line == right.sample.line
+    and 0 <= stage < min(left.held.size, right.held.size)
+    and @answer(left.held[stage], right.held[stage]) is some(now)
+    and now != @answer(:verbatim(left.sample.original), :verbatim(right.sample.original))
+}
+
+spec fn Operator.is_real(self, crossing: Crossing, field: Rehearsal, other: Rehearsal) -> Bool {
+  field.journeys.get(crossing.row) is some(journey)
+    and crossing.other_row is some(other_row)
+    and other.journeys.get(other_row) is some(partner)
+    and @reverses(journey, partner, crossing.flip.stage)
+}
+
 // The threshold itself stays exact at every stage.
 pub fn Operator.against_threshold(self, field: Rehearsal, threshold: Numeral) -> List<Crossing> {
+  // Every row whose answer changes is listed, and no other.
+  claim every row, journey in field.journeys {
+    every stage in 0..field.chain.size {
+      if @crosses(journey, threshold, stage) { lists(result, row, stage) }
+    }
+  }
+
+  claim every crossing in result {
+    0 <= crossing.row < field.journeys.size
+      and @crosses(field.journeys[crossing.row], threshold, crossing.flip.stage)
+  }
+
+  claim has_each_row_once(result)
+
   untouched = List.filled(field.chain.size, Format.storage(:text))
   fixed = Journey.rehearse(Sample { line: 0, original: threshold }, untouched)
   var crossings = List<Crossing>()
   for row, journey in field.journeys {
+    invariant every crossing in crossings {
+      0 <= crossing.row < row
+        and @crosses(field.journeys[crossing.row], threshold, crossing.flip.stage)
+    }
+
     if @flip(journey, fixed) is some(flip) {
       crossings.push(Crossing { flip, row, other_row: none })
     }
@@ -110,11 +175,45 @@ pub fn Operator.against_threshold(self, field: Rehearsal, threshold: Numeral) ->
   crossings
 }
 
-// Compares the values that are on the same line. Both rehearsals are in order of their lines.
+// Compares the values that are on the same line.
 pub fn Operator.against_column(self, field: Rehearsal, other: Rehearsal) -> List<Crossing> {
+  require field.is_in_line_order(), other.is_in_line_order()
+
+  // Every row whose answer changes is listed, and no other.
+  claim every row, journey in field.journeys {
+    every partner in other.journeys {
+      every stage in 0..field.chain.size {
+        if @reverses(journey, partner, stage) { lists(result, row, stage) }
+      }
+    }
+  }
+
+  claim every crossing in result { @is_real(crossing, field, other) }
+  claim has_each_row_once(result)
+
+  proof field.lines_rise()
+  proof other.lines_rise()
   var crossings = List<Crossing>()
   for row, journey in field.journeys {
+    invariant every crossing in crossings {
+      0 <= crossing.row < row and @is_real(crossing, field, other)
+    }
+
+    invariant every done in 0..row {
+      every partner in other.journeys {
+        every stage in 0..field.chain.size {
+          if @reverses(field.journeys[done], partner, stage) { lists(crossings, done, stage) }
+        }
+      }
+    }
+
     other_row = other.journeys.partition_point(each => each.sample.line < journey.sample.line)
+
+    // The search finds the only value that can be on this line.
+    prove every at, each in other.journeys {
+      if each.sample.line == journey.sample.line { at == other_row }
+    }
+
     partner = other.journeys.get(other_row) else break
     if partner.sample.line == journey.sample.line and @flip(journey, partner) is some(flip) {
       crossings.push(Crossing { flip, row, other_row })

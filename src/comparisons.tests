@@ -53,3 +53,12 @@ test "two columns are compared by line, though either has empty cells" {
   expect Operator.above.against_column(balances, limits)
     == [Crossing { flip: Flip { was: true, stage: 0, is_restored: false }, row: 1, other_row: 0 }]
 }
+
+test "the last of many rows is compared" {
+  many = "1 ".repeat(1100)
+  balances = rehearsal_of("{many}5.4", "int8")
+  expect Operator.above.against_threshold(balances, Numeral.parse("5")).map(each => each.row)
+    == [1100]
+  expect Operator.above.against_column(balances, rehearsal_of("{many}5", "int8"))
+    is [Crossing { row: 1100, other_row: some(1100), .. }]
+}

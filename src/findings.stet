@@ -1,7 +1,7 @@
 // Rehearses a whole plan, and gathers what there is to report about each field.
 import ./advice { Advice }
 import ./collisions { Collision }
-import ./comparisons { Comparison, Crossing }
+import ./comparisons { Comparison, Crossing, Operator }
 import ./journey { Sample }
 import ./plan { Field, Plan }
 import ./rehearsal { Rehearsal }
@@ -76,6 +76,17 @@ pub fn of_column(fields: [Findings], name: Str) -> read Findings {
 
 // Returns the rows of this field for which a comparison changes its answer.
 pub fn Findings.crossings(self, comparison: Comparison, fields: [Findings]) -> List<Crossing> {
+  claim match comparison.operand {
+    :threshold(numeral) =>
+      Operator.against_threshold(comparison.operator, @rehearsal, numeral) returned result
+    :column(name) => any other in fields {
+      other.field.column == name
+        and Operator.against_column(
+          comparison.operator, @rehearsal, other.rehearsal,
+        ) returned result
+    }
+  }
+
   match comparison.operand {
     :threshold(numeral) => comparison.operator.against_threshold(@rehearsal, numeral)
     :column(name) =>

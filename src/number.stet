@@ -63,6 +63,11 @@ pub fn Number.is_below(self, other: Number) -> Bool {
   if @is_negative { other.is_nearer_zero(self) } else { @is_nearer_zero(other) }
 }
 
+// Of two different numbers, exactly one is below the other. So no digit is too small to count.
+pub proof fn order_is_strict(a: Number, b: Number) {
+  claim if a == b { not a.is_below(b) } else { a.is_below(b) != b.is_below(a) }
+}
+
 pub fn Number.significant_digits(self) -> Size { @digits.size }
 
 // How many digits come before the point, without leading zeros.

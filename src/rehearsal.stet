@@ -52,3 +52,14 @@ pub fn Rehearsal.preserves_all(self) -> Bool {
 
   @journeys.all(journey => journey.is_preserved())
 }
+
+pub fn Rehearsal.is_in_line_order(self) -> Bool {
+  every at in 1..@journeys.size { @journeys[at - 1].sample.line < @journeys[at].sample.line }
+}
+
+pub proof fn Rehearsal.lines_rise(self) {
+  require @is_in_line_order()
+  claim every later in 0..@journeys.size {
+    every at in 0..later { @journeys[at].sample.line < @journeys[later].sample.line }
+  }
+}
