@@ -94,6 +94,21 @@ test "a comparison's changed answers are listed" with scenarios {
   })
 }
 
+test "every one of a field's comparisons is reported" with scenarios {
+  comparisons = List.filled_by(40, limit => "\"> {limit}\"").join(", ")
+  with_fields(
+    `{"column": "n", "formats": ["int8", "exact"], "comparisons": [` + comparisons + "]}",
+    () => {
+      stdout = run_command("plan -", input: "n\n39.4\n").stdout
+      for limit in 0..39 {
+        expect stdout.contains("  n > {limit} never changes its answer\n")
+      }
+
+      expect stdout.contains("  n > 39 changes its answer for 1 row:\n")
+    },
+  )
+}
+
 test "an answer that changes back is listed, but doesn't fail" with scenarios {
   with_fields(`{"column": "rate", "formats": ["float", "%g"], "comparisons": ["> 0.1"]}`, () => {
     outcome = run_command("plan -", input: "rate\n0.1\n")

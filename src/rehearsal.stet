@@ -53,6 +53,27 @@ pub fn Rehearsal.preserves_all(self) -> Bool {
   @journeys.all(journey => journey.is_preserved())
 }
 
+// Returns, for each stage, the positions of the values that are blamed on it.
+pub fn Rehearsal.damaged_by_stage(self) -> List<List<Int>> {
+  claim result.size == @chain.size
+  claim every at, journey in @journeys {
+    if journey.damaging_stage() is some(stage) { result[stage].has(at) }
+  }
+
+  claim every stage, damaged in result {
+    every at in damaged {
+      0 <= at < @journeys.size and @journeys[at].damaging_stage() == stage
+    }
+  }
+
+  var damaged_at = List.filled(@chain.size, List<Int>())
+  for at, journey in @journeys {
+    if journey.damaging_stage() is some(stage) { damaged_at[stage].push(at) }
+  }
+
+  damaged_at
+}
+
 pub fn Rehearsal.is_in_line_order(self) -> Bool {
   every at in 1..@journeys.size { @journeys[at - 1].sample.line < @journeys[at].sample.line }
 }

@@ -1,18 +1,33 @@
 // Words the findings for a person to read.
 import printf
 import ./collisions { Collision }
-import ./comparisons { Comparison, Flip }
+import ./comparisons { Comparison, Crossing, Flip }
 import ./findings { Findings }
-import ./journey { Chain, Journey }
+import ./journey { Chain, Journey, Sample }
+import ./offer { Offer }
 import ./rehearsal { Rehearsal }
 
 // A double's exact value can run to hundreds of digits, of which this many show its error.
 const shown_digits = 24
 
 type Report { stages: [Text], fields: [Findings], max_examples: Size, text: Text = "" }
+  // A line that has been added stays, so the claims below only have to say which ones are added.
+  claim every method {
+    @text.starts_with(old @text)
+      and @stages == old @stages
+      and @fields == old @fields
+      and @max_examples == old @max_examples
+  }
 
 // Lists up to `max_examples` values under each finding.
 pub fn render(stages: [Text], fields: [Findings], max_examples: Size) -> Text {
+  claim every findings in fields { Report.add_field(_, findings) called }
+
+  // The last line says PASSED just when every field has passed.
+  claim any Report.add_line(report, _, line) returned _ {
+    result == report.text and (line == "PASSED") == fields.all(each => each.has_passed())
+  }
+
   var report = Report { stages, fields, max_examples }
   for findings in fields { report.add_field(findings) }
 
@@ -22,6 +37,8 @@ pub fn render(stages: [Text], fields: [Findings], max_examples: Size) -> Text {
 }
 
 fn Report.add_line(edit self, depth: Size, line: Str) {
+  claim @text == "{old @text}{"  ".repeat(depth)}{printf.replace_control_chars(line)}\n"
+
   @text.add("{"  ".repeat(depth)}{printf.replace_control_chars(line)}\n")
 }
 
@@ -33,6 +50,17 @@ fn Report.add_examples<T>(edit self, items: [T], describe: fn(T) -> Text) {
 }
 
 fn Report.add_field(edit self, findings: Findings) {
+  // If the field has any values, no kind of finding is left out, and nor is any comparison.
+  claim if not findings.rehearsal.journeys.is_empty() {
+    Report.add_damage(_, findings.rehearsal) called
+      and (not findings.field.identifier
+        or Report.add_collisions(_, findings.rehearsal, findings.collisions) called)
+      and Report.add_advice(_, findings) called
+      and every comparison in findings.field.comparisons {
+        Report.add_comparison(_, findings, comparison) called
+      }
+  }
+
   rehearsal = findings.rehearsal
   @add_line(0, "{findings.field.column}: {describe_chain(rehearsal.chain)}")
   if rehearsal.journeys.is_empty() {
@@ -48,48 +76,76 @@ fn Report.add_field(edit self, findings: Findings) {
 }
 
 fn Report.add_damage(edit self, rehearsal: Rehearsal) {
-  journeys = rehearsal.journeys
-  preserved = journeys.count(journey => journey.is_preserved())
-  @add_line(1, "{preserved.with_commas()} of {values(journeys.size)} preserved")
-
-  var damaged_at = List.filled(@stages.size, List<Int>())
-  for at, journey in journeys {
-    if journey.damaging_stage() is some(stage) { damaged_at[stage].push(at) }
+  // Only the preserved values are counted as such, and each of the others is under its stage.
+  spec count = rehearsal.journeys.count(journey => journey.is_preserved())
+  claim Report.add_line(_, 1, describe_preserved(count, rehearsal.journeys.size)) called
+  claim any Rehearsal.damaged_by_stage(given) returned groups {
+    given == rehearsal and every damaged in groups {
+      damaged.is_empty() or Report.add_examples<Int>(_, damaged) called
+    }
   }
 
+  journeys = rehearsal.journeys
+  preserved = journeys.count(journey => journey.is_preserved())
+  @add_line(1, describe_preserved(preserved, journeys.size))
+
+  damaged_at = rehearsal.damaged_by_stage()
   for stage, damaged in damaged_at {
+    invariant every done in 0..stage {
+      damaged_at[done].is_empty() or Report.add_examples<Int>(_, damaged_at[done]) called
+    }
+
     if damaged.is_empty() { continue }
     @add_line(1, "{values(damaged.size)} first damaged at {@stage_label(rehearsal, stage)}:")
     @add_examples(damaged, at => located_trail(journeys[at]))
   }
 }
 
+fn describe_preserved(preserved: Int, total: Int) -> Text {
+  "{preserved.with_commas()} of {values(total)} preserved"
+}
+
 // Collisions are never cut short, whatever `max_examples` is.
 fn Report.add_collisions(edit self, rehearsal: Rehearsal, found: [Collision]) {
+  claim every collision in found { Report.add_collision(_, rehearsal, collision) called }
+
   if found.is_empty() { @add_line(1, "no identifiers collide") }
-  for collision in found {
-    samples = collision.members.map(at => rehearsal.journeys[at].sample)
-    identifiers = samples.group_by(sample => sample.original.text)
-    shared = held_at(rehearsal.journeys[collision.members[0]], collision.stage)
-    place = @stage_label(rehearsal, collision.stage)
-    @add_line(1, "{identifiers.size.with_commas()} identifiers become {shared} at {place}:")
-    for text, rows in identifiers {
-      repeats = if rows.size > 1 { " (in {rows.size.with_commas()} rows)" } else { "" }
-      @add_line(2, "line {rows[0].line}: {text}{repeats}")
-    }
+  for collision in found { @add_collision(rehearsal, collision) }
+}
+
+fn Report.add_collision(edit self, rehearsal: Rehearsal, collision: Collision) {
+  // Every member's spelling is listed.
+  claim every at in collision.members {
+    rehearsal.journeys.get(at) is some(member)
+      and Report.add_identifier(_, member.sample.original.text) called
   }
+
+  samples = collision.members.map(at => rehearsal.journeys[at].sample)
+  identifiers = samples.group_by(sample => sample.original.text)
+  shared = held_at(rehearsal.journeys[collision.members[0]], collision.stage)
+  place = @stage_label(rehearsal, collision.stage)
+  @add_line(1, "{identifiers.size.with_commas()} identifiers become {shared} at {place}:")
+  for text, rows in identifiers { @add_identifier(text, rows) }
+}
+
+fn Report.add_identifier(edit self, text: Str, rows: [Sample]) {
+  repeats = if rows.size > 1 { " (in {rows.size.with_commas()} rows)" } else { "" }
+  @add_line(2, "line {rows[0].line}: {text}{repeats}")
 }
 
 fn Report.add_comparison(edit self, subject: Findings, comparison: Comparison) {
-  (stages, fields) = (@stages, @fields)
-  crossings = subject.crossings(comparison, fields)
-  outcome = if crossings.is_empty() {
-    "never changes its answer"
-  } else {
-    "changes its answer for {crossings.size.with_noun("row", "rows")}:"
+  // Every row that was found is counted, and is there to be listed.
+  claim any Findings.crossings(given, asked, fields) returned found {
+    given == subject
+      and asked == comparison
+      and fields == old @fields
+      and Report.add_line(_, 1, describe_outcome(subject, comparison, found.size)) called
+      and Report.add_examples<Crossing>(_, found) called
   }
 
-  @add_line(1, "{subject.field.column} {comparison} {outcome}")
+  (stages, fields) = (@stages, @fields)
+  crossings = subject.crossings(comparison, fields)
+  @add_line(1, describe_outcome(subject, comparison, crossings.size))
   @add_examples(crossings, crossing => {
     journey = subject.rehearsal.journeys[crossing.row]
     var line =
@@ -102,19 +158,29 @@ fn Report.add_comparison(edit self, subject: Findings, comparison: Comparison) {
   })
 }
 
+fn describe_outcome(subject: Findings, comparison: Comparison, changed_rows: Int) -> Text {
+  outcome = if changed_rows == 0 {
+    "never changes its answer"
+  } else {
+    "changes its answer for {changed_rows.with_noun("row", "rows")}:"
+  }
+
+  "{subject.field.column} {comparison} {outcome}"
+}
+
 fn describe_flip(flip: Flip, stages: [Text]) -> Text {
   ending = if flip.is_restored { ", but ends {flip.was}" } else { "" }
   "turns {not flip.was} at {stages[flip.stage]}{ending}"
 }
 
 fn Report.add_advice(edit self, findings: Findings) {
-  choice = match findings.advice.recommended {
-    some(offer) =>
-      "{offer} (rehearsed as {describe_chain(offer.applied_to(findings.field.formats))})"
-    none => "none of those offered"
-  }
+  claim Report.add_line(
+    _,
+    1,
+    describe_choice(findings.advice.recommended, findings.field.formats),
+  ) called
 
-  @add_line(1, "narrowest format: {choice}")
+  @add_line(1, describe_choice(findings.advice.recommended, findings.field.formats))
   for refusal in findings.advice.refusals {
     reason = match refusal.obstacle {
       :damaged(journey) => "damages {located_trail(journey)}"
@@ -123,6 +189,11 @@ fn Report.add_advice(edit self, findings: Findings) {
 
     @add_line(2, "with {refusal.offer}, the chain {reason}")
   }
+}
+
+fn describe_choice(recommended: Offer?, planned: Chain) -> Text {
+  chosen = recommended else return "narrowest format: none of those offered"
+  "narrowest format: {chosen} (rehearsed as {describe_chain(chosen.applied_to(planned))})"
 }
 
 fn Report.stage_label(self, rehearsal: Rehearsal, stage: Int) -> Text {
