@@ -1,24 +1,39 @@
 #!/usr/bin/env python3
-"""Compares the built program's findings with a model's, on generated plans and datasets.
+"""Compares the built program's whole report with a model's, on generated plans and datasets.
 
 The model works in exact fractions from the definitions of the formats, with no C conversions.
 """
+import difflib
 import json
 import operator
 import os
 import random
 import re
 import subprocess
+from collections import defaultdict
 from fractions import Fraction
+from functools import lru_cache
 from math import floor, inf
 
-# Each storage type's width in bytes.
-STORAGE = {"int8": 1, "uint16": 2, "int32": 4, "int64": 8, "float": 4, "double": 8,
-           "decimal(5,2)": 3, "decimal(18,4)": 10, "text": inf}
+STORAGE = ["int8", "uint16", "int32", "int64", "float", "double",
+           "decimal(5,2)", "decimal(18,4)", "text"]
 EXPORTS = ["exact", "%.0f", "%.2f", "%.3e", "%.0g", "%.6g", "%.9g", "%.15g", "%.17g"]
 OPERATORS = {"<": operator.lt, "<=": operator.le, "==": operator.eq,
              "!=": operator.ne, ">=": operator.ge, ">": operator.gt}
 LANDMARKS = [0, 10, 128, 65536, 99995, 2**24, 2**31, 340282357, 2**53, 2**63]
+USUAL_OFFERS = ["int8 exact", "int16 exact", "int32 exact", "float %.6g", "int64 exact",
+                "double %.15g", "text exact"]
+
+
+def is_export(name):
+    return name == "exact" or name[0] == "%"
+
+
+def width(storage):
+    if storage in ("float", "double", "text"):
+        return {"float": 4, "double": 8, "text": inf}[storage]
+    size = int(re.search(r"\d+", storage)[0])
+    return size // 8 if "int" in storage else size // 2 + 1
 
 
 def exponent(value, base):
@@ -35,6 +50,7 @@ def round_half_away(value, places):
     return magnitude if value >= 0 else -magnitude
 
 
+@lru_cache(maxsize=None)
 def convert(value, name):
     """Returns a fraction, an infinity, or None for a rejected value."""
     if value is None or name in ("text", "exact"):
@@ -71,77 +87,232 @@ def trail(text, chain):
     return values
 
 
-def collide(a, b, chain):
-    held_a, held_b = trail(a, chain), trail(b, chain)
-    return a != b and any(
-        held_a[count] is not None and held_a[count] == held_b[count]
-        for count in range(1, len(chain) + 1) if set(chain[:count]) - {"text", "exact"})
+def keeps_spelling(chain):
+    return set(chain) <= {"text", "exact"}
+
+
+def last_place(value):
+    """Returns the decimal place of a nonzero value's last significant digit."""
+    places = -exponent(value, 10)
+    while (value * Fraction(10) ** places).denominator != 1:
+        places += 1
+    return places
+
+
+def blamed_stage(values):
+    """Follows the answer to the first open question in NOTES.md."""
+    original, *held = values
+    if held[-1] == original:
+        return None
+
+    def rounds_back(value):
+        return (value not in (None, inf, -inf)
+                and abs(value - original) < Fraction(10) ** -places / 2)
+
+    places = last_place(original)
+    while rounds_back(held[-1]):
+        places += 1
+    return next(stage for stage, value in enumerate(held)
+                if original not in held[stage:] and not rounds_back(value))
+
+
+def collisions(cells, chain):
+    """Yields each stage at which a group forms or grows, and the lines of the group's members."""
+    def held(text, count):
+        return text if keeps_spelling(chain[:count]) else trail(text, chain)[count]
+
+    for stage in range(len(chain)):
+        groups = defaultdict(list)
+        for line, text in cells.items():
+            groups[held(text, stage + 1)].append(line)
+        for value, lines in groups.items():
+            if value is not None and len({held(cells[line], stage) for line in lines}) > 1:
+                yield stage, lines
 
 
 def with_offer(offer, chain):
     storage, *export = offer.split()
-    revised = [storage if name in STORAGE else (export or [name])[0] for name in chain]
+    revised = [(export or [name])[0] if is_export(name) else storage for name in chain]
     if storage not in revised:
         revised.insert(0, storage)
     return revised + [name for name in export if name not in revised]
 
 
-def expected_findings(texts, chain, symbol, threshold, offers):
-    def passes(revised):
-        return (all(trail(text, revised)[-1] == Fraction(text) for text in texts)
-                and not any(collide(a, b, revised) for a in texts for b in texts))
-
-    def answers(values):
-        return {OPERATORS[symbol](each, Fraction(threshold)) for each in values if each is not None}
-
-    trails = {line: trail(text, chain) for line, text in enumerate(texts, 2)}
-    passing = [offer for offer in offers if passes(with_offer(offer, chain))]
-    return {
-        "exit code": 0 if passes(chain) else 1,
-        "damaged": {line for line, values in trails.items() if values[-1] != values[0]},
-        "collisions": {(a, b) for a in texts for b in texts if a < b and collide(a, b, chain)},
-        "crossings": {line for line, values in trails.items() if len(answers(values)) == 2},
-        "narrowest": min(passing, key=lambda offer: STORAGE[offer.split()[0]], default=None),
-    }
+@lru_cache(maxsize=None)
+def significant_digits(value):
+    return str(abs(value) * Fraction(10) ** last_place(value)) if value else ""
 
 
-def reported_findings(texts, chain, symbol, threshold, offers):
-    field = {"column": "x", "formats": chain, "identifier": True,
-             "comparisons": [symbol + threshold]}
-    with open("plan", "w") as plan:
-        json.dump({"stages": list("abcd"[:len(chain)]), "fields": [field], "offered": offers}, plan)
-    run = subprocess.run([os.environ["PROGRAM"], "plan", "-", "-n", "99"],
-                         input="\n".join(["x", *texts]), capture_output=True, text=True)
-    assert run.stderr == "", run.stderr
-
-    def lists_under(heading):
-        blocks = re.findall(heading + r".*:\n((?:    .*\n)+)", run.stdout)
-        return [[int(line) for line in re.findall(r"line (\d+)", block)] for block in blocks]
-
-    groups = [[texts[line - 2] for line in lines] for lines in lists_under("identifiers become")]
-    narrowest = re.search(r"narrowest format: (.*) \(rehearsed", run.stdout)
-    return {
-        "exit code": run.returncode,
-        "damaged": set().union(*lists_under("first damaged at")),
-        "collisions": {(a, b) for group in groups for a in group for b in group if a < b},
-        "crossings": set().union(*lists_under("changes its answer for")),
-        "narrowest": narrowest and narrowest[1],
-    }
+def show_number(value, max_digits):
+    if value in (None, inf, -inf, 0):
+        return "rejected" if value is None else str(value)
+    digits, point = significant_digits(value), exponent(value, 10) + 1
+    shown, cut = digits[:max_digits], "..." * (len(digits) > max_digits)
+    if -20 <= point <= 0:
+        text = "0." + "0" * -point + shown + cut
+    elif 0 < point < len(shown):
+        text = f"{shown[:point]}.{shown[point:]}{cut}"
+    elif not cut and 0 <= point - len(shown) <= 20:
+        text = shown.ljust(point, "0")
+    else:
+        text = f"{shown[0]}.{shown[1:]}".rstrip(".") + f"{cut}e{point - 1}"
+    return "-" * (value < 0) + text
 
 
-def generate(rng):
-    """Clusters the values near a format's limit, so that they often collide and cross."""
+def show_held(text, chain):
+    if keeps_spelling(chain):
+        return text
+    return show_number(trail(text, chain)[-1], max(24, len(significant_digits(Fraction(text)))))
+
+
+def show_trail(text, chain):
+    return " -> ".join(show_held(text, chain[:count]) for count in range(len(chain) + 1))
+
+
+def counted(count, noun):
+    return f"{count:,} {noun}{'s' * (count != 1)}"
+
+
+class Model:
+    """Works out a report. `columns` has each column's cells that aren't empty, by their lines."""
+
+    def __init__(self, plan, columns, max_examples):
+        self.stages, self.fields = plan["stages"], plan["fields"]
+        self.offers = plan.get("offered", USUAL_OFFERS)
+        self.chains = {field["column"]: field["formats"] for field in self.fields}
+        self.columns, self.max_examples = columns, max_examples
+
+    def report(self):
+        for field in self.fields:
+            cells, chain = self.columns[field["column"]], field["formats"]
+            yield f"{field['column']}: {' -> '.join(chain)}"
+            if cells:
+                yield from self.damage(cells, chain)
+                if field["identifier"]:
+                    yield from list(self.collisions(cells, chain)) or ["  no identifiers collide"]
+                for comparison in field["comparisons"]:
+                    yield from self.comparison(field["column"], comparison)
+                yield from self.advice(field)
+            else:
+                yield "  no values to rehearse"
+            yield ""
+        failed = self.failed()
+        yield "FAILED: " + ", ".join(failed) if failed else "PASSED"
+
+    def failed(self):
+        return [field["column"] for field in self.fields if self.obstacle(field, field["formats"])]
+
+    def obstacle(self, field, chain):
+        cells = self.columns[field["column"]]
+        for line, text in cells.items():
+            if trail(text, chain)[-1] != Fraction(text):
+                return f"damages line {line}: {show_trail(text, chain)}"
+        if field["identifier"] and any(collisions(cells, chain)):
+            return "makes identifiers collide"
+        return None
+
+    def examples(self, lines):
+        yield from (f"    {line}" for line in lines[:self.max_examples])
+        if len(lines) > self.max_examples:
+            yield f"    and {len(lines) - self.max_examples:,} more"
+
+    def damage(self, cells, chain):
+        blamed = defaultdict(list)
+        for line, text in cells.items():
+            stage = blamed_stage(trail(text, chain))
+            blamed[stage].append(f"line {line}: {show_trail(text, chain)}")
+        yield f"  {len(blamed[None]):,} of {counted(len(cells), 'value')} preserved"
+        for stage, name in enumerate(self.stages):
+            if blamed[stage]:
+                count = counted(len(blamed[stage]), "value")
+                yield f"  {count} first damaged at {name} ({chain[stage]}):"
+                yield from self.examples(blamed[stage])
+
+    def collisions(self, cells, chain):
+        for stage, members in collisions(cells, chain):
+            spellings = defaultdict(list)
+            for line in members:
+                spellings[cells[line]].append(line)
+            yield (f"  {len(spellings):,} identifiers become "
+                   f"{show_held(cells[members[0]], chain[:stage + 1])} "
+                   f"at {self.stages[stage]} ({chain[stage]}):")
+            for text, lines in spellings.items():
+                repeats = f" (in {len(lines):,} rows)" * (len(lines) > 1)
+                yield f"    line {lines[0]}: {text}{repeats}"
+
+    def comparison(self, column, comparison):
+        symbol, operand = re.fullmatch(r"([<=>!]+) ?(.*)", comparison).groups()
+        chain, changed = self.chains[column], []
+        for line, text in self.columns[column].items():
+            if operand not in self.chains:
+                others, against = [Fraction(operand)] * (len(chain) + 1), ""
+            elif line in self.columns[operand]:
+                other = self.columns[operand][line], self.chains[operand]
+                others, against = trail(*other), f", against {show_trail(*other)}"
+            else:
+                continue
+            was, *answers = [None if None in pair else OPERATORS[symbol](*pair)
+                             for pair in zip(trail(text, chain), others)]
+            if (not was) in answers:
+                turn = f"turns {str(not was).lower()} at {self.stages[answers.index(not was)]}"
+                ending = f", but ends {str(was).lower()}" * (answers[-1] == was)
+                changed.append(f"line {line}: {turn}{ending}: {show_trail(text, chain)}{against}")
+        outcome = (f"changes its answer for {counted(len(changed), 'row')}:" if changed
+                   else "never changes its answer")
+        yield f"  {column} {symbol} {operand} {outcome}"
+        yield from self.examples(changed)
+
+    def advice(self, field):
+        choice, refusals = "none of those offered", []
+        for offer in sorted(self.offers, key=lambda each: width(each.split()[0])):
+            chain = with_offer(offer, field["formats"])
+            obstacle = self.obstacle(field, chain)
+            if not obstacle:
+                choice = f"{offer} (rehearsed as {' -> '.join(chain)})"
+                break
+            refusals.append(f"    with {offer}, the chain {obstacle}")
+        return [f"  narrowest format: {choice}", *refusals]
+
+
+def check(plan, header, rows, max_examples):
+    with open("plan", "w") as file:
+        json.dump(plan, file)
+    dataset = "\n".join(",".join(row) for row in [header, *rows])
+    run = subprocess.run([os.environ["PROGRAM"], "plan", "-", "-n", str(max_examples)],
+                         input=dataset, capture_output=True, text=True)
+    case = f"{plan}\n{dataset[:2000]}\n"
+    assert run.stderr == "", case + run.stderr
+
+    columns = {name: {line: row[at] for line, row in enumerate(rows, 2) if row[at]}
+               for at, name in enumerate(header)}
+    model = Model(plan, columns, max_examples)
+    expected, reported = [*model.report(), ""], run.stdout.split("\n")
+    assert reported == expected, case + "\n".join(
+        difflib.unified_diff(expected, reported, "expected", "reported", lineterm=""))
+    assert run.returncode == (1 if model.failed() else 0), f"{case}exit code {run.returncode}"
+
+
+def cluster(rng):
+    """Returns a source of values near a format's limit, which often collide and cross."""
     center = rng.choice(LANDMARKS) * rng.choice([1, 1, -1])
     suffix = rng.choice(["", "", "", ".5", ".005", "e-2", "e-3", "e30", "e-46", "e300", "e-326"])
-    *texts, threshold = [f"{center + rng.randint(-3, 3):0{rng.choice([1, 4])}}{suffix}"
-                         for _ in range(rng.randint(2, 6))]
+    return lambda: f"{center + rng.randint(-3, 3):0{rng.choice([1, 4])}}{suffix}"
+
+
+def random_offers(rng, storage):
+    return [name + rng.choice(["", " " + rng.choice(EXPORTS)]) for name in storage]
+
+
+def one_identifier(rng):
+    number = cluster(rng)
+    *texts, threshold = [number() for _ in range(rng.randint(2, 6))]
     chain = rng.choices([*STORAGE, *EXPORTS, "float", "double"], k=rng.randint(1, 4))
-    offers = [name + rng.choice(["", " " + rng.choice(EXPORTS)])
-              for name in rng.sample(list(STORAGE), 6)]
-    return texts, chain, rng.choice(list(OPERATORS)), threshold, offers
+    offers = random_offers(rng, rng.sample(STORAGE, 6))
+    field = {"column": "x", "formats": chain, "identifier": True,
+             "comparisons": [rng.choice(list(OPERATORS)) + threshold]}
+    plan = {"stages": list("abcd"[:len(chain)]), "fields": [field], "offered": offers}
+    return plan, ["x"], [[text] for text in texts], 99
 
 
 for seed in range(500):
-    case = generate(random.Random(seed))
-    expected, reported = expected_findings(*case), reported_findings(*case)
-    assert reported == expected, f"{case}\nexpected {expected}\nreported {reported}"
+    check(*one_identifier(random.Random(seed)))
