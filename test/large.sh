@@ -31,3 +31,21 @@ expect_text 'narrowest format: int32 exact'
 printf 'id\n1.%01000000d\n' 1 | rehearse
 expect_text '0 of 1 value preserved'
 expect_text 'narrowest format: text exact'
+
+# The last of many rows decides the verdict, both kinds of comparison, and the advice.
+cat > plan <<'END'
+{
+  "stages": ["db"],
+  "fields": [
+    {"column": "cost", "formats": ["int8"], "comparisons": ["> 5", "> limit"]},
+    {"column": "limit", "formats": ["int8"]}
+  ],
+  "offered": ["int8", "decimal(2,1)"]
+}
+END
+{ echo cost,limit; yes 1,5 | head -n 200000; echo 5.4,5; } | rehearse
+expect_text '200,000 of 200,001 values preserved'
+expect_text 'cost > 5 changes its answer for 1 row:'
+expect_text 'cost > limit changes its answer for 1 row:'
+expect_text 'narrowest format: decimal(2,1)'
+[ "$(tail -n 1 out)" = 'FAILED: cost' ]

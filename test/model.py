@@ -314,5 +314,47 @@ def one_identifier(rng):
     return plan, ["x"], [[text] for text in texts], 99
 
 
+def whole_plan(rng):
+    """Has several fields that are compared with each other, with empty cells and long numbers."""
+    near = cluster(rng)
+    zeros = "0" * rng.choice([0, 0, 0, 0, 5, 15, 40])
+
+    def number():
+        mantissa, e, power = near().partition("e")
+        if zeros:
+            mantissa += "." * ("." not in mantissa) + zeros + rng.choice("012")
+        return mantissa + e + power
+
+    storage = [*STORAGE, "int16", "uint8", "uint32", "uint64", "decimal(3,3)", "decimal(70,45)"]
+    header = list("pqrstuv"[:rng.randint(2, 7)])
+    names = rng.sample(header, rng.randint(1, len(header)))
+    stages = list("abcdefgh"[:rng.choice([1, 2, 3, 8])])
+    formats = rng.sample([*storage, *EXPORTS], 4) + ["text", "double"]
+    fields = [{"column": name, "formats": rng.choices(formats, k=len(stages)),
+               "identifier": rng.random() < 0.5,
+               "comparisons": [f"{rng.choice(list(OPERATORS))} {rng.choice([number(), other])}"
+                               for other in rng.choices(names, k=rng.randint(0, 6))]}
+              for name in names]
+    plan = {"stages": stages, "fields": fields}
+    if rng.random() < 0.7:
+        plan["offered"] = random_offers(rng, rng.choices(storage, k=rng.randint(0, 15)))
+    rows = [[number() if rng.random() < 0.8 else "" for _ in header]
+            for _ in range(rng.randint(0, 12))]
+    return plan, header, rows, rng.choice([0, 2, 99])
+
+
+def many_findings():
+    """Has over a thousand of each kind of finding, all of which are listed."""
+    fields = [{"column": "id", "formats": ["float", "%.0f"], "identifier": True,
+               "comparisons": ["== copy"]},
+              {"column": "copy", "formats": ["int32", "exact"], "identifier": True,
+               "comparisons": []}]
+    rows = [[str(2**24 + at)] * 2 for at in range(4400)]
+    return {"stages": ["db", "export"], "fields": fields}, ["id", "copy"], rows, 9999
+
+
 for seed in range(500):
     check(*one_identifier(random.Random(seed)))
+for seed in range(200):
+    check(*whole_plan(random.Random(seed)))
+check(*many_findings())
