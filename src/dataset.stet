@@ -7,12 +7,38 @@ pub data Invalid { message: Text }
 
 // Returns the samples of each named column, in order of their lines. An empty cell has none.
 pub fn read_columns(text: Str, names: [Text]) -> List<List<Sample>> {
+  claim if succeeds { parse_columns(text, names) returned result }
+
   parse_columns(text, names) catch csv.ParseError(e) {
     fail Invalid { message: "line {e.line}: {e.kind.message()}" }
   }
 }
 
+// Whether the current row's cell in the named column is empty, or is one of the samples.
+spec fn has_cell(samples: [Sample], reader: csv.Reader, name: Text) -> Bool {
+  reader.names.find(name) is some(position)
+    and reader.row.get(position) is some(cell)
+    and (cell.trim().is_empty()
+      or samples.any(sample => sample.line == reader.line and sample.original.text == cell.trim()))
+}
+
+// The same, of every named column in every row that has been read, apart from the header.
+spec fn has_rows_so_far(columns: [List<Sample>], names: [Text]) -> Bool {
+  every csv.Reader.next(reader) returned has_row {
+    if has_row and not reader.names.is_empty() {
+      every at, name in names { at < columns.size and has_cell(columns[at], reader, name) }
+    }
+  }
+}
+
 fn parse_columns(text: Str, names: [Text]) -> List<List<Sample>> {
+  // The text is read to its end, and no cell of a named column is left out.
+  claim if succeeds {
+    result.size == names.size and csv.named_reader(text) called and csv.Reader.next returned false
+  }
+
+  claim if succeeds { has_rows_so_far(result, names) }
+
   var reader = csv.named_reader(text, ',')
   reader.rename_columns(name => name.trim())
   positions = names.map(name => {
@@ -21,16 +47,32 @@ fn parse_columns(text: Str, names: [Text]) -> List<List<Sample>> {
 
   var columns = List.filled(names.size, List<Sample>())
   while reader.next() {
-    for at, position in positions {
-      cell = reader.row[position].trim()
-      if cell.is_empty() { continue }
-      original = Numeral.parse(cell) catch e {
-        fail Invalid { message: "line {reader.line}, column {names[at]}: \"{cell}\" {e.message}" }
-      }
+    invariant columns.size == names.size
+    invariant every at, name in names { reader.names.find(name) == positions[at] }
+    invariant has_rows_so_far(columns, names)
 
-      columns[at].push(Sample { line: reader.line, original })
-    }
+    add_row(edit columns, reader, names, positions)
   }
 
   columns
+}
+
+fn add_row(edit columns: List<List<Sample>>, reader: csv.Reader, names: [Text], positions: [Int]) {
+  proved require columns.size == names.size, positions.size == names.size
+  proved require every at, name in names { reader.names.find(name) == positions[at] }
+  claim columns.size == names.size
+  claim every at, samples in old columns { samples.is_prefix_of(columns[at]) }
+  claim if succeeds {
+    every at, name in names { has_cell(columns[at], reader, name) }
+  }
+
+  for at, position in positions {
+    cell = reader.row[position].trim()
+    if cell.is_empty() { continue }
+    original = Numeral.parse(cell) catch e {
+      fail Invalid { message: "line {reader.line}, column {names[at]}: \"{cell}\" {e.message}" }
+    }
+
+    columns[at].push(Sample { line: reader.line, original })
+  }
 }

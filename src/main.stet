@@ -38,6 +38,11 @@ fn run(options: Options) -> Bool {
     Plan.parse returned migration and dataset.read_columns(_, migration.columns()) returned columns
   }
 
+  // The columns are read from the whole dataset.
+  claim before dataset.read_columns(text, _) {
+    any io.Reader.read_all(_) returned bytes { text == bytes.utf8_lossy() }
+  }
+
   migration = Plan.parse(io.read(options.plan.path()))
 
   // Numbers are ASCII, so it does no harm if other columns are in an encoding such as Latin-1.

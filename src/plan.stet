@@ -26,6 +26,21 @@ Plan is Json
 pub data Invalid { message: Text }
 
 pub fn Plan.parse(source: [u8]) -> Plan {
+  claim if succeeds {
+    every field in result.fields {
+      field.formats.size == result.stages.size and every comparison in field.comparisons {
+        if comparison.operand is :column(name) { result.columns().has(name) }
+      }
+    }
+  }
+
+  // A comparison's column can only mean one field.
+  claim if succeeds {
+    every at, field in result.fields {
+      every earlier in 0..at { result.fields[earlier].column != field.column }
+    }
+  }
+
   plan = json.decode_strict<Plan>(source) catch e { fail Invalid { message: "{e}" } }
   check_distinct("stage", plan.stages)
   check_distinct("column", plan.columns())

@@ -6,7 +6,11 @@ import ./number { Number }
 // A number together with its spelling, which tells the identifiers 007 and 7 apart.
 pub type Numeral { pub readonly text: Text, pub readonly number: Number }
 
-pub fn Numeral.parse(text: Str) -> Numeral { Numeral { text, number: Number.parse(text) } }
+pub fn Numeral.parse(text: Str) -> Numeral {
+  claim if succeeds { result.text == text and result.number == Number.parse(text) }
+
+  Numeral { text, number: Number.parse(text) }
+}
 
 pub type Value =
   | verbatim(Numeral)  // No stage has read it as a number yet.
