@@ -95,6 +95,13 @@ fn merged_at(journeys: [Journey], stage: Int) -> List<Collision> {
     }
   }
 
+  // And each accepted position is in the group for what it holds.
+  prove every at, journey in journeys {
+    if journey.held[stage] != :rejected {
+      groups.get(journey.held[stage]) is some(members) and members.has(at)
+    }
+  }
+
   merged = groups.values()
     .filter(members => members.any(at => differ_before(journeys[members[0]], journeys[at], stage)))
   merged.map(members => Collision { stage, members })

@@ -1,7 +1,6 @@
 // The comparisons that matter to the business, and the rows for which their answers change.
 import ./journey { Journey, Sample }
 import ./formats { Format }
-import ./number
 import ./rehearsal { Rehearsal }
 import ./value { Numeral, Value }
 
@@ -69,8 +68,6 @@ fn Operator.answer(self, left: Value, right: Value) -> Bool? {
       :at_least => b.is_below(a) or a == b
       :above => b.is_below(a)
     }
-  } by {
-    if left.number() is some(a) and right.number() is some(b) { number.order_is_strict(a, b) }
   }
 
   if try is_below(left, right) { return @if_below }
@@ -197,14 +194,6 @@ pub fn Operator.against_column(self, field: Rehearsal, other: Rehearsal) -> List
   for row, journey in field.journeys {
     invariant every crossing in crossings {
       0 <= crossing.row < row and @is_real(crossing, field, other)
-    }
-
-    invariant every done in 0..row {
-      every partner in other.journeys {
-        every stage in 0..field.chain.size {
-          if @reverses(field.journeys[done], partner, stage) { lists(crossings, done, stage) }
-        }
-      }
     }
 
     other_row = other.journeys.partition_point(each => each.sample.line < journey.sample.line)

@@ -47,8 +47,6 @@ fn parse_columns(text: Str, names: [Text]) -> List<List<Sample>> {
 
   var columns = List.filled(names.size, List<Sample>())
   while reader.next() {
-    invariant columns.size == names.size
-    invariant every at, name in names { reader.names.find(name) == positions[at] }
     invariant has_rows_so_far(columns, names)
 
     add_row(edit columns, reader, names, positions)
