@@ -48,7 +48,11 @@ pub fn Plan.parse(source: [u8]) -> Plan {
   plan
 }
 
-pub fn Plan.columns(self) -> List<Text> { @fields.map(field => field.column) }
+pub fn Plan.columns(self) -> List<Text> {
+  claim result.size == @fields.size and every at, field in @fields { result[at] == field.column }
+
+  @fields.map(field => field.column)
+}
 
 fn check_distinct(kind: Str, names: [Text]) {
   for at, name in names {
