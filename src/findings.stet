@@ -33,6 +33,11 @@ pub fn gather(plan: Plan, columns: [List<Sample>]) -> List<Findings> {
       and every row, journey in found.rehearsal.journeys { journey.sample == columns[at][row] }
   }
 
+  claim every at, found in result {
+    rehearsed = found.rehearsal
+    Rehearsal.run(columns[at], found.field.formats) returned rehearsed
+  }
+
   // Its advice is about those same values, and all of the plan's offers.
   claim every at, found in result {
     any Advice.find(samples, field, offers) returned given {
