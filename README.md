@@ -91,20 +91,41 @@ Everything is held in memory. A million rows of three fields through three stage
 1.8 GB.
 
 ## What's proved, and what's tested
-These are proved, whatever the C library answers:
-- A value is called preserved just when its final number equals the original.
-- Two differently spelled identifiers that any stage holds as one value are found in one group.
-- A recommended format is one of those offered. Every value of the field was preserved by a chain
-  that has that format, and no identifiers collided. Every narrower offer was tried and refused.
-- Every value that isn't preserved is blamed on a stage, and is wrong from that stage to the end.
-- When a row is compared, the first stage that gives the opposite answer is found.
+These are proved for runs that finish, at any size, and whatever the C library answers. Each says
+where its proof stops.
 
-The rest is only tested: reading the plan, the CSV and decimal text; handing each field its own
-column's values; the conversions, and that each stage applies its own; the formats' widths, which
-formats an offer replaces, and that no offer is refused needlessly; that a group has only colliding
-identifiers; which of the wrong stages is blamed; a comparison's answer, and that every row is
-compared; and the printed report and exit code. test/model.py checks the built program against an
-independent model in exact fractions.
+- **No value is left out.** The dataset is read to its end, and every cell of a field that isn't
+  empty is rehearsed. Each stage is given its own format, and what the stage before it held. Turning
+  text into a number, and what each format does to one, are only tested.
+- **The verdict.** A value is called preserved just when its final number equals the original. The
+  report's last line is `PASSED` just when every value of every field is preserved and no
+  identifiers collide. Once the report is printed, the exit code is 0 in that case and 1 otherwise.
+  A run that can't read its input or print its report exits with 2. The exit codes for `--help` and
+  a wrong command line aren't proved.
+- **Collisions.** Two differently spelled identifiers that any stage holds as one value are found in
+  one group, and every spelling in every group goes into the report. A group only has identifiers
+  that its stage holds as one value, and that weren't all the same before it.
+- **Advice.** A recommended format is one of the plan's offers. A chain with that format as its only
+  storage type preserved all of the field's values, and no identifiers collided. Every narrower
+  offer was tried, and an offer is only refused if it damaged a value or made identifiers collide.
+  The widths, the order of that chain's formats, and which of two equally narrow offers wins, are
+  only tested.
+- **Blame.** Every value that isn't preserved is put under one stage. That stage changed it, and
+  it's wrong from there to the end. Which of several such stages is blamed is only tested.
+- **Comparisons.** For a field that has values, every comparison goes into the report, with a count
+  of just the rows for which some stage gives the opposite answer. The first such stage is found.
+  Each operator agrees with one order of the numbers, in which no two different ones tie. That it's
+  the numerical order, the answers for infinities, and "but ends", are only tested.
 
-At run time, each call checks that C read the whole number and printed a number or an infinity. The
-C code runs in a sandbox, with no access to your data files or the network.
+The proofs about the report say which findings are handed to the code that words them, and that the
+text is printed whole. The wording, and the examples under each finding, are only tested. So is
+reading the plan's JSON, formats and comparisons. The proofs rely on the claims of Stet's libraries,
+including its CSV reader.
+
+test/model.py compares the built program's whole report and exit code with those of an independent
+model in exact fractions, on 700 generated cases and one with over a thousand findings of each kind.
+test/large.sh runs it on 200,000 rows, and on a number of a million digits.
+
+These are checked at run time, and stop the run with no verdict if they fail: that C read the whole
+number and printed a number or an infinity, and that two columns are in order of their lines before
+they're compared. The C code runs in a sandbox, with no access to your data files or the network.
