@@ -51,6 +51,15 @@ test "a stage that leaves a digit to a tie is blamed, and not the export that br
   expect blamed("180340.63", "double float %.2f") == 1
 }
 
+test "a stage that only writes out an earlier one's error isn't blamed" {
+  expect blamed("8221.77", each("float decimal(19,4)", "float %.4f", "float %.4f int8")) == 0
+  expect blamed("0.57", "double %.17g") == 0
+}
+
+test "a value that's pushed out of range is blamed on the stage that pushed it" {
+  expect blamed("2147483600", "float int32") == 0
+}
+
 test "only the float is ever blamed for an amount in cents" (cents: i32) {
   expect blamed("{cents}e-2", "double float %.2f") is none | some(1)
 }
