@@ -71,3 +71,27 @@ test "the stage that's blamed did change the value" (digits: Int, exponent: i8, 
   received = if stage == 0 { Value.verbatim(original) } else { journey.held[stage - 1] }
   expect received.number() is some(number) and not journey.held[stage].equals(number)
 }
+
+// Replacing such a stage with a wider one would do no good.
+test "a stage that can hold the original is never blamed" (start: u16) {
+  earlier = each("float", "double float", "%.9g float")
+  later = each("%.4f", "%.9g", "decimal(19,4)", "decimal(10,0)", "int32", "uint32")
+  chain = "{earlier} {later} {each("", "%.2f", "int8")}"
+  for step in 0..10 {
+    for text in [
+      "{800_000 + Int(start) + step}e-2",
+      "{21_474_830 + step}e2",
+      "{99_999_990 + step}",
+    ] {
+      stage = blamed(text, chain) else continue
+      expect not is_preserved(text, chain.words().list()[stage])
+    }
+  }
+}
+
+test "an export with room for every digit is never blamed for a binary float" (start: i32) {
+  chain = each("float %.10g", "float %.4f", "double %.17g", "double %.16e", "double %.14f")
+  for step in 0..50 {
+    expect blamed("{Int(start) % 1_000_000 + step}e-2", chain) is none | some(0)
+  }
+}
