@@ -5,7 +5,8 @@
   back, so the first stage that differs is often innocent. Among the stages from which a value never
   recovers, we blame the first whose value no longer rounds to the original, with an exact tie
   counted as lost. We round at the original's last significant digit, or further along if that's
-  where the final value first shows an error.
+  where the final value is first off by more than a tie. If the stage that we find can hold the
+  original exactly, we ask the same question of the stages before it.
 - **Where in the chain does an offered format go?** We put it in place of every storage type of the
   field, and keep the planned exports unless the offer names its own.
 - **What is "narrowest"?** We count bytes of storage, and take a `decimal(p,s)` to be packed, at
@@ -20,7 +21,8 @@
 2. Distinct identifiers that become equal are always reported together.
 3. Every recommended format has passed the rehearsal on all of the supplied values.
 4. No format is recommended when a narrower one on offer would have done.
-5. Every value that isn't preserved is blamed on a stage, and that stage did change it.
+5. Every value that isn't preserved is blamed on a stage. That stage did change it, and can't hold
+   the original.
 6. No comparison changes its answer without being reported.
 
 ## Other rules

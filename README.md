@@ -111,7 +111,8 @@ where its proof stops.
   The widths, the order of that chain's formats, and which of two equally narrow offers wins, are
   only tested.
 - **Blame.** Every value that isn't preserved is put under one stage. That stage changed it, and
-  it's wrong from there to the end. Which of several such stages is blamed is only tested.
+  it's wrong from there to the end. A stage is only blamed if its format was also seen to change the
+  original number. Which of several such stages is blamed is only tested.
 - **Comparisons.** For a field that has values, every comparison goes into the report, with a count
   of just the rows for which some stage gives the opposite answer. The first such stage is found.
   Each operator agrees with one order of the numbers, in which no two different ones tie. That it's
@@ -123,7 +124,8 @@ reading the plan's JSON, formats and comparisons. The proofs rely on the claims 
 including its CSV reader.
 
 test/model.py compares the built program's whole report and exit code with those of an independent
-model in exact fractions, on 700 generated cases and one with over a thousand findings of each kind.
+model in exact fractions, on 700 generated cases, one with over a thousand findings of each kind, and
+one whose stages inherit each other's errors.
 test/large.sh runs it on 200,000 rows, and on a number of a million digits.
 
 These are checked at run time, and stop the run with no verdict if they fail: that C read the whole

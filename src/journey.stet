@@ -67,19 +67,40 @@ fn Journey.is_right_to(self, stage: Int, places: Int) -> Bool {
   @held[stage].number() is some(held) and held.rounds_to(@sample.original.number, places)
 }
 
-// The fewest decimal places that show all of the original, and that the final value is wrong.
-fn Journey.places_showing_damage(self) -> Int {
-  require not @is_preserved()
-  claim not @is_right_to(@held.size - 1, result)
+fn Journey.is_tied_at(self, stage: Int, places: Int) -> Bool {
+  @held[stage].number() is some(held) and held.ties_with(@sample.original.number, places)
+}
+
+// The fewest decimal places that show all of the original, and that this stage's value is wrong. A
+// tie doesn't show that, since it may be a smaller error that the stage has only rounded off.
+fn Journey.places_showing_damage(self, stage: Int) -> Int {
+  require not @is_exact_at(stage)
+  claim not @is_right_to(stage, result)
 
   var places = @sample.original.number.last_place()
-  while @is_right_to(@held.size - 1, places) { places += 1 }
+  while @is_right_to(stage, places) or @is_tied_at(stage, places) { places += 1 }
   places
 }
 
-// The first stage that does lasting damage. A double holds few decimals exactly, so a stage isn't
-// blamed for an error that's too small to show beside the one that the value ends with.
-pub fn Journey.damaging_stage(self) -> Int? {
+// The first of these stages whose error is large enough to show beside the last one's.
+fn Journey.source_of_error(self, first: Int, last: Int) -> Int {
+  require first <= last
+  claim first <= result <= last
+  claim result == first
+    or @held[result - 1].number() is some(received) and not @held[result].equals(received)
+
+  places = @places_showing_damage(last)
+  for stage in first..last {
+    if not @is_right_to(stage, places) { return stage }
+  }
+
+  last
+}
+
+// The first stage that does lasting damage, in the chain that this journey was rehearsed with. A
+// double holds few decimals exactly, so a stage isn't blamed for an error that's too small to show
+// beside the one that the value ends with.
+pub fn Journey.damaging_stage(self, chain: Chain) -> Int? {
   claim (result is none) == @is_preserved()
 
   // The value is wrong from that stage to the end.
@@ -92,14 +113,27 @@ pub fn Journey.damaging_stage(self) -> Int? {
     @received_by(blamed).number() is some(received) and not @held[blamed].equals(received)
   }
 
+  // Nor is one blamed unless it has been seen to change the original number itself.
+  claim if result is some(blamed) {
+    @received_by(blamed).equals(@sample.original.number)
+      or any Value.converted(given, format) returned held {
+        given == :verbatim(@sample.original)
+          and format == chain[blamed]
+          and not held.equals(@sample.original.number)
+      }
+  }
+
   if @is_preserved() { return none }
   original = @sample.original.number
   last_exact = @held.find_last_where(value => value.equals(original))
   wrong_from = if last_exact is some(stage) { stage + 1 } else { 0 }
-  places = @places_showing_damage()
-  for stage in wrong_from..@held.size - 1 {
-    if not @is_right_to(stage, places) { return stage }
+  var stage = @source_of_error(wrong_from, @held.size - 1)
+
+  // A stage that can hold the original only went wrong because of the error that it was given.
+  start = Value.verbatim(@sample.original)
+  while stage > wrong_from and start.converted(chain[stage]).equals(original) {
+    stage = @source_of_error(wrong_from, stage - 1)
   }
 
-  @held.size - 1
+  stage
 }

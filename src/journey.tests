@@ -4,7 +4,10 @@ fn is_preserved(text: Str, chain: Str) -> Bool {
   rehearsal_of(text, chain).journeys[0].is_preserved()
 }
 
-fn blamed(text: Str, chain: Str) -> Int? { rehearsal_of(text, chain).journeys[0].damaging_stage() }
+fn blamed(text: Str, chain: Str) -> Int? {
+  rehearsal = rehearsal_of(text, chain)
+  rehearsal.journeys[0].damaging_stage(rehearsal.chain)
+}
 
 test "near isn't preserved, and another spelling is" {
   expect not is_preserved("0.1", each("double", "float", "double %.17g"))
@@ -52,7 +55,9 @@ test "a stage that leaves a digit to a tie is blamed, and not the export that br
 }
 
 test "a stage that only writes out an earlier one's error isn't blamed" {
-  expect blamed("8221.77", each("float decimal(19,4)", "float %.4f", "float %.4f int8")) == 0
+  expect blamed("8221.77", each("float decimal(19,4)", "float %.4f")) == 0
+  expect blamed("8192.022", "float %.4f int8") == 0
+  expect blamed("8221.77", "float %.4f int8") == 2
   expect blamed("0.57", "double %.17g") == 0
 }
 
@@ -67,7 +72,7 @@ test "only the float is ever blamed for an amount in cents" (cents: i32) {
 test "the stage that's blamed did change the value" (digits: Int, exponent: i8, chain: Chain) {
   original = Numeral.parse("{digits}e{exponent}")
   journey = Journey.rehearse(Sample { line: 1, original }, chain)
-  stage = journey.damaging_stage() else return
+  stage = journey.damaging_stage(chain) else return
   received = if stage == 0 { Value.verbatim(original) } else { journey.held[stage - 1] }
   expect received.number() is some(number) and not journey.held[stage].equals(number)
 }

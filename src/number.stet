@@ -91,10 +91,20 @@ pub fn Number.rounded(self, places: Int) -> Number {
   Number.normalized(@is_negative, concat([@digits[..raised], [@digits[raised] + 1]]), @point)
 }
 
+fn Number.is_halfway(self, places: Int) -> Bool {
+  @last_place() == places + 1 and @digits.ends_with("5")
+}
+
 // Whether it rounds to `other` at this place, whichever way a half is rounded.
 pub fn Number.rounds_to(self, other: Number, places: Int) -> Bool {
-  is_halfway = @last_place() == places + 1 and @digits.ends_with("5")
-  not is_halfway and @rounded(places) == other
+  not @is_halfway(places) and @rounded(places) == other
+}
+
+// Whether it's halfway between `other` and the next number at this place, on either side.
+pub fn Number.ties_with(self, other: Number, places: Int) -> Bool {
+  if not @is_halfway(places) { return false }
+  truncated = Number.normalized(@is_negative, @digits[..@digits.size - 1], @point)
+  truncated == other or @rounded(places) == other
 }
 
 // Prints the number, with "..." in place of any significant digits beyond `max_digits`.

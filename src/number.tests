@@ -54,6 +54,15 @@ test "rounding agrees with integer arithmetic" {
   }
 }
 
+test "a tie is exactly half a unit away, on either side" {
+  for count in -120..=120 {
+    for hundredths in -12..=12 {
+      expect thousandths(count).ties_with(thousandths(hundredths * 10), 2)
+        == ((count - hundredths * 10).abs() == 5)
+    }
+  }
+}
+
 test "an abbreviation shows that digits were left out" {
   expect Number.parse("-0.0012345").abbreviated(3) == "-0.00123..."
   expect Number.parse("12.345").abbreviated(3) == "12.3..."

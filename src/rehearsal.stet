@@ -57,18 +57,20 @@ pub fn Rehearsal.preserves_all(self) -> Bool {
 pub fn Rehearsal.damaged_by_stage(self) -> List<List<Int>> {
   claim result.size == @chain.size
   claim every at, journey in @journeys {
-    if journey.damaging_stage() is some(stage) { result[stage].has(at) }
+    journey.is_preserved() or result.any(damaged => damaged.has(at))
   }
 
   claim every stage, damaged in result {
     every at in damaged {
-      0 <= at < @journeys.size and @journeys[at].damaging_stage() == stage
+      0 <= at < @journeys.size
+        and Journey.damaging_stage(@journeys[at], @chain) returned some(stage)
+        and every other in 0..stage { not result[other].has(at) }
     }
   }
 
   var damaged_at = List.filled(@chain.size, List<Int>())
   for at, journey in @journeys {
-    if journey.damaging_stage() is some(stage) { damaged_at[stage].push(at) }
+    if journey.damaging_stage(@chain) is some(stage) { damaged_at[stage].push(at) }
   }
 
   damaged_at

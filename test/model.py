@@ -99,21 +99,19 @@ def last_place(value):
     return places
 
 
-def blamed_stage(values):
+def blamed_stage(text, chain):
     """Follows the answer to the first open question in NOTES.md."""
-    original, *held = values
+    original, *held = trail(text, chain)
     if held[-1] == original:
         return None
 
-    def rounds_back(value):
-        return (value not in (None, inf, -inf)
-                and abs(value - original) < Fraction(10) ** -places / 2)
-
-    places = last_place(original)
-    while rounds_back(held[-1]):
-        places += 1
-    return next(stage for stage, value in enumerate(held)
-                if original not in held[stage:] and not rounds_back(value))
+    errors = [inf if value in (None, inf, -inf) else abs(value - original) for value in held]
+    half = Fraction(10) ** -last_place(original) / 2
+    while errors[-1] <= half:
+        half /= 10
+    stage = next(at for at, error in enumerate(errors) if all(errors[at:]) and error >= half)
+    is_harmless = convert(original, chain[stage]) == original
+    return blamed_stage(text, chain[:stage]) if is_harmless else stage
 
 
 def collisions(cells, chain):
@@ -219,7 +217,7 @@ class Model:
     def damage(self, cells, chain):
         blamed = defaultdict(list)
         for line, text in cells.items():
-            stage = blamed_stage(trail(text, chain))
+            stage = blamed_stage(text, chain)
             blamed[stage].append(f"line {line}: {show_trail(text, chain)}")
         yield f"  {len(blamed[None]):,} of {counted(len(cells), 'value')} preserved"
         for stage, name in enumerate(self.stages):
@@ -353,8 +351,19 @@ def many_findings():
     return {"stages": ["db", "export"], "fields": fields}, ["id", "copy"], rows, 9999
 
 
+def inherited_errors():
+    """Has stages that only write out an earlier one's error, or that it pushes out of range."""
+    chains = {"p": ["float", "decimal(18,4)", "int8"], "q": ["double", "%.17g", "text"],
+              "r": ["double", "float", "int32"]}
+    fields = [{"column": name, "formats": chain, "identifier": False, "comparisons": []}
+              for name, chain in chains.items()]
+    rows = [[f"{822100 + at}e-2", f"{at}e-2", str(2147483500 + at)] for at in range(200)]
+    return {"stages": list("abc"), "fields": fields}, list(chains), rows, 999
+
+
 for seed in range(500):
     check(*one_identifier(random.Random(seed)))
 for seed in range(200):
     check(*whole_plan(random.Random(seed)))
 check(*many_findings())
+check(*inherited_errors())
