@@ -36,3 +36,11 @@ test "a comparison can only name a field of the plan" {
   expect complaint_about("{cost}, {price}") == "none"
   expect complaint_about(cost) == `cost is compared with "price", which isn't a number or a field`
 }
+
+test "a comparison with a field whose name is a number is refused" {
+  last_year = `{"column": "2023", "formats": ["int8"]}`
+  this_year = `{"column": "2024", "formats": ["int8"], "comparisons": ["> 2023"]}`
+  expect complaint_about("{last_year}, {this_year}")
+    == `2024 is compared with "2023", which is both a number and a field: `
+      + "rename that column, or spell the number another way"
+}
