@@ -41,6 +41,15 @@ pub fn Plan.parse(source: [u8]) -> Plan {
     }
   }
 
+  // A field's name is never taken for a number.
+  claim if succeeds {
+    every field in result.fields {
+      every comparison in field.comparisons {
+        if comparison.operand is :threshold(numeral) { not result.columns().has(numeral.text) }
+      }
+    }
+  }
+
   plan = json.decode_strict<Plan>(source) catch e { fail Invalid { message: "{e}" } }
   check_distinct("stage", plan.stages)
   check_distinct("column", plan.columns())
