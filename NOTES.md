@@ -35,8 +35,8 @@
 - A rejected value goes no further. From there on it collides with nothing, and crosses no threshold.
   Infinities of one sign do collide.
 - A group of colliding identifiers is listed where it forms, and again at each stage where it grows.
-- A threshold is exact, and isn't converted to a stage's format. If it could also be a column's name,
-  as `2024` could, it's a number.
+- A threshold is exact, and isn't converted to a stage's format. A plan is refused if a threshold is
+  spelled just like one of its fields' names, as `2024` could be. `2024.0` is then the number.
 - Of two offers of the same width, the one that's listed first wins.
 - If a chain has no storage type, an offered one is put at its start. If it has no export, an offered
   one is put at its end.

@@ -82,5 +82,12 @@ fn Plan.check_field(self, field: Field) {
         message: "{field.column} is compared with \"{name}\", which isn't a number or a field",
       }
     }
+
+    if comparison.operand is :threshold(numeral) and @columns().has(numeral.text) {
+      fail Invalid {
+        message: "{field.column} is compared with \"{numeral.text}\", which is both a number and a "
+          + "field: rename that column, or spell the number another way",
+      }
+    }
   }
 }

@@ -43,4 +43,5 @@ test "a comparison with a field whose name is a number is refused" {
   expect complaint_about("{last_year}, {this_year}")
     == `2024 is compared with "2023", which is both a number and a field: `
       + "rename that column, or spell the number another way"
+  expect complaint_about("{last_year}, {this_year.replace("> 2023", "> 2023.0")}") == "none"
 }
