@@ -1,5 +1,5 @@
 // These tests run the real main, and the real C library, on a simulated machine.
-import server/scenarios { CommandResult, run_command }
+import server/scenarios { CommandResult, run_command, write_file }
 
 // Runs the scene on a machine whose file `plan` has the stages db and export, and these fields.
 fn with_fields(fields: Str, scene: fn()) {
@@ -164,6 +164,17 @@ test "one bad value fails the run, whichever row and field it's in" with scenari
     expect outcome.exit_code == 1
       and outcome.stdout.ends_with(verdict)
       and outcome.stdout.contains("1,100 of 1,101 values preserved")
+  })
+}
+
+test "other columns may have names in another encoding" with scenarios {
+  with_fields(price, () => {
+    // These are the Russian for name and sex, in Windows-1251.
+    (name, sex): (List<u8>, List<u8>) = ([0xc8, 0xec, 0xff], [0xcf, 0xee, 0xeb])
+    write_file("people", concat(["price,", name, ",", sex, "\n19.99,", name, ",", sex, "\n"]))
+    outcome = run_command("plan people")
+    expect outcome.stderr == "" and outcome.exit_code == 0
+    expect outcome.stdout.contains("1 of 1 value preserved")
   })
 }
 
