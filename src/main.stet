@@ -40,13 +40,14 @@ fn run(options: Options) -> Bool {
 
   // The columns are read from the whole dataset.
   claim before dataset.read_columns(text, _) {
-    any io.Reader.read_all(_) returned bytes { text == bytes.utf8_lossy() }
+    any io.Reader.read_all(_) returned bytes { text.bytes == system.escaped_name(bytes) }
   }
 
   migration = Plan.parse(io.read(options.plan.path()))
 
-  // Numbers are ASCII, so it does no harm if other columns are in an encoding such as Latin-1.
-  text = io.reader_or_stdin(options.dataset.path()).read_all().utf8_lossy()
+  // Numbers are ASCII, so other columns may be in an encoding such as Latin-1. Unlike utf8_lossy,
+  // this decoding keeps their names distinct.
+  text = system.decode_file_name(io.reader_or_stdin(options.dataset.path()).read_all())
   fields = findings.gather(migration, dataset.read_columns(text, migration.columns()))
   io.write_stdout(report.render(migration.stages, fields, options.examples))
   fields.all(field => field.has_passed())
