@@ -6,15 +6,27 @@
   recovers, we blame the first whose value no longer rounds to the original, with an exact tie
   counted as lost. We round at the original's last significant digit, or further along if that's
   where the final value is first off by more than a tie. If the stage that we find can hold the
-  original exactly, we ask the same question of the stages before it.
+  original exactly, we ask the same question of the stages before it. Trailing zeros aren't
+  significant, so for `25000000000 -> 24999999488 -> rejected` we blame the `int32` and not the
+  `float` before it. Counting every written digit would blame the `float`.
 - **Where in the chain does an offered format go?** We put it in place of every storage type of the
-  field, and keep the planned exports unless the offer names its own.
+  field, and keep the planned exports unless the offer names its own. So `double -> %.2f -> text`
+  preserves 19.99, yet we refuse `double` for it, which would replace the final `text` too. A plan
+  could instead name the stage that's being chosen.
 - **What is "narrowest"?** We count bytes of storage, and take a `decimal(p,s)` to be packed, at
   p/2 + 1 bytes. Databases differ on that.
 - **Are `007` and `7` distinct identifiers?** We say so, since it's the safer answer. Both values are
   preserved by an integer type, but they collide there.
+- **Should an identifier keep its spelling?** We only ask that it keeps its value and collides with
+  no other. So the postal code `02134` passes as 2134, and `int16` is recommended for it.
+- **Are `" 7"` and `7` distinct identifiers?** We ignore spaces around a cell, even in quotes, so
+  they're one identifier, and no collision is reported.
 - **Does a threshold that's crossed and then crossed back fail the rehearsal?** We report it, but it
   doesn't fail, since the spec judges values by how they end.
+- **Should a recommendation keep the comparisons' answers?** They're only tried on the planned chain.
+  So `float %.6g` is recommended for 0.1 with no warning, though `== 0.1` is false in that `float`.
+- **Should a field with no values pass?** It does, with no recommendation. So a dataset that's cut
+  off after its header gives `PASSED` and exit code 0. It could give no verdict instead.
 
 ## Rules that must always hold
 1. A value is called preserved only if its final decimal value equals the original exactly.
@@ -26,14 +38,17 @@
 6. No comparison changes its answer without being reported.
 
 ## Other rules
-- Spaces around a cell or a column's name are ignored, even in an identifier.
-- An empty cell isn't a value, and its row is left out of that column's comparisons. A field with no
-  values passes, but gets no recommendation.
+- Spaces around a name in the dataset's header are ignored, so a plan names the column without them.
+- A header that repeats a name is refused, even if the plan doesn't use that column. Several columns
+  may have no name, and `""` in a plan means the first of them.
+- Columns that the plan doesn't name may be in any encoding that extends ASCII, such as Latin-1.
+- An empty cell isn't a value, and its row is left out of that column's comparisons.
 - Any other cell of a field has to be a decimal number, with an exponent of at most 18 digits. One
   such as `NaN`, `inf`, `0x10` or `1,000` stops the run with its line and column, and no verdict.
 - -0 equals 0.
-- A rejected value goes no further. From there on it collides with nothing, and crosses no threshold.
-  Infinities of one sign do collide.
+- A rejected value goes no further. From there on it collides with nothing, and crosses no threshold,
+  so a comparison "never changes its answer" even if its rows are rejected. Infinities of one sign
+  do collide.
 - A group of colliding identifiers is listed where it forms, and again at each stage where it grows.
 - A threshold is exact, and isn't converted to a stage's format. A plan is refused if a threshold is
   spelled just like one of its fields' names, as `2024` could be. `2024.0` is then the number.

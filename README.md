@@ -65,9 +65,9 @@ It lists five values under each finding, or `--examples N`. Collisions are alway
 The exit code is 0 if every value is preserved and no identifiers collide, 1 if not, and 2 if the
 input can't be used.
 
-**Preserved means exactly equal at the end.** 1.50 may end as 1.5. But 0.1 isn't preserved by a chain
-that ends in `double`, which holds 0.1000000000000000055..., so end the chain with the export that
-your readers will see.
+**Preserved means exactly equal at the end.** 1.50 may end as 1.5, and 02134 as 2134. But 0.1 isn't
+preserved by a chain that ends in `double`, which holds 0.1000000000000000055..., so end the chain
+with the export that your readers will see.
 
 ## The plan
 | Format | Kind | What it does | Bytes |
@@ -82,7 +82,8 @@ your readers will see.
 - `"identifier": true` looks for collisions. Identifiers are distinct if they're spelled differently,
   as `007` and `7` are.
 - Each of `"comparisons"` is `<`, `<=`, `==`, `!=`, `>=` or `>`, and then a number or another of the
-  plan's fields, as in `"<= credit_limit"`. It's tried at every stage.
+  plan's fields, as in `"<= credit_limit"`. It's tried at every stage of the planned chain, but not
+  on the offered formats. So rehearse a recommended format before you rely on its comparisons.
 - Each of `"offered"` is a storage type, which is rehearsed in place of all of a field's storage
   types. An export after it, as in `"double %.15g"`, replaces the field's exports too. The default is
   `int8`, `int16`, `int32`, `int64` and `text`, each with `exact`, and `float %.6g` and `double %.15g`.
