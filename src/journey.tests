@@ -77,21 +77,23 @@ test "the stage that's blamed did change the value" (digits: Int, exponent: i8, 
   expect received.number() is some(number) and not journey.held[stage].equals(number)
 }
 
-// Replacing such a stage with a wider one would do no good.
-test "a stage that can hold the original is never blamed" (start: u16) {
+// Tries chains in which a later stage is given a float's error. If the stage that's blamed can hold
+// the original, replacing it with a wider one would do no good.
+fn blames_a_harmless_stage(text: Str) -> Bool {
   earlier = each("float", "double float", "%.9g float")
   later = each("%.4f", "%.9g", "decimal(19,4)", "decimal(10,0)", "int32", "uint32")
   chain = "{earlier} {later} {each("", "%.2f", "int8")}"
-  for step in 0..10 {
-    for text in [
-      "{800_000 + Int(start) + step}e-2",
-      "{21_474_830 + step}e2",
-      "{99_999_990 + step}",
-    ] {
-      stage = blamed(text, chain) else continue
-      expect not is_preserved(text, chain.words().list()[stage])
-    }
-  }
+  blamed(text, chain) is some(stage) and is_preserved(text, chain.words().list()[stage])
+}
+
+test "a stage that can hold the original is never blamed" (cents: u16) {
+  expect not blames_a_harmless_stage("{800_000 + Int(cents)}e-2")
+}
+
+test "nor is one blamed near a tie or the end of a range" {
+  step = each(0..10)
+  text = each("{800_000 + step}e-2", "{21_474_830 + step}e2", "{99_999_990 + step}")
+  expect not blames_a_harmless_stage(text)
 }
 
 test "an export with room for every digit is never blamed for a binary float" (start: i32) {
