@@ -80,13 +80,22 @@ test "the stage that's blamed did change the value" (digits: Int, exponent: i8, 
 // Tries chains in which a later stage is given a float's error. If the stage that's blamed can hold
 // the original, replacing it with a wider one would do no good.
 fn blames_a_harmless_stage(text: Str) -> Bool {
-  earlier = each("float", "double float", "%.9g float")
-  later = each("%.4f", "%.9g", "decimal(19,4)", "decimal(10,0)", "int32", "uint32")
-  chain = "{earlier} {later} {each("", "%.2f", "int8")}"
-  blamed(text, chain) is some(stage) and is_preserved(text, chain.words().list()[stage])
+  for earlier in ["float", "double float", "%.9g float"] {
+    for later in ["%.4f", "%.9g", "decimal(19,4)", "decimal(10,0)", "int32", "uint32"] {
+      for ending in ["", "%.2f", "int8"] {
+        chain = "{earlier} {later} {ending}"
+        stage = blamed(text, chain) else continue
+        if is_preserved(text, chain.words().list()[stage]) { return true }
+      }
+    }
+  }
+
+  false
 }
 
 test "a stage that can hold the original is never blamed" (cents: u16) {
+  // From 8192 up, a float's error can round to a tie in the third decimal place.
+  expect not blames_a_harmless_stage("{819_200 + Int(cents)}e-2")
   expect not blames_a_harmless_stage("{800_000 + Int(cents)}e-2")
 }
 
