@@ -1,28 +1,8 @@
 # Notes
 
 ## Open questions
-- **Which stage is "first damaging"?** A double holds 19.99 inexactly, yet a `%.2f` export brings it
-  back, so the first stage that differs is often innocent. Among the stages from which a value never
-  recovers, we blame the first whose value no longer rounds to the original, with an exact tie
-  counted as lost. We round at the original's last significant digit, or further along if that's
-  where the final value is first off by more than a tie. If the stage that we find can hold the
-  original exactly, we ask the same question of the stages before it. Trailing zeros aren't
-  significant, so for `25000000000 -> 24999999488 -> rejected` we blame the `int32` and not the
-  `float` before it. Counting every written digit would blame the `float`.
-- **Where in the chain does an offered format go?** We put it in place of every storage type of the
-  field, and keep the planned exports unless the offer names its own. So `double -> %.2f -> text`
-  preserves 19.99, yet we refuse `double` for it, which would replace the final `text` too. A plan
-  could instead name the stage that's being chosen.
-- **What is "narrowest"?** We count bytes of storage, and take a `decimal(p,s)` to be packed, at
-  p/2 + 1 bytes. Databases differ on that.
-- **Are `007` and `7` distinct identifiers?** We say so, since it's the safer answer. Both values are
-  preserved by an integer type, but they collide there.
 - **Should an identifier keep its spelling?** We only ask that it keeps its value and collides with
   no other. So the postal code `02134` passes as 2134, and `int16` is recommended for it.
-- **Are `" 7"` and `7` distinct identifiers?** We ignore spaces around a cell, even in quotes, so
-  they're one identifier, and no collision is reported.
-- **Does a threshold that's crossed and then crossed back fail the rehearsal?** We report it, but it
-  doesn't fail, since the spec judges values by how they end.
 - **Should a recommendation keep the comparisons' answers?** They're only tried on the planned chain.
   So `float %.6g` is recommended for 0.1 with no warning, though `== 0.1` is false in that `float`.
 - **Should a field with no values pass?** It does, with no recommendation. So a dataset that's cut
@@ -46,13 +26,27 @@
 - Any other cell of a field has to be a decimal number, with an exponent of at most 18 digits. One
   such as `NaN`, `inf`, `0x10` or `1,000` stops the run with its line and column, and no verdict.
 - -0 equals 0.
-- A rejected value goes no further. From there on it collides with nothing, and crosses no threshold,
-  so a comparison "never changes its answer" even if its rows are rejected. Infinities of one sign
+- Among the stages from which a value never recovers, the one that's blamed is the first whose value
+  no longer rounds to the original, with an exact tie counted as lost. It's rounded at the original's
+  last significant digit, or further along if that's where the final value is first off by more than
+  a tie. If that stage can hold the original exactly, the same question is asked of the stages before
+  it. Trailing zeros aren't significant, so for `25000000000 -> 24999999488 -> rejected` the `int32`
+  is blamed, and not the `float` before it.
+- Identifiers are distinct if they're spelled differently, as `007` and `7` are. Spaces around a cell
+  are ignored, even in quotes, so `" 7"` and `7` are one identifier.
+- A rejected value goes no further. From there on it collides with nothing, and changes no
+  comparison, so one "never changes its answer" even if its rows are rejected. Infinities of one sign
   do collide.
 - A group of colliding identifiers is listed where it forms, and again at each stage where it grows.
+- On the planned chain, a comparison that changes its answer is reported, even if it changes back,
+  but doesn't itself fail the run.
 - A threshold is exact, and isn't converted to a stage's format. A plan is refused if a threshold is
   spelled just like one of its fields' names, as `2024` could be. `2024.0` is then the number.
-- Of two offers of the same width, the one that's listed first wins.
+- The narrowest offer is the one with the fewest bytes of storage, and a `decimal(p,s)` is taken to be
+  packed, at p/2 + 1 bytes. Of two offers of the same width, the one that's listed first wins.
+- An offer takes the place of every storage type of the field, and the planned exports stay unless it
+  names its own. So `double -> %.2f -> text` preserves 19.99, yet `double` is refused for it, since it
+  would replace the final `text` too.
 - If a chain has no storage type, an offered one is put at its start. If it has no export, an offered
   one is put at its end.
 - A stage's value is shown to 24 significant digits, or the original's number if that's more, and

@@ -100,7 +100,7 @@ def last_place(value):
 
 
 def blamed_stage(text, chain):
-    """Follows the answer to the first open question in NOTES.md."""
+    """Follows the rule for blame in NOTES.md."""
     original, *held = trail(text, chain)
     if held[-1] == original:
         return None
