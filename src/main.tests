@@ -2,8 +2,11 @@
 import server/scenarios { CommandResult, run_command, write_file }
 
 // Runs the scene on a machine whose file `plan` has the stages db and export, and these fields.
-fn with_fields(fields: Str, scene: fn()) {
-  source = `{"stages": ["db", "export"], "offered": ["text exact"], "fields": [` + fields + "]}"
+fn with_fields(fields: Str, scene: fn()) { with_offers(`"text exact"`, fields, scene) }
+
+// The same, with these formats on offer.
+fn with_offers(offers: Str, fields: Str, scene: fn()) {
+  source = `{"stages": ["db", "export"], "offered": [` + offers + `], "fields": [` + fields + "]}"
   scenarios.run(main, autostart: false, files: [("plan", source), ("empty", "")], scene)
 }
 
@@ -153,6 +156,76 @@ test "the last row and the last offer both count toward the advice" with scenari
 
       """
     expect run_command("plan -", input: "a\n{"1\n".repeat(1100)}256\n") == CommandResult { stdout }
+  })
+}
+
+test "an offer is refused if a comparison changes, even if it changes back" with scenarios {
+  field = `{"column": "price", "formats": ["float", "%.6g"], "comparisons": [">= 19.99"]}`
+  with_offers(`"float %.6g", "decimal(9,2)"`, field, () => {
+    stdout = """
+      price: float -> %.6g
+        2 of 2 values preserved
+        price >= 19.99 changes its answer for 1 row:
+          line 2: turns false at db, but ends true: 19.99 -> 19.9899997711181640625 -> 19.99
+        narrowest format: decimal(9,2) (rehearsed as decimal(9,2) -> %.6g)
+          with float %.6g, the chain changes price >= 19.99 on line 2: 19.99 -> 19.9899997711181640625 -> 19.99
+
+      PASSED
+
+      """
+    expect run_command("plan -", input: "price\n19.99\n5.25\n") == CommandResult { stdout }
+  })
+}
+
+test "a refusal names the first comparison that changes, and its first line" with scenarios {
+  fields = `{"column": "price", "formats": ["decimal(9,2)", "%.2f"], "comparisons": [">= 20"]}, `
+    + `{"column": "rate", "formats": ["decimal(9,2)", "%.2f"], `
+    + `"comparisons": ["> 0", "== 0.1", ">= 0.7"]}`
+  with_offers(`"float %.6g", "double %.15g"`, fields, () => {
+    stdout = """
+      price: decimal(9,2) -> %.2f
+        3 of 3 values preserved
+        price >= 20 never changes its answer
+        narrowest format: float %.6g (rehearsed as float -> %.6g)
+
+      rate: decimal(9,2) -> %.2f
+        3 of 3 values preserved
+        rate > 0 never changes its answer
+        rate == 0.1 never changes its answer
+        rate >= 0.7 never changes its answer
+        narrowest format: none of those offered
+          with float %.6g, the chain changes rate == 0.1 on line 3: 0.1 -> 0.100000001490116119384765... -> 0.1
+          with double %.15g, the chain changes rate == 0.1 on line 3: 0.1 -> 0.100000000000000005551115... -> 0.1
+
+      PASSED
+
+      """
+    expect run_command("plan -", input: "price,rate\n19.99,0.7\n20.00,0.1\n20.01,0.1\n")
+      == CommandResult { stdout }
+  })
+}
+
+test "an offer is refused for another field's comparison with it" with scenarios {
+  fields =
+    `{"column": "balance", "formats": ["decimal(9,2)", "%.2f"], "comparisons": ["<= limit"]}, `
+      + `{"column": "limit", "formats": ["decimal(9,2)", "%.2f"]}`
+  with_offers(`"float", "decimal(9,2)"`, fields, () => {
+    stdout = """
+      balance: decimal(9,2) -> %.2f
+        2 of 2 values preserved
+        balance <= limit never changes its answer
+        narrowest format: float (rehearsed as float -> %.2f)
+
+      limit: decimal(9,2) -> %.2f
+        2 of 2 values preserved
+        narrowest format: decimal(9,2) (rehearsed as decimal(9,2) -> %.2f)
+          with float, the chain changes balance <= limit on line 3: 0.70 -> 0.699999988079071044921875 -> 0.7
+
+      PASSED
+
+      """
+    expect run_command("plan -", input: "balance,limit\n,0.70\n0.70,0.70\n0.10,\n")
+      == CommandResult { stdout }
   })
 }
 
