@@ -167,6 +167,10 @@ def show_trail(text, chain):
     return " -> ".join(show_held(text, chain[:count]) for count in range(len(chain) + 1))
 
 
+def split_comparison(comparison):
+    return re.fullmatch(r"([<=>!]+) ?(.*)", comparison).groups()
+
+
 def counted(count, noun):
     return f"{count:,} {noun}{'s' * (count != 1)}"
 
@@ -239,7 +243,7 @@ class Model:
                 yield f"    line {lines[0]}: {text}{repeats}"
 
     def comparison(self, column, comparison):
-        symbol, operand = re.fullmatch(r"([<=>!]+) ?(.*)", comparison).groups()
+        symbol, operand = split_comparison(comparison)
         chain, changed = self.chains[column], []
         for line, text in self.columns[column].items():
             if operand not in self.chains:
@@ -260,11 +264,27 @@ class Model:
         yield f"  {column} {symbol} {operand} {outcome}"
         yield from self.examples(changed)
 
+    def changed_answer(self, column, chain):
+        """Tries all of the plan's comparisons, with only this column passing through the chain."""
+        def values(side, line):
+            text = self.columns[side].get(line) if side in self.chains else side
+            return trail(text, chain if side == column else ["text"] * len(chain)) if text else []
+
+        for field in self.fields:
+            for comparison in field["comparisons"]:
+                left, (symbol, right) = field["column"], split_comparison(comparison)
+                for line, text in self.columns[column].items():
+                    answers = set(map(OPERATORS[symbol], values(left, line), values(right, line)))
+                    if len(answers) > 1:
+                        return (f"changes {left} {symbol} {right} on line {line}: "
+                                f"{show_trail(text, chain)}")
+        return None
+
     def advice(self, field):
         choice, refusals = "none of those offered", []
         for offer in sorted(self.offers, key=lambda each: width(each.split()[0])):
             chain = with_offer(offer, field["formats"])
-            obstacle = self.obstacle(field, chain)
+            obstacle = self.obstacle(field, chain) or self.changed_answer(field["column"], chain)
             if not obstacle:
                 choice = f"{offer} (rehearsed as {' -> '.join(chain)})"
                 break
@@ -341,6 +361,24 @@ def whole_plan(rng):
     return plan, header, rows, rng.choice([0, 2, 99])
 
 
+def close_calls(rng):
+    """Has a few short values that most chains preserve, and that often tie with each other."""
+    texts = rng.sample(["0.1", "0.10", "0.7", "-0.7", "19.99", "0.5", "0", "7", "10",
+                        "00", "007", "-01", "+02", "00.1", "0e1"], 3)
+    names = rng.sample("pqr", 3)
+    formats = ["text", "text", "exact", "float", "decimal(5,2)"]
+    fields = [{"column": name,
+               "formats": [*rng.choices(formats, k=2), rng.choice(["exact", "%.2f", "%.6g"])],
+               "identifier": rng.random() < 0.4,
+               "comparisons": [f"{rng.choice(list(OPERATORS))} {operand}"
+                               for operand in rng.choices([*names, texts[0]], k=rng.randint(0, 3))]}
+              for name in names]
+    offers = random_offers(rng, ["int8", "double", "decimal(18,4)", "text"]) + ["float %.6g"]
+    rows = [rng.choices([*texts, ""], k=3) for _ in range(rng.randint(1, 6))]
+    plan = {"stages": list("abc"), "fields": fields, "offered": offers}
+    return plan, list("pqr"), rows, rng.choice([0, 2, 99])
+
+
 def many_findings():
     """Has over a thousand of each kind of finding, all of which are listed."""
     fields = [{"column": "id", "formats": ["float", "%.0f"], "identifier": True,
@@ -365,5 +403,6 @@ for seed in range(500):
     check(*one_identifier(random.Random(seed)))
 for seed in range(200):
     check(*whole_plan(random.Random(seed)))
+    check(*close_calls(random.Random(seed)))
 check(*many_findings())
 check(*inherited_errors())
