@@ -82,11 +82,21 @@ with the export that your readers will see.
 - `"identifier": true` looks for collisions. Identifiers are distinct if they're spelled differently,
   as `007` and `7` are.
 - Each of `"comparisons"` is `<`, `<=`, `==`, `!=`, `>=` or `>`, and then a number or another of the
-  plan's fields, as in `"<= credit_limit"`. It's tried at every stage of the planned chain, but not
-  on the offered formats. So rehearse a recommended format before you rely on its comparisons.
+  plan's fields, as in `"<= credit_limit"`. It's tried at every stage of the planned chain, where a
+  changed answer is reported but doesn't fail the run. It's tried on the offered formats too.
 - Each of `"offered"` is a storage type, which is rehearsed in place of all of a field's storage
   types. An export after it, as in `"double %.15g"`, replaces the field's exports too. The default is
   `int8`, `int16`, `int32`, `int64` and `text`, each with `exact`, and `float %.6g` and `double %.15g`.
+
+An offer is refused for the first of these that its chain does:
+1. It damages a value.
+2. It makes identifiers collide.
+3. At any stage, it changes the answer of a comparison that has the field on either side, even if the
+   answer changes back. A field that's compared with itself never changes its answer.
+
+**Two fields' recommendations aren't tried together.** While an offer is tried for one field, a field
+that it's compared with keeps its original values. So if you take both recommendations, put them in
+the plan and rehearse again.
 
 Everything is held in memory. A million rows of three fields through three stages took 50 seconds and
 1.8 GB.
@@ -107,10 +117,11 @@ where its proof stops.
   one group, and every spelling in every group goes into the report. A group only has identifiers
   that its stage holds as one value, and that weren't all the same before it.
 - **Advice.** A recommended format is one of the plan's offers. A chain with that format as its only
-  storage type preserved all of the field's values, and no identifiers collided. Every narrower
-  offer was tried, and an offer is only refused if it damaged a value or made identifiers collide.
-  The widths, the order of that chain's formats, and which of two equally narrow offers wins, are
-  only tested.
+  storage type preserved all of the field's values, and no identifiers collided. No stage of it
+  changed the answer of any comparison in the plan, against a threshold or another field's original
+  values. Every narrower offer was tried, and an offer is only refused if it fell short in one of
+  those ways. The widths, the order of that chain's formats, which of two equally narrow offers wins,
+  and which reason, comparison and line a refusal gives, are only tested.
 - **Blame.** Every value that isn't preserved is put under one stage. That stage changed it, and
   it's wrong from there to the end. A stage is only blamed if its format was also seen to change the
   original number. Which of several such stages is blamed is only tested.
@@ -125,7 +136,7 @@ reading the plan's JSON, formats and comparisons. The proofs rely on the claims 
 including its CSV reader.
 
 test/model.py compares the built program's whole report and exit code with those of an independent
-model in exact fractions, on 700 generated cases, one with over a thousand findings of each kind, and
+model in exact fractions, on 900 generated cases, one with over a thousand findings of each kind, and
 one whose stages inherit each other's errors.
 test/large.sh runs it on 200,000 rows, and on a number of a million digits.
 

@@ -1,20 +1,28 @@
 // Finds the narrowest offered format that preserves a field.
+import ./answers { Change, Originals }
 import ./collisions
 import ./journey { Journey, Sample }
 import ./offer { Offer }
 import ./plan { Field }
 import ./rehearsal { Rehearsal }
 
-pub type Obstacle = damaged(Journey) | collision
+pub type Obstacle = damaged(Journey) | collision | changed_answer(Change)
 pub data Refusal { offer: Offer, obstacle: Obstacle }
 
 // `refusals` has the offers that were tried before the recommended one, or all of them if none is.
 pub type Advice { pub readonly recommended: Offer?, pub readonly refusals: List<Refusal> }
 
 // Offers of the same width are tried in the order given.
-pub fn Advice.find(samples: [Sample], field: Field, offers: [Offer]) -> Advice {
+pub fn Advice.find(
+  samples: [Sample],
+  field: Field,
+  offers: [Offer],
+  originals: Originals,
+) -> Advice {
   claim if result.recommended is some(chosen) {
-    samples.size > 0 and offers.has(chosen) and obstacle_to(chosen, samples, field) returned none
+    samples.size > 0
+      and offers.has(chosen)
+      and obstacle_to(chosen, samples, field, originals) returned none
   }
 
   // An offer is only passed over if it's no narrower than the recommended one, or is refused.
@@ -27,7 +35,8 @@ pub fn Advice.find(samples: [Sample], field: Field, offers: [Offer]) -> Advice {
   // A refused offer was tried on these values, and the obstacle is the one that it met.
   claim every refusal in result.refusals {
     met = refusal.obstacle
-    offers.has(refusal.offer) and obstacle_to(refusal.offer, samples, field) returned some(met)
+    offers.has(refusal.offer)
+      and obstacle_to(refusal.offer, samples, field, originals) returned some(met)
   }
 
   // With no values, every offer would pass without showing anything.
@@ -35,7 +44,7 @@ pub fn Advice.find(samples: [Sample], field: Field, offers: [Offer]) -> Advice {
 
   var refusals = List<Refusal>()
   for candidate in offers.sorted_by(each => each.storage.width()) {
-    obstacle = obstacle_to(candidate, samples, field)
+    obstacle = obstacle_to(candidate, samples, field, originals)
       else return Advice { recommended: candidate, refusals }
     refusals.push(Refusal { offer: candidate, obstacle })
   }
@@ -43,12 +52,18 @@ pub fn Advice.find(samples: [Sample], field: Field, offers: [Offer]) -> Advice {
   Advice { recommended: none, refusals }
 }
 
-fn obstacle_to(candidate: Offer, samples: [Sample], field: Field) -> Obstacle? {
+fn obstacle_to(
+  candidate: Offer,
+  samples: [Sample],
+  field: Field,
+  originals: Originals,
+) -> Obstacle? {
   claim if result is none {
     any Rehearsal.run_unless_damaged(given, chain) returned passed {
       given == samples
         and chain == candidate.applied_to(field.formats)
         and (not field.identifier or collisions.find(passed).is_empty())
+        and originals.keep_answers(field.column, passed)
     }
   }
 
@@ -68,9 +83,22 @@ fn obstacle_to(candidate: Offer, samples: [Sample], field: Field) -> Obstacle? {
       }
   }
 
+  claim if result is some(:changed_answer(_)) {
+    any Rehearsal.run_unless_damaged(given, chain) returned passed {
+      given == samples
+        and chain == candidate.applied_to(field.formats)
+        and not originals.keep_answers(field.column, passed)
+    }
+  }
+
   rehearsed = Rehearsal.run_unless_damaged(samples, candidate.applied_to(field.formats)) catch e {
     return :damaged(e.journey)
   }
 
-  if field.identifier and not collisions.find(rehearsed).is_empty() { :collision } else { none }
+  if field.identifier and not collisions.find(rehearsed).is_empty() { return :collision }
+  if originals.first_change(field.column, rehearsed) is some(change) {
+    return :changed_answer(change)
+  }
+
+  none
 }

@@ -1,9 +1,19 @@
+import ./comparisons { Comparison }
 import ./helpers { chain_of, samples_of }
 
-fn best(numbers: Str, planned: Str, offered: [Str], identifier: Bool = false) -> Text {
-  field = Field { column: "x", formats: chain_of(planned), identifier }
+fn best(
+  numbers: Str,
+  planned: Str,
+  offered: [Str],
+  identifier: Bool = false,
+  compared: [Str] = [],
+) -> Text {
+  comparisons = compared.map(text => Comparison.read(text) else panic("it's a comparison"))
+  field = Field { column: "x", formats: chain_of(planned), identifier, comparisons }
   offers = offered.map(name => Offer.read(name) else panic("it's an offer"))
-  Advice.find(samples_of(numbers), field, offers).recommended.map(chosen => "{chosen}") else "none"
+  (fields, columns) = ([field], [samples_of(numbers)])
+  advice = Advice.find(columns[0], field, offers, Originals { fields, columns })
+  advice.recommended.map(chosen => "{chosen}") else "none"
 }
 
 test "the narrowest offer that passes wins, wherever it's listed" {
@@ -32,6 +42,20 @@ test "no storage type makes up for a planned export" {
 test "an offer that merges identifiers is refused" {
   expect best("007 7", "double", ["int8", "text"]) == "int8"
   expect best("007 7", "double", ["int8", "text"], identifier: true) == "text"
+}
+
+test "the last of many values can change a comparison" {
+  many = "1 ".repeat(1100)
+  expect best("{many}0.7", "double %g", ["float", "text"], compared: [">= 0.7"]) == "text"
+  expect best("{many}0.7", "double %g", ["float", "text"], compared: ["<= 0.7"]) == "float"
+}
+
+test "a comparison is tried at a stage that the offer adds" {
+  expect best("0.1", "%g", ["float", "text"], compared: ["== 0.1"]) == "text"
+}
+
+test "a field that's compared with itself never changes its answer" {
+  expect best("0.1", "double %g", ["float", "text"], compared: ["== x", "> x", "< x"]) == "float"
 }
 
 test "nothing is recommended without values or offers" {

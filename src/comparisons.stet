@@ -118,10 +118,17 @@ spec fn has_each_row_once(crossings: [Crossing]) -> Bool {
 }
 
 // Whether a stage gives the opposite answer to the originals'.
-spec fn Operator.crosses(self, journey: Journey, threshold: Numeral, stage: Int) -> Bool {
+pub spec fn Operator.crosses(self, journey: Journey, threshold: Numeral, stage: Int) -> Bool {
   0 <= stage < journey.held.size
     and @answer(journey.held[stage], :verbatim(threshold)) is some(now)
     and now != @answer(:verbatim(journey.sample.original), :verbatim(threshold))
+}
+
+// The same, with the number that stays exact on the left.
+pub spec fn Operator.is_crossed(self, threshold: Numeral, journey: Journey, stage: Int) -> Bool {
+  0 <= stage < journey.held.size
+    and @answer(:verbatim(threshold), journey.held[stage]) is some(now)
+    and now != @answer(:verbatim(threshold), :verbatim(journey.sample.original))
 }
 
 // The same, for two values from one line of the dataset.

@@ -1,5 +1,6 @@
 // Rehearses a whole plan, and gathers what there is to report about each field.
 import ./advice { Advice }
+import ./answers { Originals }
 import ./collisions { Collision }
 import ./comparisons { Comparison, Crossing, Operator }
 import ./journey { Sample }
@@ -40,11 +41,13 @@ pub fn gather(plan: Plan, columns: [List<Sample>]) -> List<Findings> {
 
   // Its advice is about those same values, and all of the plan's offers.
   claim every at, found in result {
-    any Advice.find(samples, field, offers) returned given {
+    any Advice.find(samples, field, offers, others) returned given {
       given == found.advice
         and samples == columns[at]
         and field == found.field
         and offers == plan.offered
+        and others.fields == plan.fields
+        and others.columns == columns
     }
   }
 
@@ -57,6 +60,7 @@ pub fn gather(plan: Plan, columns: [List<Sample>]) -> List<Findings> {
     }
   }
 
+  originals = Originals { fields: plan.fields, columns }
   var gathered = List<Findings>()
   for at, field in plan.fields {
     rehearsed = Rehearsal.run(columns[at], field.formats)
@@ -65,7 +69,7 @@ pub fn gather(plan: Plan, columns: [List<Sample>]) -> List<Findings> {
       field,
       rehearsal: rehearsed,
       collisions: merged,
-      advice: Advice.find(columns[at], field, plan.offered),
+      advice: Advice.find(columns[at], field, plan.offered, originals),
     })
   }
 

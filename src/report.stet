@@ -1,5 +1,6 @@
 // Words the findings for a person to read.
 import printf
+import ./answers { Change }
 import ./collisions { Collision }
 import ./comparisons { Comparison, Crossing, Flip }
 import ./findings { Findings }
@@ -185,6 +186,8 @@ fn Report.add_advice(edit self, findings: Findings) {
     reason = match refusal.obstacle {
       :damaged(journey) => "damages {located_trail(journey)}"
       :collision => "makes identifiers collide"
+      :changed_answer(Change { left, comparison, journey }) =>
+        "changes {left} {comparison} on {located_trail(journey)}"
     }
 
     @add_line(2, "with {refusal.offer}, the chain {reason}")

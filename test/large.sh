@@ -49,3 +49,18 @@ expect_text 'cost > 5 changes its answer for 1 row:'
 expect_text 'cost > limit changes its answer for 1 row:'
 expect_text 'narrowest format: decimal(2,1)'
 [ "$(tail -n 1 out)" = 'FAILED: cost' ]
+
+# And it can rule out an offer for the field on either side of a comparison.
+cat > plan <<'END'
+{
+  "stages": ["db"],
+  "fields": [
+    {"column": "cost", "formats": ["int8"], "comparisons": ["== limit"]},
+    {"column": "limit", "formats": ["int8"]}
+  ],
+  "offered": ["float %.6g"]
+}
+END
+{ echo cost,limit; yes 1,5 | head -n 50000; echo 0.5,; echo 0.7,0.70; } | rehearse
+expect_text 'the chain changes cost == limit on line 50003: 0.7 ->'
+expect_text 'the chain changes cost == limit on line 50003: 0.70 ->'
