@@ -69,6 +69,88 @@ test "every collision is listed, and fails even if the values are preserved" wit
   })
 }
 
+test "an identifier that loses its leading zero fails" with scenarios {
+  source = `{"stages": ["extract", "db", "export"], "offered": ["int8", "int16", "text"], `
+    + `"fields": [{"column": "zip", "formats": ["text", "int32", "exact"], "identifier": true}]}`
+  scenarios.run(main, autostart: false, files: [("plan", source)], () => {
+    stdout = """
+      zip: text -> int32 -> exact
+        2 of 2 values preserved
+        no identifiers collide
+        leading zeros lost at db (int32) in 1 row:
+          line 3: 02134 -> 02134 -> 2134 -> 2134
+        narrowest format: text (rehearsed as text -> text -> exact)
+          with int8, the chain damages line 2: 10001 -> rejected -> rejected -> rejected
+          with int16, the chain drops leading zeros on line 3: 02134 -> 2134 -> 2134 -> 2134
+
+      FAILED: zip
+
+      """
+    expect run_command("plan -", input: "zip\n10001\n02134\n")
+      == CommandResult { exit_code: 1, stdout }
+  })
+}
+
+test "lost zeros follow the collisions, and only count for preserved values" with scenarios {
+  id = `{"column": "id", "formats": ["int8", "exact"], "identifier": true, "comparisons": ["> 0"]}`
+  with_offers(`"int16", "text"`, id, () => {
+    stdout = """
+      id: int8 -> exact
+        4 of 5 values preserved
+        1 value first damaged at db (int8):
+          line 4: 0999 -> rejected -> rejected
+        2 identifiers become 7 at db (int8):
+          line 2: 007 (in 2 rows)
+          line 3: 7
+        leading zeros lost at db (int8) in 3 rows:
+          line 2: 007 -> 7 -> 7
+          line 5: -01 -> -1 -> -1
+          and 1 more
+        id > 0 never changes its answer
+        narrowest format: text (rehearsed as text -> exact)
+          with int16, the chain makes identifiers collide
+
+      FAILED: id
+
+      """
+    expect run_command("--examples 2 plan -", input: "id\n007\n7\n0999\n-01\n007\n")
+      == CommandResult { exit_code: 1, stdout }
+  })
+}
+
+test "zeros that are kept, aren't leading or aren't an identifier's pass" with scenarios {
+  fields = `{"column": "zip", "formats": ["text", "exact"], "identifier": true}, `
+    + `{"column": "id", "formats": ["int16", "exact"], "identifier": true}, `
+    + `{"column": "count", "formats": ["int16", "exact"]}, `
+    + `{"column": "fee", "formats": ["double", "%.2f"]}`
+  with_offers(`"int16", "text"`, fields, () => {
+    stdout = """
+      zip: text -> exact
+        2 of 2 values preserved
+        no identifiers collide
+        narrowest format: text (rehearsed as text -> exact)
+          with int16, the chain drops leading zeros on line 2: 02134 -> 2134 -> 2134
+
+      id: int16 -> exact
+        2 of 2 values preserved
+        no identifiers collide
+        narrowest format: int16 (rehearsed as int16 -> exact)
+
+      count: int16 -> exact
+        2 of 2 values preserved
+        narrowest format: int16 (rehearsed as int16 -> exact)
+
+      fee: double -> %.2f
+        no values to rehearse
+
+      PASSED
+
+      """
+    expect run_command("plan -", input: "zip,id,count,fee\n02134,0,007,\n10001,10,012,\n")
+      == CommandResult { stdout }
+  })
+}
+
 test "a comparison's changed answers are listed" with scenarios {
   cost =
     `{"column": "cost", "formats": ["int8", "exact"], "comparisons": ["> 0", ">= 2", "< price"]}`
