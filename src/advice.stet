@@ -63,6 +63,7 @@ fn obstacle_to(
       given == samples
         and chain == candidate.applied_to(field.formats)
         and (not field.identifier or collisions.find(passed).is_empty())
+        and (not field.identifier or passed.journeys.all(each => each.keeps_leading_zeros()))
         and originals.keep_answers(field.column, passed)
     }
   }

@@ -16,7 +16,9 @@ pub type Findings {
 
 pub fn Findings.has_passed(self) -> Bool {
   claim result
-    == (@collisions.is_empty() and every journey in @rehearsal.journeys { journey.is_preserved() })
+    == (@collisions.is_empty() and every journey in @rehearsal.journeys {
+      journey.is_preserved() and (not @field.identifier or journey.keeps_leading_zeros())
+    })
 
   @rehearsal.preserves_all() and @collisions.is_empty()
 }

@@ -34,6 +34,9 @@ fn split_sign(text: Str) -> (Bool, Str) {
 
 fn is_digits(text: [u8]) -> Bool { not text.is_empty() and text.all(byte => byte.is_digit()) }
 
+// Whether, after any sign, it begins with 0 and another digit, as 007 does and 0.7 doesn't.
+pub fn has_leading_zeros(text: Str) -> Bool { split_sign(text).1.bytes is ['0', '0'..='9', ..] }
+
 fn parse_exponent(text: Str) -> Exponent {
   if not is_digits(split_sign(text).1) { fail Unreadable.not_decimal }
   exponent = text.to_int() else fail Unreadable.huge_exponent

@@ -69,3 +69,10 @@ test "an abbreviation shows that digits were left out" {
   expect Number.parse("12345").abbreviated(3) == "1.23...e4"
   expect Number.parse("12300").abbreviated(3) == "12300"
 }
+
+test "a leading zero is one that has another digit after it" {
+  expect has_leading_zeros(each("", "-", "+") + each("00", "007", "09", "00.5", "01e3"))
+  expect not has_leading_zeros(
+    each("", "-", "+") + each("0", "0.", "0.05", ".05", "0e1", "100", "1e05")
+  )
+}
