@@ -1,8 +1,6 @@
 # Notes
 
 ## Open questions
-- **Should an identifier keep its spelling?** We only ask that it keeps its value and collides with
-  no other. So the postal code `02134` passes as 2134, and `int16` is recommended for it.
 - **Should a field with no values pass?** It does, with no recommendation. So a dataset that's cut
   off after its header gives `PASSED` and exit code 0. It could give no verdict instead.
 
@@ -10,7 +8,8 @@
 1. A value is called preserved only if its final decimal value equals the original exactly.
 2. Distinct identifiers that become equal are always reported together.
 3. Every recommended format has passed the rehearsal on all of the supplied values. It preserves
-   them, merges no identifiers, and changes no comparison's answer at any stage.
+   them, merges no identifiers, drops no identifier's leading zeros, and changes no comparison's
+   answer at any stage.
 4. No format is recommended when a narrower one on offer does all of that.
 5. Every value that isn't preserved is blamed on a stage. That stage did change it, and can't hold
    the original.

@@ -3,8 +3,8 @@
 Before you move records between systems, find out which digits will survive. `rehearse` passes a
 dataset's numbers through a chain of storage types and exports, using the GNU C library's `strtof`,
 `strtod` and `snprintf`, and checks the results against the original decimal text. For each field it
-shows the first damaging stage, the identifiers that collide, the comparisons that change their
-answer, and the narrowest offered format that preserves it.
+shows the first damaging stage, the identifiers that collide or lose leading zeros, the comparisons
+that change their answer, and the narrowest offered format that preserves it.
 
 ## Running it
 It needs Linux with glibc, and a C compiler to build. Keep main.foreign beside the program.
@@ -62,12 +62,12 @@ FAILED: account, balance
 ```
 
 It lists five values under each finding, or `--examples N`. Collisions are always listed in full.
-The exit code is 0 if every value is preserved and no identifiers collide, 1 if not, and 2 if the
-input can't be used.
+The exit code is 0 if every value is preserved and no identifiers collide or lose leading zeros, 1 if
+not, and 2 if the input can't be used.
 
-**Preserved means exactly equal at the end.** 1.50 may end as 1.5, and 02134 as 2134. But 0.1 isn't
-preserved by a chain that ends in `double`, which holds 0.1000000000000000055..., so end the chain
-with the export that your readers will see.
+**Preserved means exactly equal at the end.** 1.50 may end as 1.5. But 0.1 isn't preserved by a chain
+that ends in `double`, which holds 0.1000000000000000055..., so end the chain with the export that
+your readers will see.
 
 ## The plan
 | Format | Kind | What it does | Bytes |
@@ -79,8 +79,11 @@ with the export that your readers will see.
 | `%.2f`, `%.6e`, `%g` and so on | export | prints with `snprintf`, which takes a double, so `strtod` comes first | |
 | `exact` | export | writes every digit | |
 
-- `"identifier": true` looks for collisions. Identifiers are distinct if they're spelled differently,
-  as `007` and `7` are.
+- `"identifier": true` looks for collisions, and for lost leading zeros. Identifiers are distinct if
+  they're spelled differently, as `007` and `7` are. One has leading zeros if, after any sign, it
+  begins with 0 and another digit. It loses them at the first stage that isn't `text` or `exact`, and
+  its field then fails, even though its value is preserved. Other changes of spelling, such as a lost
+  plus sign or trailing zero, aren't looked for.
 - Each of `"comparisons"` is `<`, `<=`, `==`, `!=`, `>=` or `>`, and then a number or another of the
   plan's fields, as in `"<= credit_limit"`. It's tried at every stage of the planned chain, where a
   changed answer is reported but doesn't fail the run. It's tried on the offered formats too.
@@ -91,7 +94,8 @@ with the export that your readers will see.
 An offer is refused for the first of these that its chain does:
 1. It damages a value.
 2. It makes identifiers collide.
-3. At any stage, it changes the answer of a comparison that has the field on either side, even if the
+3. It drops an identifier's leading zeros.
+4. At any stage, it changes the answer of a comparison that has the field on either side, even if the
    answer changes back. A field that's compared with itself never changes its answer.
 
 **Two fields' recommendations aren't tried together.** While an offer is tried for one field, a field
@@ -110,18 +114,21 @@ where its proof stops.
   text into a number, and what each format does to one, are only tested.
 - **The verdict.** A value is called preserved just when its final number equals the original. The
   report's last line is `PASSED` just when every value of every field is preserved and no
-  identifiers collide. Once the report is printed, the exit code is 0 in that case and 1 otherwise.
-  A run that can't read its input or print its report exits with 2. The exit codes for `--help` and
-  a wrong command line aren't proved.
+  identifiers collide or lose leading zeros. Once the report is printed, the exit code is 0 in that
+  case and 1 otherwise. A run that can't read its input or print its report exits with 2. The exit
+  codes for `--help` and a wrong command line aren't proved.
 - **Collisions.** Two differently spelled identifiers that any stage holds as one value are found in
   one group, and every spelling in every group goes into the report. A group only has identifiers
   that its stage holds as one value, and that weren't all the same before it.
+- **Leading zeros.** The identifiers that go into the report as losing them are just the preserved
+  ones that have them and don't arrive as they were written. The stage that's named is the one where
+  that changed. Telling whether a spelling has leading zeros is only tested.
 - **Advice.** A recommended format is one of the plan's offers. A chain with that format as its only
-  storage type preserved all of the field's values, and no identifiers collided. No stage of it
-  changed the answer of any comparison in the plan, against a threshold or another field's original
-  values. Every narrower offer was tried, and an offer is only refused if it fell short in one of
-  those ways. The widths, the order of that chain's formats, which of two equally narrow offers wins,
-  and which reason, comparison and line a refusal gives, are only tested.
+  storage type preserved all of the field's values, and no identifiers collided or lost leading
+  zeros. No stage of it changed the answer of any comparison in the plan, against a threshold or
+  another field's original values. Every narrower offer was tried, and an offer is only refused if it
+  fell short in one of those ways. The widths, the order of that chain's formats, which of two equally
+  narrow offers wins, and which reason, comparison and line a refusal gives, are only tested.
 - **Blame.** Every value that isn't preserved is put under one stage. That stage changed it, and
   it's wrong from there to the end. A stage is only blamed if its format was also seen to change the
   original number. Which of several such stages is blamed is only tested.

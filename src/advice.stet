@@ -2,11 +2,12 @@
 import ./answers { Change, Originals }
 import ./collisions
 import ./journey { Journey, Sample }
+import ./leading_zeros
 import ./offer { Offer }
 import ./plan { Field }
 import ./rehearsal { Rehearsal }
 
-pub type Obstacle = damaged(Journey) | collision | changed_answer(Change)
+pub type Obstacle = damaged(Journey) | collision | lost_zeros(Journey) | changed_answer(Change)
 pub data Refusal { offer: Offer, obstacle: Obstacle }
 
 // `refusals` has the offers that were tried before the recommended one, or all of them if none is.
@@ -75,20 +76,14 @@ fn obstacle_to(
       and not journey.is_preserved()
   }
 
-  claim if result is some(:collision) {
-    field.identifier
-      and any Rehearsal.run_unless_damaged(given, chain) returned passed {
-        given == samples
-          and chain == candidate.applied_to(field.formats)
-          and not collisions.find(passed).is_empty()
-      }
-  }
-
-  claim if result is some(:changed_answer(_)) {
+  claim if result is some(:collision | :lost_zeros(_) | :changed_answer(_)) {
     any Rehearsal.run_unless_damaged(given, chain) returned passed {
-      given == samples
-        and chain == candidate.applied_to(field.formats)
-        and not originals.keep_answers(field.column, passed)
+      given == samples and chain == candidate.applied_to(field.formats) and match result {
+        some(:collision) => field.identifier and not collisions.find(passed).is_empty()
+        some(:lost_zeros(journey)) =>
+          field.identifier and passed.journeys.has(journey) and not journey.keeps_leading_zeros()
+        else => not originals.keep_answers(field.column, passed)
+      }
     }
   }
 
@@ -97,6 +92,10 @@ fn obstacle_to(
   }
 
   if field.identifier and not collisions.find(rehearsed).is_empty() { return :collision }
+  if field.identifier and leading_zeros.find_loss(rehearsed) is some(loss) {
+    return :lost_zeros(rehearsed.journeys[loss.rows[0]])
+  }
+
   if originals.first_change(field.column, rehearsed) is some(change) {
     return :changed_answer(change)
   }

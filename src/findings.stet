@@ -4,6 +4,7 @@ import ./answers { Originals }
 import ./collisions { Collision }
 import ./comparisons { Comparison, Crossing, Operator }
 import ./journey { Sample }
+import ./leading_zeros { Loss }
 import ./plan { Field, Plan }
 import ./rehearsal { Rehearsal }
 
@@ -20,7 +21,11 @@ pub fn Findings.has_passed(self) -> Bool {
       journey.is_preserved() and (not @field.identifier or journey.keeps_leading_zeros())
     })
 
-  @rehearsal.preserves_all() and @collisions.is_empty()
+  @rehearsal.preserves_all() and @collisions.is_empty() and @lost_zeros() is none
+}
+
+pub fn Findings.lost_zeros(self) -> Loss? {
+  if @field.identifier { leading_zeros.find_loss(@rehearsal) } else { none }
 }
 
 // `columns` has the samples of each of the plan's fields.

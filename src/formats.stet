@@ -32,6 +32,9 @@ pub fn Storage.width(self) -> Int {
   }
 }
 
+// Whether it passes a value on as it's written, and doesn't read it as a number.
+pub fn Format.keeps_spelling(self) -> Bool { self is :storage(:text) | :export(:exact) }
+
 table letter(notation: Notation) -> Str {
   :fixed      => "f"
   :scientific => "e"

@@ -26,10 +26,7 @@ pub fn Journey.rehearse(sample: Sample, chain: Chain) -> Journey {
     Value.converted(result.received_by(stage), chain[stage]) returned held
   }
 
-  // So a chain that never reads the value as a number leaves it as it was.
-  claim if every format in chain { format is :storage(:text) | :export(:exact) } {
-    every held in result.held { held == :verbatim(sample.original) }
-  }
+  claim result.is_verbatim_until_read(chain)
 
   start = Value.verbatim(sample.original)
   var held = List<Value>()
@@ -44,6 +41,12 @@ pub fn Journey.rehearse(sample: Sample, chain: Chain) -> Journey {
 
 pub spec fn Journey.received_by(self, stage: Int) -> Value {
   if stage == 0 { :verbatim(@sample.original) } else { @held[stage - 1] }
+}
+
+// Whether the value stays as it was written just until a stage reads it as a number.
+pub spec fn Journey.is_verbatim_until_read(self, chain: Chain) -> Bool {
+  read_at = chain.find_where(format => not format.keeps_spelling()) else chain.size
+  every stage, held in @held { (held == :verbatim(@sample.original)) == (stage < read_at) }
 }
 
 pub fn Journey.final(self) -> read Value { @held[@held.size - 1] }

@@ -59,6 +59,8 @@ test "every collision is listed, and fails even if the values are preserved" wit
         2 identifiers become 1000 at db (int32):
           line 6: 1e3
           line 7: 1000
+        leading zeros lost at db (int32) in 2 rows:
+          and 2 more
         narrowest format: text exact (rehearsed as text -> exact)
 
       FAILED: id
@@ -66,6 +68,7 @@ test "every collision is listed, and fails even if the values are preserved" wit
       """
     expect run_command("plan - -n 0", input: "id\n007\n8\n7\n007\n1e3\n1000\n")
       == CommandResult { exit_code: 1, stdout }
+    expect run_command("plan -", input: "id\n1e3\n1000\n").exit_code == 1
   })
 }
 

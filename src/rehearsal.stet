@@ -3,6 +3,7 @@ import ./journey { Chain, Journey, Sample }
 
 pub type Rehearsal { pub readonly chain: Chain, pub readonly journeys: List<Journey> }
   claim every journey in @journeys { journey.held.size == @chain.size }
+  claim every journey in @journeys { journey.is_verbatim_until_read(@chain) }
 
 pub fn Rehearsal.run(samples: [Sample], chain: Chain) -> Rehearsal {
   // No value is left out.

@@ -5,6 +5,7 @@ import ./collisions { Collision }
 import ./comparisons { Comparison, Crossing, Flip }
 import ./findings { Findings }
 import ./journey { Chain, Journey, Sample }
+import ./leading_zeros { Loss }
 import ./offer { Offer }
 import ./rehearsal { Rehearsal }
 
@@ -56,6 +57,9 @@ fn Report.add_field(edit self, findings: Findings) {
     Report.add_damage(_, findings.rehearsal) called
       and (not findings.field.identifier
         or Report.add_collisions(_, findings.rehearsal, findings.collisions) called)
+      and (if findings.lost_zeros() is some(loss) {
+        Report.add_lost_zeros(_, findings.rehearsal, loss) called
+      })
       and Report.add_advice(_, findings) called
       and every comparison in findings.field.comparisons {
         Report.add_comparison(_, findings, comparison) called
@@ -69,6 +73,7 @@ fn Report.add_field(edit self, findings: Findings) {
   } else {
     @add_damage(rehearsal)
     if findings.field.identifier { @add_collisions(rehearsal, findings.collisions) }
+    if findings.lost_zeros() is some(loss) { @add_lost_zeros(rehearsal, loss) }
     for comparison in findings.field.comparisons { @add_comparison(findings, comparison) }
     @add_advice(findings)
   }
@@ -134,6 +139,12 @@ fn Report.add_identifier(edit self, text: Str, rows: [Sample]) {
   @add_line(2, "line {rows[0].line}: {text}{repeats}")
 }
 
+fn Report.add_lost_zeros(edit self, rehearsal: Rehearsal, loss: Loss) {
+  place = @stage_label(rehearsal, loss.stage)
+  @add_line(1, "leading zeros lost at {place} in {loss.rows.size.with_noun("row", "rows")}:")
+  @add_examples(loss.rows, at => located_trail(rehearsal.journeys[at]))
+}
+
 fn Report.add_comparison(edit self, subject: Findings, comparison: Comparison) {
   // Every row that was found is counted, and is there to be listed.
   claim any Findings.crossings(given, asked, fields) returned found {
@@ -186,6 +197,7 @@ fn Report.add_advice(edit self, findings: Findings) {
     reason = match refusal.obstacle {
       :damaged(journey) => "damages {located_trail(journey)}"
       :collision => "makes identifiers collide"
+      :lost_zeros(journey) => "drops leading zeros on {located_trail(journey)}"
       :changed_answer(Change { left, comparison, journey }) =>
         "changes {left} {comparison} on {located_trail(journey)}"
     }

@@ -47,7 +47,7 @@ pub Value is Shown {
 // A binary float is carried as its exact decimal value, which C reads back to the same bits.
 pub fn Value.converted(self, format: Format) -> Value {
   claim if self == :rejected { result == :rejected }
-  claim if format is :storage(:text) | :export(:exact) { result == self }
+  claim if format.keeps_spelling() { result == self } else { result is not :verbatim(_) }
 
   if self is :rejected { return :rejected }
   match format {

@@ -128,6 +128,14 @@ def collisions(cells, chain):
                 yield stage, lines
 
 
+def lost_zeros(cells, chain):
+    """Yields the line and the trail of each preserved value that loses leading zeros."""
+    for line, text in cells.items():
+        if (re.match(r"[+-]?0\d", text) and not keeps_spelling(chain)
+                and trail(text, chain)[-1] == Fraction(text)):
+            yield f"line {line}: {show_trail(text, chain)}"
+
+
 def with_offer(offer, chain):
     storage, *export = offer.split()
     revised = [(export or [name])[0] if is_export(name) else storage for name in chain]
@@ -192,6 +200,7 @@ class Model:
                 yield from self.damage(cells, chain)
                 if field["identifier"]:
                     yield from list(self.collisions(cells, chain)) or ["  no identifiers collide"]
+                    yield from self.lost_zeros(cells, chain)
                 for comparison in field["comparisons"]:
                     yield from self.comparison(field["column"], comparison)
                 yield from self.advice(field)
@@ -211,6 +220,8 @@ class Model:
                 return f"damages line {line}: {show_trail(text, chain)}"
         if field["identifier"] and any(collisions(cells, chain)):
             return "makes identifiers collide"
+        if field["identifier"] and any(lost_zeros(cells, chain)):
+            return f"drops leading zeros on {next(lost_zeros(cells, chain))}"
         return None
 
     def examples(self, lines):
@@ -241,6 +252,14 @@ class Model:
             for text, lines in spellings.items():
                 repeats = f" (in {len(lines):,} rows)" * (len(lines) > 1)
                 yield f"    line {lines[0]}: {text}{repeats}"
+
+    def lost_zeros(self, cells, chain):
+        lost = list(lost_zeros(cells, chain))
+        if lost:
+            stage = next(at for at, name in enumerate(chain) if not keeps_spelling([name]))
+            yield (f"  leading zeros lost at {self.stages[stage]} ({chain[stage]}) "
+                   f"in {counted(len(lost), 'row')}:")
+            yield from self.examples(lost)
 
     def comparison(self, column, comparison):
         symbol, operand = split_comparison(comparison)
@@ -385,7 +404,7 @@ def many_findings():
                "comparisons": ["== copy"]},
               {"column": "copy", "formats": ["int32", "exact"], "identifier": True,
                "comparisons": []}]
-    rows = [[str(2**24 + at)] * 2 for at in range(4400)]
+    rows = [[str(2**24 + at), f"0{2**24 + at}"] for at in range(4400)]
     return {"stages": ["db", "export"], "fields": fields}, ["id", "copy"], rows, 9999
 
 

@@ -1,0 +1,32 @@
+// Finds the identifiers that keep their value but lose their leading zeros.
+import ./number { has_leading_zeros }
+import ./rehearsal { Rehearsal }
+
+// The stage that drops the zeros, and the identifiers' positions in the rehearsal.
+pub data Loss { stage: Int, rows: List<Int> } where not rows.is_empty()
+
+// A value that isn't preserved is left out, since it's reported as damaged.
+pub fn find_loss(rehearsal: Rehearsal) -> Loss? {
+  claim every at, journey in rehearsal.journeys {
+    (result is some(loss) and loss.rows.has(at))
+      == (journey.is_preserved() and not journey.keeps_leading_zeros())
+  }
+
+  // The stage was given each of them as it was spelled, and didn't hold it that way.
+  claim if result is some(loss) {
+    every at in loss.rows {
+      rehearsal.journeys.get(at) is some(journey)
+        and journey.received_by(loss.stage) == :verbatim(journey.sample.original)
+        and journey.held[loss.stage] != :verbatim(journey.sample.original)
+    }
+  }
+
+  stage = try rehearsal.chain.find_where(format => not format.keeps_spelling())
+  journeys = rehearsal.journeys
+  rows = List
+    .filled_by(journeys.size, at => at)
+    .filter(
+      at => has_leading_zeros(journeys[at].sample.original.text) and journeys[at].is_preserved()
+    )
+  if rows.is_empty() { none } else { Loss { stage, rows } }
+}
