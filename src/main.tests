@@ -350,6 +350,19 @@ test "input that can't be used gives no verdict" with scenarios {
   })
 }
 
+test "a dataset with no values in any field gives no verdict" with scenarios {
+  with_fields(`{"column": "price", "formats": ["double", "%.2f"]}`, () => {
+    write_file(
+      "extract",
+      each("name,price\n", "name,price\nbolt,\nnut, \n", "price", "n,price\n1,\n"),
+    )
+    expect run_command("plan extract") == CommandResult {
+      exit_code: 2,
+      stderr: "rehearse: extract: the dataset has no values to rehearse\n",
+    }
+  })
+}
+
 const readme: Str = embed "../README.md"
 const example_plan: Str = embed "../example/plan.json"
 const example_data: Str = embed "../example/accounts.csv"
