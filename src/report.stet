@@ -23,6 +23,8 @@ type Report { stages: [Text], fields: [Findings], max_examples: Size, text: Text
 
 // Lists up to `max_examples` values under each finding.
 pub fn render(stages: [Text], fields: [Findings], max_examples: Size) -> Text {
+  // With no values, every field would pass without showing anything.
+  proved require fields.any(each => not each.rehearsal.journeys.is_empty())
   claim every findings in fields { Report.add_field(_, findings) called }
 
   // The last line says PASSED just when every field has passed.
