@@ -1,8 +1,7 @@
 # Notes
 
 ## Open questions
-- **Should a field with no values pass?** It does, with no recommendation. So a dataset that's cut
-  off after its header gives `PASSED` and exit code 0. It could give no verdict instead.
+None.
 
 ## Rules that must always hold
 1. A value is called preserved only if its final decimal value equals the original exactly.
@@ -14,12 +13,15 @@
 5. Every value that isn't preserved is blamed on a stage. That stage did change it, and can't hold
    the original.
 6. No comparison changes its answer without being reported.
+7. The verdict is `PASSED` just when at least one value was rehearsed, every value is preserved, and
+   no identifier collides or loses leading zeros.
 
 ## Other rules
 - Spaces around a name in the dataset's header are ignored, so a plan names the column without them.
 - A header that repeats a name is refused, even if the plan doesn't use that column. Several columns
   may have no name, and `""` in a plan means the first of them.
 - Columns that the plan doesn't name may be in any encoding that extends ASCII, such as Latin-1.
+- A field with no values passes, with no recommendation, so long as another field has some.
 - An empty cell isn't a value, and its row is left out of that column's comparisons.
 - Any other cell of a field has to be a decimal number, with an exponent of at most 18 digits. One
   such as `NaN`, `inf`, `0x10` or `1,000` stops the run with its line and column, and no verdict.

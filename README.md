@@ -63,7 +63,8 @@ FAILED: account, balance
 
 It lists five values under each finding, or `--examples N`. Collisions are always listed in full.
 The exit code is 0 if every value is preserved and no identifiers collide or lose leading zeros, 1 if
-not, and 2 if the input can't be used.
+not, and 2 if the input can't be used. That includes a dataset with no value in any of the plan's
+fields, which gets no report.
 
 **Preserved means exactly equal at the end.** 1.50 may end as 1.5. But 0.1 isn't preserved by a chain
 that ends in `double`, which holds 0.1000000000000000055..., so end the chain with the export that
@@ -115,8 +116,9 @@ where its proof stops.
 - **The verdict.** A value is called preserved just when its final number equals the original. The
   report's last line is `PASSED` just when every value of every field is preserved and no
   identifiers collide or lose leading zeros. Once the report is printed, the exit code is 0 in that
-  case and 1 otherwise. A run that can't read its input or print its report exits with 2. The exit
-  codes for `--help` and a wrong command line aren't proved.
+  case and 1 otherwise. There's only a report if at least one value was rehearsed. A run that has no
+  values, or can't read its input or print its report, exits with 2. The exit codes for `--help` and
+  a wrong command line aren't proved.
 - **Collisions.** Two differently spelled identifiers that any stage holds as one value are found in
   one group, and every spelling in every group goes into the report. A group only has identifiers
   that its stage holds as one value, and that weren't all the same before it.

@@ -9,9 +9,20 @@ pub data Invalid { message: Text }
 pub fn read_columns(text: Str, names: [Text]) -> List<List<Sample>> {
   claim if succeeds { parse_columns(text, names) returned result }
 
-  parse_columns(text, names) catch csv.ParseError(e) {
+  // One value in any of the columns is enough.
+  claim every parse_columns(_, _) returned parsed {
+    succeeds == any samples in parsed { samples.size > 0 }
+  }
+
+  columns = parse_columns(text, names) catch csv.ParseError(e) {
     fail Invalid { message: "line {e.line}: {e.kind.message()}" }
   }
+
+  if columns.all(samples => samples.is_empty()) {
+    fail Invalid { message: "the dataset has no values to rehearse" }
+  }
+
+  columns
 }
 
 // Whether the current row's cell in the named column is empty, or is one of the samples.

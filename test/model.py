@@ -318,10 +318,15 @@ def check(plan, header, rows, max_examples):
     run = subprocess.run([os.environ["PROGRAM"], "plan", "-", "-n", str(max_examples)],
                          input=dataset, capture_output=True, text=True)
     case = f"{plan}\n{dataset[:2000]}\n"
-    assert run.stderr == "", case + run.stderr
 
     columns = {name: {line: row[at] for line, row in enumerate(rows, 2) if row[at]}
                for at, name in enumerate(header)}
+    if not any(columns[field["column"]] for field in plan["fields"]):
+        refusal = (2, "", "rehearse: -: the dataset has no values to rehearse\n")
+        assert (run.returncode, run.stdout, run.stderr) == refusal, f"{case}{run}"
+        return
+
+    assert run.stderr == "", case + run.stderr
     model = Model(plan, columns, max_examples)
     expected, reported = [*model.report(), ""], run.stdout.split("\n")
     assert reported == expected, case + "\n".join(
