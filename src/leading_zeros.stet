@@ -22,11 +22,10 @@ pub fn find_loss(rehearsal: Rehearsal) -> Loss? {
   }
 
   stage = try rehearsal.chain.find_where(format => not format.keeps_spelling())
-  journeys = rehearsal.journeys
-  rows = List
-    .filled_by(journeys.size, at => at)
-    .filter(
-      at => has_leading_zeros(journeys[at].sample.original.text) and journeys[at].is_preserved()
-    )
+  rows = List.filled_by(rehearsal.journeys.size, at => at).filter(at => {
+    journey = rehearsal.journeys[at]
+    has_leading_zeros(journey.sample.original.text) and journey.is_preserved()
+  })
+
   if rows.is_empty() { none } else { Loss { stage, rows } }
 }
