@@ -103,8 +103,8 @@ An offer is refused for the first of these that its chain does:
 that it's compared with keeps its original values. So if you take both recommendations, put them in
 the plan and rehearse again.
 
-Everything is held in memory. A million rows of three fields through three stages took 50 seconds and
-1.8 GB.
+Everything is held in memory. A million rows of three fields through three stages took 50 to 90
+seconds, depending on how many offers were tried on every row, and 2.2 GB.
 
 ## What's proved, and what's tested
 These are proved for runs that finish, at any size, and whatever the C library answers. Each says
