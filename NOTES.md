@@ -6,15 +6,18 @@ None.
 ## Rules that must always hold
 1. A value is called preserved only if its final decimal value equals the original exactly.
 2. Distinct identifiers that become equal are always reported together.
-3. Every recommended format has passed the rehearsal on all of the supplied values. It preserves
-   them, merges no identifiers, drops no identifier's leading zeros, and changes no comparison's
-   answer at any stage.
-4. No format is recommended when a narrower one on offer does all of that.
+3. Every recommended format has passed the rehearsal on all of the supplied values. Its whole
+   chain preserves them, merges no identifiers and drops no identifier's leading zeros. It changes
+   no comparison's answer at an open stage, and its type has the room that the field asks for.
+4. No format is recommended when a narrower one on offer does all of that, unless that's a sized
+   decimal of over 38 digits.
 5. Every value that isn't preserved is blamed on a stage. That stage did change it, and can't hold
    the original.
 6. No comparison changes its answer without being reported.
 7. The verdict is `PASSED` just when at least one value was rehearsed, every value is preserved, and
    no identifier collides or loses leading zeros.
+8. A recommended chain has the planned format at every fixed stage, and just the plan's stages if
+   any is fixed.
 
 ## Other rules
 - Spaces around a name in the dataset's header are ignored, so a plan names the column without them.
@@ -44,10 +47,18 @@ None.
   spelled just like one of its fields' names, as `2024` could be. `2024.0` is then the number.
 - The narrowest offer is the one with the fewest bytes of storage, and a `decimal(p,s)` is taken to be
   packed, at p/2 + 1 bytes. Of two offers of the same width, the one that's listed first wins.
-- An offer takes the place of every storage type of the field, and the planned exports stay unless it
-  names its own. So `double -> %.2f -> text` preserves 19.99, yet `double` is refused for it, since it
-  would replace the final `text` too.
-- If a chain has no storage type, an offered one is put at its start. If it has no export, an offered
-  one is put at its end.
+- An offer takes the place of the field's storage type at every open stage, and the planned exports
+  stay unless it names its own. So `double -> %.2f -> text` preserves 19.99, yet `double` is refused
+  for it, since it would replace the final `text` too, unless that's fixed.
+- When no stage is fixed, an offered storage type is put at the start of a chain that has none, and
+  an offered export at the end of a chain that has none.
+- A stage may be listed twice in `"fixed"`, and every stage may be fixed.
+- At an open stage, a comparison's answer is set against the original's. So an offer is refused if an
+  open stage only passes on an answer that a fixed stage changed.
+- Offers that are the same once they're sized, or once their exports are dropped, are each tried and
+  listed.
+- A zero has no digits before the point, and its places count like any value's: `0.00` has two.
+- A sized decimal of over 38 digits is only listed if its turn comes before the recommended offer's.
+- A headroom is written as a JSON integer, so `2.0`, `"2"` and `null` are refused.
 - A stage's value is shown to 24 significant digits, or the original's number if that's more, and
   then `...`. Every digit is compared.
