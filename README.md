@@ -92,6 +92,15 @@ your readers will see.
   types. An export after it, as in `"double %.15g"`, replaces the field's exports too. The default is
   `int8`, `int16`, `int32`, `int64` and `text`, each with `exact`, and `float %.6g` and `double %.15g`.
 
+### Fixed stages
+`"fixed": ["warehouse"]` lists the stages that you can't change. The others are open. When any stage
+is fixed:
+- An offer replaces formats only at open stages, and nothing is added to either end of the chain.
+- If the field has no export at an open stage, an offer's export is dropped, from its name too.
+- If it has no storage type at an open stage, no offer is tried, and the advice is
+  `no storage type can change`.
+
+### Why an offer is refused
 An offer is refused for the first of these that its chain does:
 1. It damages a value.
 2. It makes identifiers collide.

@@ -3,58 +3,78 @@ import ./answers { Change, Originals }
 import ./collisions
 import ./journey { Journey, Sample }
 import ./leading_zeros
-import ./offer { Offer }
+import ./offer { Candidate, Offer }
 import ./plan { Field }
 import ./rehearsal { Rehearsal }
 
 pub type Obstacle = damaged(Journey) | collision | lost_zeros(Journey) | changed_answer(Change)
-pub data Refusal { offer: Offer, obstacle: Obstacle }
+pub data Refusal { candidate: Candidate, obstacle: Obstacle }
+
+pub type Choice = recommended(Candidate) | none_offered | no_open_storage
 
 // `refusals` has the offers that were tried before the recommended one, or all of them if none is.
-pub type Advice { pub readonly recommended: Offer?, pub readonly refusals: List<Refusal> }
+pub type Advice { pub readonly choice: Choice, pub readonly refusals: List<Refusal> }
 
 // Offers of the same width are tried in the order given.
 pub fn Advice.find(
   samples: [Sample],
   field: Field,
   offers: [Offer],
+  fixed: [Int],
   originals: Originals,
 ) -> Advice {
-  claim if result.recommended is some(chosen) {
+  claim if result.choice is :recommended(chosen) {
     samples.size > 0
-      and offers.has(chosen)
+      and offers.any(each => each.fitted_to(field.formats, fixed) == chosen)
       and obstacle_to(chosen, samples, field, originals) returned none
   }
 
+  // The user can put it in place, and its type was really tried.
+  claim if result.choice is :recommended(chosen) {
+    offer.keeps_fixed(chosen.chain, field.formats, fixed) and any stage, format in chosen.chain {
+      format == :storage(chosen.storage) and not fixed.has(stage)
+    }
+  }
+
+  claim (result.choice is :no_open_storage) == not offer.takes_storage(field.formats, fixed)
+
   // An offer is only passed over if it's no narrower than the recommended one, or is refused.
   claim every each in offers {
+    candidate = each.fitted_to(field.formats, fixed)
     samples.is_empty()
-      or (result.recommended is some(chosen) and chosen.storage.width() <= each.storage.width())
-      or any refusal in result.refusals { refusal.offer == each }
+      or result.choice is :no_open_storage
+      or (result.choice is :recommended(chosen)
+        and chosen.storage.width() <= candidate.storage.width())
+      or any refusal in result.refusals { refusal.candidate == candidate }
   }
 
   // A refused offer was tried on these values, and the obstacle is the one that it met.
   claim every refusal in result.refusals {
     met = refusal.obstacle
-    offers.has(refusal.offer)
-      and obstacle_to(refusal.offer, samples, field, originals) returned some(met)
+    offers.any(each => each.fitted_to(field.formats, fixed) == refusal.candidate)
+      and obstacle_to(refusal.candidate, samples, field, originals) returned some(met)
+  }
+
+  if not offer.takes_storage(field.formats, fixed) {
+    return Advice { choice: :no_open_storage, refusals: [] }
   }
 
   // With no values, every offer would pass without showing anything.
-  if samples.is_empty() { return Advice { recommended: none, refusals: [] } }
+  if samples.is_empty() { return Advice { choice: :none_offered, refusals: [] } }
 
+  candidates = offers.map(each => each.fitted_to(field.formats, fixed))
   var refusals = List<Refusal>()
-  for candidate in offers.sorted_by(each => each.storage.width()) {
+  for candidate in candidates.sorted_by(each => each.storage.width()) {
     obstacle = obstacle_to(candidate, samples, field, originals)
-      else return Advice { recommended: candidate, refusals }
-    refusals.push(Refusal { offer: candidate, obstacle })
+      else return Advice { choice: :recommended(candidate), refusals }
+    refusals.push(Refusal { candidate, obstacle })
   }
 
-  Advice { recommended: none, refusals }
+  Advice { choice: :none_offered, refusals }
 }
 
 fn obstacle_to(
-  candidate: Offer,
+  candidate: Candidate,
   samples: [Sample],
   field: Field,
   originals: Originals,
@@ -62,7 +82,7 @@ fn obstacle_to(
   claim if result is none {
     any Rehearsal.run_unless_damaged(given, chain) returned passed {
       given == samples
-        and chain == candidate.applied_to(field.formats)
+        and chain == candidate.chain
         and (not field.identifier or collisions.find(passed).is_empty())
         and (not field.identifier or passed.journeys.all(each => each.keeps_leading_zeros()))
         and originals.keep_answers(field.column, passed)
@@ -72,13 +92,13 @@ fn obstacle_to(
   // No offer is refused needlessly.
   claim if result is some(:damaged(journey)) {
     samples.has(journey.sample)
-      and Journey.rehearse(journey.sample, candidate.applied_to(field.formats)) returned journey
+      and Journey.rehearse(journey.sample, candidate.chain) returned journey
       and not journey.is_preserved()
   }
 
   claim if result is some(:collision | :lost_zeros(_) | :changed_answer(_)) {
     any Rehearsal.run_unless_damaged(given, chain) returned passed {
-      given == samples and chain == candidate.applied_to(field.formats) and match result {
+      given == samples and chain == candidate.chain and match result {
         some(:collision) => field.identifier and not collisions.find(passed).is_empty()
         some(:lost_zeros(journey)) =>
           field.identifier and passed.journeys.has(journey) and not journey.keeps_leading_zeros()
@@ -87,7 +107,7 @@ fn obstacle_to(
     }
   }
 
-  rehearsed = Rehearsal.run_unless_damaged(samples, candidate.applied_to(field.formats)) catch e {
+  rehearsed = Rehearsal.run_unless_damaged(samples, candidate.chain) catch e {
     return :damaged(e.journey)
   }
 

@@ -7,13 +7,18 @@ fn best(
   offered: [Str],
   identifier: Bool = false,
   compared: [Str] = [],
+  fixed: [Int] = [],
 ) -> Text {
   comparisons = compared.map(text => Comparison.read(text) else panic("it's a comparison"))
   field = Field { column: "x", formats: chain_of(planned), identifier, comparisons }
   offers = offered.map(name => Offer.read(name) else panic("it's an offer"))
   (fields, columns) = ([field], [samples_of(numbers)])
-  advice = Advice.find(columns[0], field, offers, Originals { fields, columns })
-  advice.recommended.map(chosen => "{chosen}") else "none"
+  advice = Advice.find(columns[0], field, offers, fixed, Originals { fields, columns })
+  match advice.choice {
+    :recommended(chosen) => "{chosen}"
+    :none_offered => "none"
+    :no_open_storage => "fixed"
+  }
 }
 
 test "the narrowest offer that passes wins, wherever it's listed" {
@@ -61,4 +66,18 @@ test "a field that's compared with itself never changes its answer" {
 test "nothing is recommended without values or offers" {
   expect best("", "double", ["int8"]) == "none"
   expect best("1", "double", []) == "none"
+}
+
+test "a fixed stage's damage and lost zeros count against every offer" {
+  expect best("0.1", "text double", ["text"]) == "text"
+  expect best("0.1", "text double", ["text"], fixed: [1]) == "none"
+  expect best("007", "int8 text", ["text"], identifier: true, fixed: [0]) == "none"
+  expect best("1e1 10", "int8 text", ["text"], identifier: true, fixed: [0]) == "none"
+}
+
+test "no offer is tried if no open stage has a storage type" {
+  expect best("1", "double %g", ["int8"], fixed: [0]) == "fixed"
+  expect best("1", "double %g", [], fixed: [0, 1]) == "fixed"
+  expect best("1", "exact %g", ["int8"], fixed: [1]) == "fixed"
+  expect best("1", "exact %g", ["int8"]) == "int8"
 }

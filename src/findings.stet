@@ -46,13 +46,14 @@ pub fn gather(plan: Plan, columns: [List<Sample>]) -> List<Findings> {
     Rehearsal.run(columns[at], found.field.formats) returned rehearsed
   }
 
-  // Its advice is about those same values, and all of the plan's offers.
+  // Its advice is about those same values, and all of the plan's offers and fixed stages.
   claim every at, found in result {
-    any Advice.find(samples, field, offers, others) returned given {
+    any Advice.find(samples, field, offers, fixed, others) returned given {
       given == found.advice
         and samples == columns[at]
         and field == found.field
         and offers == plan.offered
+        and fixed == plan.fixed_stages()
         and others.fields == plan.fields
         and others.columns == columns
     }
@@ -68,6 +69,7 @@ pub fn gather(plan: Plan, columns: [List<Sample>]) -> List<Findings> {
   }
 
   originals = Originals { fields: plan.fields, columns }
+  fixed = plan.fixed_stages()
   var gathered = List<Findings>()
   for at, field in plan.fields {
     rehearsed = Rehearsal.run(columns[at], field.formats)
@@ -76,7 +78,7 @@ pub fn gather(plan: Plan, columns: [List<Sample>]) -> List<Findings> {
       field,
       rehearsal: rehearsed,
       collisions: merged,
-      advice: Advice.find(columns[at], field, plan.offered, originals),
+      advice: Advice.find(columns[at], field, plan.offered, fixed, originals),
     })
   }
 

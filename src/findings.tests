@@ -57,12 +57,10 @@ test "a recommended format works when it's planned, and a refused one doesn't" (
   planned = chain_of(each("double %.2f", "%.2f", "exact double %.2f"))
   for subject in Name.all {
     advice = drawn.findings(subject, planned, "int8")[Int(subject)].advice
-    if advice.recommended is some(chosen) {
-      expect drawn.works_with(subject, chosen.applied_to(planned))
-    }
+    if advice.choice is :recommended(chosen) { expect drawn.works_with(subject, chosen.chain) }
 
     for refusal in advice.refusals {
-      expect not drawn.works_with(subject, refusal.offer.applied_to(planned))
+      expect not drawn.works_with(subject, refusal.candidate.chain)
     }
   }
 }

@@ -7,6 +7,10 @@ fn with_fields(fields: Str, scene: fn()) { with_offers(`"text exact"`, fields, s
 // The same, with these formats on offer.
 fn with_offers(offers: Str, fields: Str, scene: fn()) {
   source = `{"stages": ["db", "export"], "offered": [` + offers + `], "fields": [` + fields + "]}"
+  with_plan(source, scene)
+}
+
+fn with_plan(source: Str, scene: fn()) {
   scenarios.run(main, autostart: false, files: [("plan", source), ("empty", "")], scene)
 }
 
@@ -311,6 +315,17 @@ test "an offer is refused for another field's comparison with it" with scenarios
       """
     expect run_command("plan -", input: "balance,limit\n,0.70\n0.70,0.70\n0.10,\n")
       == CommandResult { stdout }
+  })
+}
+
+test "an unknown fixed stage is refused by name" with scenarios {
+  source = `{"stages": ["db", "export"], "fixed": ["warehouse"], `
+    + `"fields": [{"column": "price", "formats": ["double", "%.2f"]}]}`
+  with_plan(source, () => {
+    expect run_command("plan -", input: "price\n19.99\n") == CommandResult {
+      exit_code: 2,
+      stderr: "rehearse: plan: \"warehouse\" is fixed, but isn't a stage\n",
+    }
   })
 }
 

@@ -27,40 +27,88 @@ pub Offer is FromText {
 }
 
 pub Offer is Shown {
-  fn text(self) -> Text {
-    name = "{Format.storage(@storage)}"
-    if @export is some(export) { "{name} {Format.export(export)}" } else { name }
-  }
+  fn text(self) -> Text { describe(@storage, @export) }
 }
 
-// Replaces each planned format of the same kind. If there's none to replace, the offered one is
-// added, since it would otherwise pass without being tried.
-pub fn Offer.applied_to(self, planned: Chain) -> Chain {
-  claim result.has(:storage(@storage))
-  claim if @export is some(export) { result.has(:export(export)) }
+// An offer as it's tried for one field, and the chain that it's rehearsed as.
+pub type Candidate {
+  pub readonly storage: Storage,
+  pub readonly export: Export?,
+  pub readonly chain: Chain,
+}
 
-  // Each format is the offer's, or a planned export that the offer has no replacement for.
-  claim every format in result {
-    match format {
-      :storage(storage) => storage == @storage
-      :export(export) => if @export is none { planned.has(format) } else { @export == export }
+pub Candidate is Shown {
+  fn text(self) -> Text { describe(@storage, @export) }
+}
+
+fn describe(storage: Storage, export: Export?) -> Text {
+  name = "{Format.storage(storage)}"
+  if export is some(chosen) { "{name} {Format.export(chosen)}" } else { name }
+}
+
+// Whether an offer's storage type has anywhere to go. `fixed` has the fixed stages' positions.
+pub fn takes_storage(planned: Chain, fixed: [Int]) -> Bool {
+  fixed.is_empty()
+    or any stage, format in planned { format is :storage(_) and not fixed.has(stage) }
+}
+
+fn takes_export(planned: Chain, fixed: [Int]) -> Bool {
+  fixed.is_empty() or any stage, format in planned { format is :export(_) and not fixed.has(stage) }
+}
+
+pub fn Offer.fitted_to(self, planned: Chain, fixed: [Int]) -> Candidate {
+  claim result.storage == @storage
+  claim result.export == if takes_export(planned, fixed) { @export } else { none }
+  claim result.chain == revised(planned, fixed, result.storage, result.export)
+
+  export = if takes_export(planned, fixed) { @export } else { none }
+  Candidate { storage: @storage, export, chain: revised(planned, fixed, @storage, export) }
+}
+
+// Replaces each open stage's format of the same kind. If there's none to replace and no stage is
+// fixed, the offered one is added, since it would otherwise pass without being tried.
+fn revised(planned: Chain, fixed: [Int], storage: Storage, export: Export?) -> Chain {
+  claim if takes_storage(planned, fixed) {
+    any stage, format in result { format == :storage(storage) and not fixed.has(stage) }
+  }
+
+  claim if export is some(offered) and takes_export(planned, fixed) {
+    any stage, format in result { format == :export(offered) and not fixed.has(stage) }
+  }
+
+  // Each open stage has the offer's format, or a planned export that it has no replacement for.
+  claim every stage, format in result {
+    fixed.has(stage) or match format {
+      :storage(used) => used == storage
+      :export(used) => if export is none { planned.has(format) } else { export == used }
     }
   }
 
   // No such export is left out, since an offer could then pass that the real chain would damage.
-  claim if @export is none {
+  claim if export is none {
     every format in planned { format is :storage(_) or result.has(format) }
   }
 
-  var chain = planned.map(format => @replacing(format))
-  if not chain.has(:storage(@storage)) { chain.insert(0, :storage(@storage)) }
-  if @export is some(export) { chain.push_unique(:export(export)) }
+  claim keeps_fixed(result, planned, fixed)
+
+  var chain = List.filled_by(planned.size, stage => {
+    match planned[stage] {
+      format if fixed.has(stage) => format
+      :storage(_) => Format.storage(storage)
+      :export(used) => Format.export(export else used)
+    }
+  })
+
+  if not fixed.is_empty() { return chain }
+  if not chain.has(:storage(storage)) { chain.insert(0, :storage(storage)) }
+  if export is some(offered) { chain.push_unique(:export(offered)) }
   chain
 }
 
-fn Offer.replacing(self, planned: Format) -> Format {
-  match planned {
-    :storage(_) => :storage(@storage)
-    :export(export) => :export(@export else export)
-  }
+// Whether, if any stage is fixed, the chain has just the planned stages and their fixed formats.
+pub spec fn keeps_fixed(chain: [Format], planned: [Format], fixed: [Int]) -> Bool {
+  fixed.is_empty()
+    or (chain.size == planned.size and every stage, format in planned {
+      if fixed.has(stage) { chain[stage] == format }
+    })
 }

@@ -1,7 +1,11 @@
 import ./helpers { chain_of }
 
-fn applied(offer: Str, planned: Str) -> Chain {
-  (Offer.read(offer) else panic("it's an offer")).applied_to(chain_of(planned))
+fn fitted(offer: Str, planned: Str, fixed: [Int] = []) -> Candidate {
+  (Offer.read(offer) else panic("it's an offer")).fitted_to(chain_of(planned), fixed)
+}
+
+fn applied(offer: Str, planned: Str, fixed: [Int] = []) -> Chain {
+  fitted(offer, planned, fixed).chain
 }
 
 test "an offer reads back from its name" (offer: Offer) { expect Offer.read("{offer}") == offer }
@@ -18,4 +22,15 @@ test "an offer replaces the formats of its kinds" {
 test "an offer that has nothing to replace is added" {
   expect applied("int8", "%g") == chain_of("int8 %g")
   expect applied("float %g", "double") == chain_of("float %g")
+}
+
+test "an offer only replaces the formats of open stages" {
+  expect applied("int8 exact", "float %g double %.2f", [0, 3]) == chain_of("float exact int8 %.2f")
+  expect "{fitted("int8 exact", "float %g double %.2f", [0, 3])}" == "int8 exact"
+}
+
+test "an export that has no open stage is dropped, even if a fixed one has it" {
+  planned = each("float double", "%g double", "exact double")
+  candidate = fitted("int8 exact", planned, [0])
+  expect "{candidate}" == "int8" and candidate.chain == [chain_of(planned)[0], chain_of("int8")[0]]
 }

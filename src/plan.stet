@@ -7,6 +7,7 @@ import ./offer { Offer }
 // Every field has one format for each stage.
 pub type Plan {
   pub readonly stages: Stages,
+  pub readonly fixed: List<Text> = [],
   pub readonly fields: Fields,
   pub readonly offered: List<Offer> = offer.usual_offers,
 }
@@ -50,9 +51,19 @@ pub fn Plan.parse(source: [u8]) -> Plan {
     }
   }
 
+  claim if succeeds {
+    every name in result.fixed { result.stages.has(name) }
+  }
+
   plan = json.decode_strict<Plan>(source) catch e { fail Invalid { message: "{e}" } }
   check_distinct("stage", plan.stages)
   check_distinct("column", plan.columns())
+  for name in plan.fixed {
+    if not plan.stages.has(name) {
+      fail Invalid { message: "\"{name}\" is fixed, but isn't a stage" }
+    }
+  }
+
   for field in plan.fields { plan.check_field(field) }
   plan
 }
@@ -61,6 +72,14 @@ pub fn Plan.columns(self) -> List<Text> {
   claim result.size == @fields.size and every at, field in @fields { result[at] == field.column }
 
   @fields.map(field => field.column)
+}
+
+// The positions of the stages that the user can't change. The others are open.
+pub fn Plan.fixed_stages(self) -> List<Int> {
+  claim every stage, name in @stages { result.has(stage) == @fixed.has(name) }
+  claim every stage in result { 0 <= stage < @stages.size }
+
+  List.filled_by(@stages.size, stage => stage).filter(stage => @fixed.has(@stages[stage]))
 }
 
 fn check_distinct(kind: Str, names: [Text]) {

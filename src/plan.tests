@@ -45,3 +45,10 @@ test "a comparison with a field whose name is a number is refused" {
       + "rename that column, or spell the number another way"
   expect complaint_about("{last_year}, {this_year.replace("> 2023", "> 2023.0")}") == "none"
 }
+
+test "fixed stages are found by name, in any order" {
+  fields = `"fields": [{"column": "x", "formats": ["text", "text", "text"]}]}`
+  start = `{"stages": ["a", "b", "c"], `
+  expect Plan.parse(start + `"fixed": ["c", "a", "c"], ` + fields).fixed_stages() == [0, 2]
+  expect Plan.parse(start + each("", `"fixed": [], `) + fields).fixed_stages().is_empty()
+}

@@ -1,12 +1,12 @@
 // Words the findings for a person to read.
 import printf
+import ./advice { Choice }
 import ./answers { Change }
 import ./collisions { Collision }
 import ./comparisons { Comparison, Crossing, Flip }
 import ./findings { Findings }
 import ./journey { Chain, Journey, Sample }
 import ./leading_zeros { Loss }
-import ./offer { Offer }
 import ./rehearsal { Rehearsal }
 
 // A double's exact value can run to hundreds of digits, of which this many show its error.
@@ -188,13 +188,9 @@ fn describe_flip(flip: Flip, stages: [Text]) -> Text {
 }
 
 fn Report.add_advice(edit self, findings: Findings) {
-  claim Report.add_line(
-    _,
-    1,
-    describe_choice(findings.advice.recommended, findings.field.formats),
-  ) called
+  claim Report.add_line(_, 1, describe_choice(findings.advice.choice)) called
 
-  @add_line(1, describe_choice(findings.advice.recommended, findings.field.formats))
+  @add_line(1, describe_choice(findings.advice.choice))
   for refusal in findings.advice.refusals {
     reason = match refusal.obstacle {
       :damaged(journey) => "damages {located_trail(journey)}"
@@ -204,13 +200,18 @@ fn Report.add_advice(edit self, findings: Findings) {
         "changes {left} {comparison} on {located_trail(journey)}"
     }
 
-    @add_line(2, "with {refusal.offer}, the chain {reason}")
+    @add_line(2, "with {refusal.candidate}, the chain {reason}")
   }
 }
 
-fn describe_choice(recommended: Offer?, planned: Chain) -> Text {
-  chosen = recommended else return "narrowest format: none of those offered"
-  "narrowest format: {chosen} (rehearsed as {describe_chain(chosen.applied_to(planned))})"
+fn describe_choice(choice: Choice) -> Text {
+  outcome = match choice {
+    :recommended(chosen) => "{chosen} (rehearsed as {describe_chain(chosen.chain)})"
+    :none_offered => "none of those offered"
+    :no_open_storage => "no storage type can change"
+  }
+
+  "narrowest format: {outcome}"
 }
 
 fn Report.stage_label(self, rehearsal: Rehearsal, stage: Int) -> Text {

@@ -136,9 +136,11 @@ def lost_zeros(cells, chain):
             yield f"line {line}: {show_trail(text, chain)}"
 
 
-def with_offer(offer, chain):
+def with_offer(offer, chain, fixed):
     storage, *export = offer.split()
     revised = [(export or [name])[0] if is_export(name) else storage for name in chain]
+    if fixed:
+        return [chain[at] if at in fixed else name for at, name in enumerate(revised)]
     if storage not in revised:
         revised.insert(0, storage)
     return revised + [name for name in export if name not in revised]
@@ -189,6 +191,7 @@ class Model:
     def __init__(self, plan, columns, max_examples):
         self.stages, self.fields = plan["stages"], plan["fields"]
         self.offers = plan.get("offered", USUAL_OFFERS)
+        self.fixed = {self.stages.index(name) for name in plan.get("fixed", [])}
         self.chains = {field["column"]: field["formats"] for field in self.fields}
         self.columns, self.max_examples = columns, max_examples
 
@@ -300,9 +303,17 @@ class Model:
         return None
 
     def advice(self, field):
+        offers = self.offers
+        if self.fixed:
+            changeable = [name for at, name in enumerate(field["formats"]) if at not in self.fixed]
+            if all(map(is_export, changeable)):
+                return ["  narrowest format: no storage type can change"]
+            if not any(map(is_export, changeable)):
+                offers = [offer.split()[0] for offer in offers]
+
         choice, refusals = "none of those offered", []
-        for offer in sorted(self.offers, key=lambda each: width(each.split()[0])):
-            chain = with_offer(offer, field["formats"])
+        for offer in sorted(offers, key=lambda each: width(each.split()[0])):
+            chain = with_offer(offer, field["formats"], self.fixed)
             obstacle = self.obstacle(field, chain) or self.changed_answer(field["column"], chain)
             if not obstacle:
                 choice = f"{offer} (rehearsed as {' -> '.join(chain)})"
@@ -403,6 +414,13 @@ def close_calls(rng):
     return plan, list("pqr"), rows, rng.choice([0, 2, 99])
 
 
+def constrained(rng):
+    """Has one of the kinds of plan above, with some stages fixed."""
+    plan, *rest = rng.choice([one_identifier, whole_plan, close_calls, close_calls])(rng)
+    plan["fixed"] = rng.choices(plan["stages"], k=rng.choice([0, 1, 1, 2]))
+    return plan, *rest
+
+
 def many_findings():
     """Has over a thousand of each kind of finding, all of which are listed."""
     fields = [{"column": "id", "formats": ["float", "%.0f"], "identifier": True,
@@ -428,5 +446,7 @@ for seed in range(500):
 for seed in range(200):
     check(*whole_plan(random.Random(seed)))
     check(*close_calls(random.Random(seed)))
+for seed in range(300):
+    check(*constrained(random.Random(seed)))
 check(*many_findings())
 check(*inherited_errors())
