@@ -99,14 +99,16 @@ is fixed:
 - If the field has no export at an open stage, an offer's export is dropped, from its name too.
 - If it has no storage type at an open stage, no offer is tried, and the advice is
   `no storage type can change`.
+- A comparison's changed answer refuses an offer only at an open stage. Damage, collisions and lost
+  leading zeros are still judged on the whole chain.
 
 ### Why an offer is refused
 An offer is refused for the first of these that its chain does:
 1. It damages a value.
 2. It makes identifiers collide.
 3. It drops an identifier's leading zeros.
-4. At any stage, it changes the answer of a comparison that has the field on either side, even if the
-   answer changes back. A field that's compared with itself never changes its answer.
+4. At any open stage, it changes the answer of a comparison that has the field on either side, even if
+   the answer changes back. A field that's compared with itself never changes its answer.
 
 **Two fields' recommendations aren't tried together.** While an offer is tried for one field, a field
 that it's compared with keeps its original values. So if you take both recommendations, put them in

@@ -26,7 +26,7 @@ pub fn Advice.find(
   claim if result.choice is :recommended(chosen) {
     samples.size > 0
       and offers.any(each => each.fitted_to(field.formats, fixed) == chosen)
-      and obstacle_to(chosen, samples, field, originals) returned none
+      and obstacle_to(chosen, samples, field, fixed, originals) returned none
   }
 
   // The user can put it in place, and its type was really tried.
@@ -52,7 +52,7 @@ pub fn Advice.find(
   claim every refusal in result.refusals {
     met = refusal.obstacle
     offers.any(each => each.fitted_to(field.formats, fixed) == refusal.candidate)
-      and obstacle_to(refusal.candidate, samples, field, originals) returned some(met)
+      and obstacle_to(refusal.candidate, samples, field, fixed, originals) returned some(met)
   }
 
   if not offer.takes_storage(field.formats, fixed) {
@@ -65,7 +65,7 @@ pub fn Advice.find(
   candidates = offers.map(each => each.fitted_to(field.formats, fixed))
   var refusals = List<Refusal>()
   for candidate in candidates.sorted_by(each => each.storage.width()) {
-    obstacle = obstacle_to(candidate, samples, field, originals)
+    obstacle = obstacle_to(candidate, samples, field, fixed, originals)
       else return Advice { choice: :recommended(candidate), refusals }
     refusals.push(Refusal { candidate, obstacle })
   }
@@ -77,6 +77,7 @@ fn obstacle_to(
   candidate: Candidate,
   samples: [Sample],
   field: Field,
+  fixed: [Int],
   originals: Originals,
 ) -> Obstacle? {
   claim if result is none {
@@ -85,7 +86,7 @@ fn obstacle_to(
         and chain == candidate.chain
         and (not field.identifier or collisions.find(passed).is_empty())
         and (not field.identifier or passed.journeys.all(each => each.keeps_leading_zeros()))
-        and originals.keep_answers(field.column, passed)
+        and originals.keep_answers(field.column, passed, fixed)
     }
   }
 
@@ -102,7 +103,7 @@ fn obstacle_to(
         some(:collision) => field.identifier and not collisions.find(passed).is_empty()
         some(:lost_zeros(journey)) =>
           field.identifier and passed.journeys.has(journey) and not journey.keeps_leading_zeros()
-        else => not originals.keep_answers(field.column, passed)
+        else => not originals.keep_answers(field.column, passed, fixed)
       }
     }
   }
@@ -116,7 +117,7 @@ fn obstacle_to(
     return :lost_zeros(rehearsed.journeys[loss.rows[0]])
   }
 
-  if originals.first_change(field.column, rehearsed) is some(change) {
+  if originals.first_change(field.column, rehearsed, fixed) is some(change) {
     return :changed_answer(change)
   }
 

@@ -81,3 +81,12 @@ test "no offer is tried if no open stage has a storage type" {
   expect best("1", "exact %g", ["int8"], fixed: [1]) == "fixed"
   expect best("1", "exact %g", ["int8"]) == "int8"
 }
+
+test "an answer that only changes at a fixed stage refuses no offer" {
+  expect best("0.7", "float %g float %g", ["float", "text"], compared: [">= 0.7"], fixed: [0])
+    == "text"
+}
+
+test "an open stage that passes on a fixed stage's changed answer refuses the offer" {
+  expect best("0.7", "float text %g", ["text"], compared: [">= 0.7"], fixed: [0]) == "none"
+}

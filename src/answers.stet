@@ -26,17 +26,18 @@ fn Originals.untouched(self, column: Str, stages: Size) -> Rehearsal {
   Rehearsal.run(samples, List.filled(stages, Format.storage(:text)))
 }
 
-// Whether a value of `column` changes the comparison's answer at any stage of its journey.
+// Whether a value of `column` changes the comparison's answer at any open stage of its journey.
 spec fn Originals.changes(
   self,
   left: Str,
   comparison: Comparison,
   column: Str,
   journey: Journey,
+  fixed: [Int],
 ) -> Bool {
   operator = comparison.operator
   any stage in 0..journey.held.size {
-    match comparison.operand {
+    not fixed.has(stage) and match comparison.operand {
       :threshold(numeral) if left == column => operator.crosses(journey, numeral, stage)
       :column(right) if left == right => false
       :column(right) if left == column => @samples(right) is some(others) and any other in others {
@@ -50,27 +51,28 @@ spec fn Originals.changes(
   }
 }
 
-pub spec fn Originals.keep_answers(self, column: Str, rehearsal: Rehearsal) -> Bool {
+pub spec fn Originals.keep_answers(self, column: Str, rehearsal: Rehearsal, fixed: [Int]) -> Bool {
   every field in @fields {
     every comparison in field.comparisons {
       every journey in rehearsal.journeys {
-        not @changes(field.column, comparison, column, journey)
+        not @changes(field.column, comparison, column, journey, fixed)
       }
     }
   }
 }
 
-// Returns the plan's first comparison that this rehearsal of `column` changes, at its first row.
-pub fn Originals.first_change(self, column: Str, rehearsal: Rehearsal) -> Change? {
-  claim (result is none) == @keep_answers(column, rehearsal)
+// Returns the plan's first comparison that this rehearsal of `column` changes at an open stage, and
+// the first row for which it does.
+pub fn Originals.first_change(self, column: Str, rehearsal: Rehearsal, fixed: [Int]) -> Change? {
+  claim (result is none) == @keep_answers(column, rehearsal, fixed)
   claim if result is some(found) {
     rehearsal.journeys.has(found.journey)
-      and @changes(found.left, found.comparison, column, found.journey)
+      and @changes(found.left, found.comparison, column, found.journey, fixed)
   }
 
   for field in @fields {
     for comparison in field.comparisons {
-      if @first_changed_row(field.column, comparison, column, rehearsal) is some(row) {
+      if @first_changed_row(field.column, comparison, column, rehearsal, fixed) is some(row) {
         return Change { left: field.column, comparison, journey: rehearsal.journeys[row] }
       }
     }
@@ -85,22 +87,23 @@ fn Originals.first_changed_row(
   comparison: Comparison,
   column: Str,
   rehearsal: Rehearsal,
+  fixed: [Int],
 ) -> Int? {
   claim if result is some(row) {
     0 <= row < rehearsal.journeys.size
-      and @changes(left, comparison, column, rehearsal.journeys[row])
+      and @changes(left, comparison, column, rehearsal.journeys[row], fixed)
   } else {
-    every journey in rehearsal.journeys { not @changes(left, comparison, column, journey) }
+    every journey in rehearsal.journeys { not @changes(left, comparison, column, journey, fixed) }
   }
 
   (operator, stages) = (comparison.operator, rehearsal.chain.size)
   match comparison.operand {
     :threshold(numeral) if left == column =>
-      operator.against_threshold(rehearsal, numeral).first()?.row
+      operator.against_threshold(rehearsal, numeral, fixed).first()?.row
     :column(right) if left == column and right != column =>
-      operator.against_column(rehearsal, @untouched(right, stages)).first()?.row
+      operator.against_column(rehearsal, @untouched(right, stages), fixed).first()?.row
     :column(right) if left != column and right == column =>
-      operator.against_column(@untouched(left, stages), rehearsal).first()?.other_row
+      operator.against_column(@untouched(left, stages), rehearsal, fixed).first()?.other_row
     else => none
   }
 }

@@ -77,26 +77,27 @@ fn Operator.answer(self, left: Value, right: Value) -> Bool? {
 // An answer that `was` one thing for the originals, and first becomes the opposite at `stage`.
 pub data Flip { was: Bool, stage: Int, is_restored: Bool }
 
-fn Operator.flip(self, left: Journey, right: Journey) -> Flip? {
+fn Operator.flip(self, left: Journey, right: Journey, ignored: [Int]) -> Flip? {
   require left.held.size == right.held.size
   spec original = @answer(:verbatim(left.sample.original), :verbatim(right.sample.original))
 
   // No opposite answer is missed, and the one that's reported is the first.
   claim every stage in 0..left.held.size {
     if @answer(left.held[stage], right.held[stage]) is some(now) and now != original {
-      result is some(found) and found.stage <= stage
+      ignored.has(stage) or (result is some(found) and found.stage <= stage)
     }
   }
 
   claim if result is some(found) {
     found.was == original
+      and not ignored.has(found.stage)
       and @answer(left.held[found.stage], right.held[found.stage]) == (not found.was)
   }
 
   was = @answer(:verbatim(left.sample.original), :verbatim(right.sample.original))
     else panic("an original is never rejected")
   for stage, held in left.held {
-    if @answer(held, right.held[stage]) == (not was) {
+    if @answer(held, right.held[stage]) == (not was) and not ignored.has(stage) {
       return Flip { was, stage, is_restored: @answer(left.final(), right.final()) == was }
     }
   }
@@ -146,12 +147,19 @@ spec fn Operator.is_real(self, crossing: Crossing, field: Rehearsal, other: Rehe
     and @reverses(journey, partner, crossing.flip.stage)
 }
 
-// The threshold itself stays exact at every stage.
-pub fn Operator.against_threshold(self, field: Rehearsal, threshold: Numeral) -> List<Crossing> {
+// The threshold itself stays exact at every stage. The answers at `ignored` stages don't count.
+pub fn Operator.against_threshold(
+  self,
+  field: Rehearsal,
+  threshold: Numeral,
+  ignored: [Int] = [],
+) -> List<Crossing> {
   // Every row whose answer changes is listed, and no other.
   claim every row, journey in field.journeys {
     every stage in 0..field.chain.size {
-      if @crosses(journey, threshold, stage) { lists(result, row, stage) }
+      if @crosses(journey, threshold, stage) and not ignored.has(stage) {
+        lists(result, row, stage)
+      }
     }
   }
 
@@ -160,10 +168,11 @@ pub fn Operator.against_threshold(self, field: Rehearsal, threshold: Numeral) ->
       and @crosses(field.journeys[crossing.row], threshold, crossing.flip.stage)
   }
 
+  claim every crossing in result { not ignored.has(crossing.flip.stage) }
   claim has_each_row_once(result)
 
   untouched = List.filled(field.chain.size, Format.storage(:text))
-  fixed = Journey.rehearse(Sample { line: 0, original: threshold }, untouched)
+  exact = Journey.rehearse(Sample { line: 0, original: threshold }, untouched)
   var crossings = List<Crossing>()
   for row, journey in field.journeys {
     invariant every crossing in crossings {
@@ -171,7 +180,7 @@ pub fn Operator.against_threshold(self, field: Rehearsal, threshold: Numeral) ->
         and @crosses(field.journeys[crossing.row], threshold, crossing.flip.stage)
     }
 
-    if @flip(journey, fixed) is some(flip) {
+    if @flip(journey, exact, ignored) is some(flip) {
       crossings.push(Crossing { flip, row, other_row: none })
     }
   }
@@ -179,20 +188,28 @@ pub fn Operator.against_threshold(self, field: Rehearsal, threshold: Numeral) ->
   crossings
 }
 
-// Compares the values that are on the same line.
-pub fn Operator.against_column(self, field: Rehearsal, other: Rehearsal) -> List<Crossing> {
+// Compares the values that are on the same line. The answers at `ignored` stages don't count.
+pub fn Operator.against_column(
+  self,
+  field: Rehearsal,
+  other: Rehearsal,
+  ignored: [Int] = [],
+) -> List<Crossing> {
   require field.is_in_line_order(), other.is_in_line_order()
 
   // Every row whose answer changes is listed, and no other.
   claim every row, journey in field.journeys {
     every partner in other.journeys {
       every stage in 0..field.chain.size {
-        if @reverses(journey, partner, stage) { lists(result, row, stage) }
+        if @reverses(journey, partner, stage) and not ignored.has(stage) {
+          lists(result, row, stage)
+        }
       }
     }
   }
 
   claim every crossing in result { @is_real(crossing, field, other) }
+  claim every crossing in result { not ignored.has(crossing.flip.stage) }
   claim has_each_row_once(result)
 
   proof field.lines_rise()
@@ -211,7 +228,8 @@ pub fn Operator.against_column(self, field: Rehearsal, other: Rehearsal) -> List
     }
 
     partner = other.journeys.get(other_row) else break
-    if partner.sample.line == journey.sample.line and @flip(journey, partner) is some(flip) {
+    if partner.sample.line == journey.sample.line
+        and @flip(journey, partner, ignored) is some(flip) {
       crossings.push(Crossing { flip, row, other_row })
     }
   }

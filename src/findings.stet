@@ -96,11 +96,14 @@ pub fn of_column(fields: [Findings], name: Str) -> read Findings {
 pub fn Findings.crossings(self, comparison: Comparison, fields: [Findings]) -> List<Crossing> {
   claim match comparison.operand {
     :threshold(numeral) =>
-      Operator.against_threshold(comparison.operator, @rehearsal, numeral) returned result
+      Operator.against_threshold(comparison.operator, @rehearsal, numeral, []) returned result
     :column(name) => any other in fields {
       other.field.column == name
         and Operator.against_column(
-          comparison.operator, @rehearsal, other.rehearsal,
+          comparison.operator,
+          @rehearsal,
+          other.rehearsal,
+          [],
         ) returned result
     }
   }

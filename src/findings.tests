@@ -33,13 +33,21 @@ fn Case.field_source(self, name: Name, chain: Chain) -> Text {
 }
 
 // Plans this chain for one field, and the format `rest` at every stage for the other.
-fn Case.findings(self, subject: Name, chain: Chain, rest: Str) -> List<Findings> {
+fn Case.findings(
+  self,
+  subject: Name,
+  chain: Chain,
+  rest: Str,
+  fixed: [Int] = [],
+) -> List<Findings> {
   stages = List.filled_by(chain.size, stage => "\"{stage}\"").join(", ")
   other_chain = chain_of("{rest} ".repeat(chain.size))
   fields =
     Name.all.map(name => @field_source(name, if name == subject { chain } else { other_chain }))
   offered = `"int8", "float", "double %g", "text"`
-  source = "\{\"stages\": [{stages}], \"fields\": [{fields.join(", ")}], \"offered\": [{offered}]}"
+  names = fixed.map(stage => "\"{stage}\"").join(", ")
+  source = "\{\"stages\": [{stages}], \"fixed\": [{names}], "
+    + "\"fields\": [{fields.join(", ")}], \"offered\": [{offered}]}"
   columns = [@rows.map(row => row.0.text), @rows.map(row => row.1.text)]
   gather(Plan.parse(source), columns.map(cells => samples_of(cells.join(" "))))
 }
@@ -63,4 +71,15 @@ test "a recommended format works when it's planned, and a refused one doesn't" (
       expect not drawn.works_with(subject, refusal.candidate.chain)
     }
   }
+}
+
+test "a fixed stage's changed answer is still reported, for the field on either side" {
+  cell = Cell.seven_tenths
+  asked = Question { left: :a, operator: :equal, right: :field(:b) }
+  tied = Case { rows: [(cell, cell); 3], questions: [asked; 2] }
+  subject = each(Name.all)
+  fields = tied.findings(subject, chain_of("float %g double %g"), "text", [0])
+  crossings = fields[0].crossings(fields[0].field.comparisons[0], fields)
+  expect crossings.map(each => each.flip.stage) == [0, 0, 0]
+  expect fields[Int(subject)].advice.choice is :recommended(chosen) and "{chosen}" == "text"
 }

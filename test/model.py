@@ -296,8 +296,10 @@ class Model:
             for comparison in field["comparisons"]:
                 left, (symbol, right) = field["column"], split_comparison(comparison)
                 for line, text in self.columns[column].items():
-                    answers = set(map(OPERATORS[symbol], values(left, line), values(right, line)))
-                    if len(answers) > 1:
+                    answers = map(OPERATORS[symbol], values(left, line), values(right, line))
+                    judged = {answer for at, answer in enumerate(answers, -1)
+                              if at not in self.fixed}  # The original is at -1.
+                    if len(judged) > 1:
                         return (f"changes {left} {symbol} {right} on line {line}: "
                                 f"{show_trail(text, chain)}")
         return None
@@ -414,9 +416,19 @@ def close_calls(rng):
     return plan, list("pqr"), rows, rng.choice([0, 2, 99])
 
 
+def two_hops(rng):
+    """Has close calls in two systems, whose exports often undo a binary float's error."""
+    plan, *rest = close_calls(rng)
+    plan["stages"] = list("abcd")
+    for field in plan["fields"]:
+        field["formats"] = [rng.choice(names) for names in
+                            [["float", "double"], ["%.2f", "%.6g", "exact"]] * 2]
+    return plan, *rest
+
+
 def constrained(rng):
     """Has one of the kinds of plan above, with some stages fixed."""
-    plan, *rest = rng.choice([one_identifier, whole_plan, close_calls, close_calls])(rng)
+    plan, *rest = rng.choice([one_identifier, whole_plan, close_calls, two_hops])(rng)
     plan["fixed"] = rng.choices(plan["stages"], k=rng.choice([0, 1, 1, 2]))
     return plan, *rest
 
