@@ -102,6 +102,17 @@ is fixed:
 - A comparison's changed answer refuses an offer only at an open stage. Damage, collisions and lost
   leading zeros are still judged on the whole chain.
 
+### Sized decimals
+An offer's type may be plain `decimal`, with or without an export. It's sized for each field, from
+all of its values, with exponents applied:
+- W is the most digits before the point, without leading zeros.
+- S is the most places as written, counting trailing zeros. So `20.00` has two, `1.50e1` one and
+  `1e3` none.
+
+It becomes `decimal(P,S)`, where P is W + S, and at least 1. It's then named, ordered and rehearsed
+like any other offer. If P is over 38, it keeps its place in the order but is refused untried. That
+limit doesn't apply to a decimal that you size. Plain `decimal` can't be a stage's format.
+
 ### Why an offer is refused
 An offer is refused for the first of these that its chain does:
 1. It damages a value.

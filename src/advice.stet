@@ -1,13 +1,20 @@
 // Finds the narrowest offered format that preserves a field.
 import ./answers { Change, Originals }
 import ./collisions
+import ./digits { Digits }
 import ./journey { Journey, Sample }
 import ./leading_zeros
 import ./offer { Candidate, Offer }
 import ./plan { Field }
 import ./rehearsal { Rehearsal }
 
-pub type Obstacle = damaged(Journey) | collision | lost_zeros(Journey) | changed_answer(Change)
+pub type Obstacle =
+  | too_many_digits
+  | damaged(Journey)
+  | collision
+  | lost_zeros(Journey)
+  | changed_answer(Change)
+
 pub data Refusal { candidate: Candidate, obstacle: Obstacle }
 
 pub type Choice = recommended(Candidate) | none_offered | no_open_storage
@@ -23,9 +30,10 @@ pub fn Advice.find(
   fixed: [Int],
   originals: Originals,
 ) -> Advice {
+  spec decimal = Digits.of(samples).decimal()
   claim if result.choice is :recommended(chosen) {
     samples.size > 0
-      and offers.any(each => each.fitted_to(field.formats, fixed) == chosen)
+      and offers.any(each => each.fitted_to(field.formats, fixed, decimal) == chosen)
       and obstacle_to(chosen, samples, field, fixed, originals) returned none
   }
 
@@ -40,7 +48,7 @@ pub fn Advice.find(
 
   // An offer is only passed over if it's no narrower than the recommended one, or is refused.
   claim every each in offers {
-    candidate = each.fitted_to(field.formats, fixed)
+    candidate = each.fitted_to(field.formats, fixed, decimal)
     samples.is_empty()
       or result.choice is :no_open_storage
       or (result.choice is :recommended(chosen)
@@ -51,7 +59,7 @@ pub fn Advice.find(
   // A refused offer was tried on these values, and the obstacle is the one that it met.
   claim every refusal in result.refusals {
     met = refusal.obstacle
-    offers.any(each => each.fitted_to(field.formats, fixed) == refusal.candidate)
+    offers.any(each => each.fitted_to(field.formats, fixed, decimal) == refusal.candidate)
       and obstacle_to(refusal.candidate, samples, field, fixed, originals) returned some(met)
   }
 
@@ -62,7 +70,8 @@ pub fn Advice.find(
   // With no values, every offer would pass without showing anything.
   if samples.is_empty() { return Advice { choice: :none_offered, refusals: [] } }
 
-  candidates = offers.map(each => each.fitted_to(field.formats, fixed))
+  sized = Digits.of(samples).decimal()
+  candidates = offers.map(each => each.fitted_to(field.formats, fixed, sized))
   var refusals = List<Refusal>()
   for candidate in candidates.sorted_by(each => each.storage.width()) {
     obstacle = obstacle_to(candidate, samples, field, fixed, originals)
@@ -91,6 +100,7 @@ fn obstacle_to(
   }
 
   // No offer is refused needlessly.
+  claim (result is some(:too_many_digits)) == candidate.is_oversized
   claim if result is some(:damaged(journey)) {
     samples.has(journey.sample)
       and Journey.rehearse(journey.sample, candidate.chain) returned journey
@@ -108,6 +118,7 @@ fn obstacle_to(
     }
   }
 
+  if candidate.is_oversized { return :too_many_digits }
   rehearsed = Rehearsal.run_unless_damaged(samples, candidate.chain) catch e {
     return :damaged(e.journey)
   }

@@ -90,3 +90,16 @@ test "an answer that only changes at a fixed stage refuses no offer" {
 test "an open stage that passes on a fixed stage's changed answer refuses the offer" {
   expect best("0.7", "float text %g", ["text"], compared: [">= 0.7"], fixed: [0]) == "none"
 }
+
+test "a sized decimal is ordered by its size, and a tie goes to the one that's listed first" {
+  expect best("1234567", "text", ["decimal", "int32"]) == "decimal(7,0)"
+  expect best("1234567", "text", ["int32", "decimal"]) == "int32"
+  expect best("12345678", "text", ["decimal", "int32"]) == "int32"
+}
+
+test "only a sized decimal is limited to 38 digits" {
+  expect best("1e37", "text", ["decimal"]) == "decimal(38,0)"
+  expect best("1e38", "text", ["decimal"]) == "none"
+  expect best("1e38", "text", ["decimal", "decimal(39,0)"]) == "decimal(39,0)"
+  expect best("1e999999999999999999 1e-999999999999999999", "text", ["decimal", "text"]) == "text"
+}

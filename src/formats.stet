@@ -17,7 +17,7 @@ pub table Integer | bytes: Int | lowest: Str            | highest: Str {
 }
 
 // SQL's DECIMAL: `precision` digits in all, of which `scale` come after the point.
-pub data FixedPoint { precision: Size, scale: Size } where 1 <= precision and scale <= precision
+pub data FixedPoint { precision: Int, scale: Int } where 1 <= precision and 0 <= scale <= precision
 
 const printf_default_precision = 6
 
@@ -41,13 +41,11 @@ table letter(notation: Notation) -> Str {
   :general    => "g"
 }
 
-fn parse_count(text: Str) -> Size? { Size.of(try text.parse_digits(10)) }
-
 fn FixedPoint.read(text: Str) -> FixedPoint? {
   arguments = try (try text.strip_prefix("decimal(")).strip_suffix(")")
   (first, second) = arguments.cut(',')
-  precision = try parse_count(first.trim())
-  scale = try parse_count((try second).trim())
+  precision = try first.trim().parse_digits(10)
+  scale = try (try second).trim().parse_digits(10)
   if 1 <= precision and scale <= precision { FixedPoint { precision, scale } } else { none }
 }
 
@@ -68,7 +66,8 @@ pub fn Export.read(text: Str) -> Export? {
   notation = try Notation.all.first_where(each => text.ends_with(letter(each)))
   head = text.trim_suffix(letter(notation))
   if head == "%" { return :printf(notation, printf_default_precision) }
-  :printf(notation, try parse_count(try head.strip_prefix("%.")))
+  precision = try (try head.strip_prefix("%.")).parse_digits(10)
+  :printf(notation, try Size.of(precision))
 }
 
 pub Format is FromText {

@@ -34,7 +34,8 @@ test "text is wider than any other storage type" (storage: Storage) {
 }
 
 test "an unknown format is refused" {
-  expect Format.read(each("", "real", "int128", "decimal(9)", "decimal(0,0)", "decimal(2,3)"))
-    is none
+  expect Format.read(
+    each("", "real", "int128", "decimal", "decimal(9)", "decimal(0,0)", "decimal(2,3)")
+  ) is none
   expect Format.read(each("%n", "%s", "%.f", "%.-1f", "%.*f", "%.2ff", "%8.2f", ".2f")) is none
 }

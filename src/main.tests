@@ -329,6 +329,109 @@ test "an unknown fixed stage is refused by name" with scenarios {
   })
 }
 
+test "plain decimal is sized for each field, up to 38 digits" with scenarios {
+  source = `{"stages": ["db", "export"], "fixed": [], `
+    + `"offered": ["text", "decimal(50,2)", "decimal"], "fields": [`
+    + `{"column": "a", "formats": ["text", "exact"]}, `
+    + `{"column": "b", "formats": ["text", "exact"]}, `
+    + `{"column": "zero", "formats": ["text", "exact"]}, `
+    + `{"column": "fits", "formats": ["text", "exact"]}, `
+    + `{"column": "long", "formats": ["text", "exact"]}]}`
+  with_plan(source, () => {
+    stdout = """
+      a: text -> exact
+        3 of 3 values preserved
+        narrowest format: decimal(5,1) (rehearsed as decimal(5,1) -> exact)
+
+      b: text -> exact
+        2 of 2 values preserved
+        narrowest format: decimal(4,4) (rehearsed as decimal(4,4) -> exact)
+
+      zero: text -> exact
+        1 of 1 value preserved
+        narrowest format: decimal(1,0) (rehearsed as decimal(1,0) -> exact)
+
+      fits: text -> exact
+        2 of 2 values preserved
+        narrowest format: decimal(38,2) (rehearsed as decimal(38,2) -> exact)
+
+      long: text -> exact
+        2 of 2 values preserved
+        narrowest format: decimal(50,2) (rehearsed as decimal(50,2) -> exact)
+          with decimal(39,2), the type needs more than 38 digits
+
+      PASSED
+
+      """
+    input = "a,b,zero,fits,long\n1.50e1,0.0250,0,1e35,1e36\n-007,1e-3,,0.25,0.25\n1e3,,,,\n"
+    expect run_command("plan -", input: input) == CommandResult { stdout }
+  })
+}
+
+test "offers are judged on the whole chain, and need an open storage type" with scenarios {
+  source = `{"stages": ["source", "db", "api"], "fixed": ["source", "api"], `
+    + `"offered": ["double %.15g", "decimal", "text exact"], "fields": [`
+    + `{"column": "rate", "formats": ["text", "float", "double"]}, `
+    + `{"column": "fee", "formats": ["decimal(9,2)", "%.2f", "text"]}, `
+    + `{"column": "zip", "formats": ["int32", "text", "exact"], "identifier": true}]}`
+  with_plan(source, () => {
+    stdout = """
+      rate: text -> float -> double
+        1 of 2 values preserved
+        1 value first damaged at db (float):
+          line 2: 0.1 -> 0.1 -> 0.100000001490116119384765... -> 0.100000001490116119384765...
+        narrowest format: none of those offered
+          with decimal(2,2), the chain damages line 2: 0.1 -> 0.1 -> 0.1 -> 0.100000000000000005551115...
+          with double, the chain damages line 2: 0.1 -> 0.1 -> 0.100000000000000005551115... -> 0.100000000000000005551115...
+          with text, the chain damages line 2: 0.1 -> 0.1 -> 0.1 -> 0.100000000000000005551115...
+
+      fee: decimal(9,2) -> %.2f -> text
+        1 of 1 value preserved
+        narrowest format: no storage type can change
+
+      zip: int32 -> text -> exact
+        2 of 2 values preserved
+        no identifiers collide
+        leading zeros lost at source (int32) in 1 row:
+          line 2: 02134 -> 2134 -> 2134 -> 2134
+        narrowest format: none of those offered
+          with decimal(5,0), the chain drops leading zeros on line 2: 02134 -> 2134 -> 2134 -> 2134
+          with double, the chain drops leading zeros on line 2: 02134 -> 2134 -> 2134 -> 2134
+          with text, the chain drops leading zeros on line 2: 02134 -> 2134 -> 2134 -> 2134
+
+      FAILED: rate, zip
+
+      """
+    input = "rate,fee,zip\n0.1,2.50,02134\n0.25,,10001\n"
+    expect run_command("plan -", input: input) == CommandResult { exit_code: 1, stdout }
+  })
+}
+
+test "an offer's export goes to an open stage, where a changed answer refuses it" with scenarios {
+  source = `{"stages": ["legacy", "extract", "db"], "fixed": ["legacy"], `
+    + `"offered": ["decimal", "decimal exact", "decimal %.2f"], "fields": [`
+    + `{"column": "price", "formats": ["double", "%.1f", "decimal(9,2)"], `
+    + `"comparisons": [">= 19.99"]}]}`
+  with_plan(source, () => {
+    stdout = """
+      price: double -> %.1f -> decimal(9,2)
+        1 of 2 values preserved
+        1 value first damaged at extract (%.1f):
+          line 2: 19.99 -> 19.9899999999999984368059... -> 20 -> 20
+        price >= 19.99 changes its answer for 1 row:
+          line 2: turns false at legacy, but ends true: 19.99 -> 19.9899999999999984368059... -> 20 -> 20
+        narrowest format: decimal(4,2) %.2f (rehearsed as double -> %.2f -> decimal(4,2))
+          with decimal(4,2), the chain damages line 2: 19.99 -> 19.9899999999999984368059... -> 20 -> 20
+          with decimal(4,2) exact, the chain changes price >= 19.99 on line 2: 19.99 -> 19.9899999999999984368059... -> 19.9899999999999984368059... -> 19.99
+
+      FAILED: price
+
+      """
+    input = "price\n19.99\n5\n"
+    expect run_command("plan -", input: input) == CommandResult { exit_code: 1, stdout }
+  })
+}
+
 test "one bad value fails the run, whichever row and field it's in" with scenarios {
   with_fields(`{"column": "count", "formats": ["int8", "exact"]}, ` + price, () => {
     (row, verdict) = each(("128,1\n", "FAILED: count\n"), ("1,0.001\n", "FAILED: price\n"))

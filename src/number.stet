@@ -43,10 +43,21 @@ fn parse_exponent(text: Str) -> Exponent {
   Exponent.of(exponent) else fail Unreadable.huge_exponent
 }
 
+fn split_exponent(text: Str) -> (Str, Str?) {
+  text.cut(if text.has('E') { 'E' } else { 'e' })
+}
+
+// How many places a number's text has, with its trailing zeros and its exponent: 1.50e1 has one.
+pub fn written_places(text: Str) -> Int {
+  (mantissa, exponent_text) = split_exponent(text)
+  exponent = if exponent_text is some(written) { parse_exponent(written) } else { 0 }
+  max((mantissa.cut('.').1 else "").size - exponent, 0)
+}
+
 // Reads text such as 12, -0.50, .5 or 6.02E+23.
 pub fn Number.parse(text: Str) -> Number {
   (is_negative, unsigned) = split_sign(text)
-  (mantissa, exponent_text) = unsigned.cut(if unsigned.has('E') { 'E' } else { 'e' })
+  (mantissa, exponent_text) = split_exponent(unsigned)
   (whole, fraction) = mantissa.cut('.')
   digits = concat([whole, fraction else ""])
   if not is_digits(digits) { fail Unreadable.not_decimal }

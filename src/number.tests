@@ -76,3 +76,14 @@ test "a leading zero is one that has another digit after it" {
     each("", "-", "+") + each("0", "0.", "0.05", ".05", "0e1", "100", "1e05")
   )
 }
+
+test written_places {
+  "20.00"    => 2
+  "1.50e1"   => 1
+  "1e3"      => 0
+  "1.5E+3"   => 0
+  "-.5"      => 1
+  "5."       => 0
+  "1200E-2"  => 2
+  "+0.0e-03" => 4
+}

@@ -1,33 +1,48 @@
 // A format that could take the place of the planned ones.
-import ./formats { Export, Format, Storage }
+import ./formats { Export, FixedPoint, Format, Storage }
 import ./journey { Chain }
 
+// The most digits that a decimal is sized to.
+pub const max_sized_digits = 38
+
+// Plain `decimal` is sized for each field.
+pub type OfferedType = given(Storage) | decimal
+
 // A storage type, and perhaps the export to use with it, as in "int32" or "double %.15g".
-pub data Offer { storage: Storage, export: Export? = none }
+pub data Offer { storage: OfferedType, export: Export? = none }
 
 // What's on offer if the plan doesn't say. Each float has the most digits that it always keeps.
 pub const usual_offers: List<Offer> = [
-  Offer { storage: :integer(:int8), export: :exact },
-  Offer { storage: :integer(:int16), export: :exact },
-  Offer { storage: :integer(:int32), export: :exact },
-  Offer { storage: :float, export: :printf(:general, 6) },
-  Offer { storage: :integer(:int64), export: :exact },
-  Offer { storage: :double, export: :printf(:general, 15) },
-  Offer { storage: :text, export: :exact },
+  Offer { storage: :given(:integer(:int8)), export: :exact },
+  Offer { storage: :given(:integer(:int16)), export: :exact },
+  Offer { storage: :given(:integer(:int32)), export: :exact },
+  Offer { storage: :given(:float), export: :printf(:general, 6) },
+  Offer { storage: :given(:integer(:int64)), export: :exact },
+  Offer { storage: :given(:double), export: :printf(:general, 15) },
+  Offer { storage: :given(:text), export: :exact },
 ]
+
+fn OfferedType.read(text: Str) -> OfferedType? {
+  if text == "decimal" { :decimal } else { :given(try Storage.read(text)) }
+}
 
 pub Offer is FromText {
   misfit = "must be a storage type and an optional export, such as int32 or double %.15g"
 
   fn read(text: Str) -> Offer? {
-    if Storage.read(text) is some(storage) { return Offer { storage } }
+    if OfferedType.read(text) is some(storage) { return Offer { storage } }
     (first, second) = text.cut_last(' ')
-    Offer { storage: try Storage.read(first), export: try Export.read(try second) }
+    Offer { storage: try OfferedType.read(first), export: try Export.read(try second) }
   }
 }
 
 pub Offer is Shown {
-  fn text(self) -> Text { describe(@storage, @export) }
+  fn text(self) -> Text {
+    match @storage {
+      :given(storage) => with_export("{Format.storage(storage)}", @export)
+      :decimal => with_export("decimal", @export)
+    }
+  }
 }
 
 // An offer as it's tried for one field, and the chain that it's rehearsed as.
@@ -35,14 +50,14 @@ pub type Candidate {
   pub readonly storage: Storage,
   pub readonly export: Export?,
   pub readonly chain: Chain,
+  pub readonly is_oversized: Bool,
 }
 
 pub Candidate is Shown {
-  fn text(self) -> Text { describe(@storage, @export) }
+  fn text(self) -> Text { with_export("{Format.storage(@storage)}", @export) }
 }
 
-fn describe(storage: Storage, export: Export?) -> Text {
-  name = "{Format.storage(storage)}"
+fn with_export(name: Str, export: Export?) -> Text {
   if export is some(chosen) { "{name} {Format.export(chosen)}" } else { name }
 }
 
@@ -56,13 +71,20 @@ fn takes_export(planned: Chain, fixed: [Int]) -> Bool {
   fixed.is_empty() or any stage, format in planned { format is :export(_) and not fixed.has(stage) }
 }
 
-pub fn Offer.fitted_to(self, planned: Chain, fixed: [Int]) -> Candidate {
-  claim result.storage == @storage
+// `sized` is what plain `decimal` becomes for this field.
+pub fn Offer.fitted_to(self, planned: Chain, fixed: [Int], sized: FixedPoint) -> Candidate {
+  claim match @storage {
+    :given(storage) => result.storage == storage and not result.is_oversized
+    :decimal => result.storage == :decimal(sized) and result.is_oversized == (sized.precision > 38)
+  }
+
   claim result.export == if takes_export(planned, fixed) { @export } else { none }
   claim result.chain == revised(planned, fixed, result.storage, result.export)
 
+  storage = if @storage is :given(given) { given } else { Storage.decimal(sized) }
   export = if takes_export(planned, fixed) { @export } else { none }
-  Candidate { storage: @storage, export, chain: revised(planned, fixed, @storage, export) }
+  is_oversized = @storage is :decimal and sized.precision > max_sized_digits
+  Candidate { storage, export, chain: revised(planned, fixed, storage, export), is_oversized }
 }
 
 // Replaces each open stage's format of the same kind. If there's none to replace and no stage is

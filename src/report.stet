@@ -7,6 +7,7 @@ import ./comparisons { Comparison, Crossing, Flip }
 import ./findings { Findings }
 import ./journey { Chain, Journey, Sample }
 import ./leading_zeros { Loss }
+import ./offer
 import ./rehearsal { Rehearsal }
 
 // A double's exact value can run to hundreds of digits, of which this many show its error.
@@ -193,14 +194,15 @@ fn Report.add_advice(edit self, findings: Findings) {
   @add_line(1, describe_choice(findings.advice.choice))
   for refusal in findings.advice.refusals {
     reason = match refusal.obstacle {
-      :damaged(journey) => "damages {located_trail(journey)}"
-      :collision => "makes identifiers collide"
-      :lost_zeros(journey) => "drops leading zeros on {located_trail(journey)}"
+      :too_many_digits => "the type needs more than {offer.max_sized_digits} digits"
+      :damaged(journey) => "the chain damages {located_trail(journey)}"
+      :collision => "the chain makes identifiers collide"
+      :lost_zeros(journey) => "the chain drops leading zeros on {located_trail(journey)}"
       :changed_answer(Change { left, comparison, journey }) =>
-        "changes {left} {comparison} on {located_trail(journey)}"
+        "the chain changes {left} {comparison} on {located_trail(journey)}"
     }
 
-    @add_line(2, "with {refusal.candidate}, the chain {reason}")
+    @add_line(2, "with {refusal.candidate}, {reason}")
   }
 }
 

@@ -1,7 +1,7 @@
 // What a stage holds, and what each format does to it.
 import ./formats { FixedPoint, Format, Integer }
 import ./libc { Libc }
-import ./number { Number }
+import ./number { Number, written_places }
 
 // A number together with its spelling, which tells the identifiers 007 and 7 apart.
 pub type Numeral { pub readonly text: Text, pub readonly number: Number }
@@ -10,6 +10,10 @@ pub fn Numeral.parse(text: Str) -> Numeral {
   claim if succeeds { result.text == text and result.number == Number.parse(text) }
 
   Numeral { text, number: Number.parse(text) }
+}
+
+pub fn Numeral.places(self) -> Int {
+  written_places(@text) catch _ { panic("a numeral's text is a number") }
 }
 
 pub type Value =

@@ -11,6 +11,7 @@ import random
 import re
 import subprocess
 from collections import defaultdict
+from decimal import Decimal
 from fractions import Fraction
 from functools import lru_cache
 from math import floor, inf
@@ -134,6 +135,12 @@ def lost_zeros(cells, chain):
         if (re.match(r"[+-]?0\d", text) and not keeps_spelling(chain)
                 and trail(text, chain)[-1] == Fraction(text)):
             yield f"line {line}: {show_trail(text, chain)}"
+
+
+def digits_needed(texts):
+    """Returns W and S."""
+    whole = max(len(str(int(abs(Fraction(text)))).lstrip("0")) for text in texts)
+    return whole, max(0, *(-Decimal(text).as_tuple().exponent for text in texts))
 
 
 def with_offer(offer, chain, fixed):
@@ -313,8 +320,18 @@ class Model:
             if not any(map(is_export, changeable)):
                 offers = [offer.split()[0] for offer in offers]
 
+        whole, places = digits_needed(self.columns[field["column"]].values())
+        precision = max(whole + places, 1)
+
+        def sized(offer):
+            return re.sub(r"decimal(?!\()", f"decimal({precision},{places})", offer)
+
         choice, refusals = "none of those offered", []
-        for offer in sorted(offers, key=lambda each: width(each.split()[0])):
+        for listed in sorted(offers, key=lambda each: width(sized(each).split()[0])):
+            offer = sized(listed)
+            if offer != listed and precision > 38:
+                refusals.append(f"    with {offer}, the type needs more than 38 digits")
+                continue
             chain = with_offer(offer, field["formats"], self.fixed)
             obstacle = self.obstacle(field, chain) or self.changed_answer(field["column"], chain)
             if not obstacle:
@@ -427,9 +444,12 @@ def two_hops(rng):
 
 
 def constrained(rng):
-    """Has one of the kinds of plan above, with some stages fixed."""
+    """Has one of the kinds of plan above, with some stages fixed and plain decimal on offer."""
     plan, *rest = rng.choice([one_identifier, whole_plan, close_calls, two_hops])(rng)
     plan["fixed"] = rng.choices(plan["stages"], k=rng.choice([0, 1, 1, 2]))
+    if "offered" in plan:
+        plan["offered"] += random_offers(rng, ["decimal"] * rng.randint(0, 2))
+        rng.shuffle(plan["offered"])
     return plan, *rest
 
 
