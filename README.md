@@ -91,6 +91,7 @@ your readers will see.
 - Each of `"offered"` is a storage type, which is rehearsed in place of all of a field's storage
   types. An export after it, as in `"double %.15g"`, replaces the field's exports too. The default is
   `int8`, `int16`, `int32`, `int64` and `text`, each with `exact`, and `float %.6g` and `double %.15g`.
+  For a field whose values are written with places, `decimal exact` is listed before those.
 
 ### Fixed stages
 `"fixed": ["warehouse"]` lists the stages that you can't change. The others are open. When any stage

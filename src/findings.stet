@@ -52,7 +52,7 @@ pub fn gather(plan: Plan, columns: [List<Sample>]) -> List<Findings> {
       given == found.advice
         and samples == columns[at]
         and field == found.field
-        and offers == plan.offered
+        and offers == plan.offers_for(columns[at])
         and fixed == plan.fixed_stages()
         and others.fields == plan.fields
         and others.columns == columns
@@ -78,7 +78,7 @@ pub fn gather(plan: Plan, columns: [List<Sample>]) -> List<Findings> {
       field,
       rehearsal: rehearsed,
       collisions: merged,
-      advice: Advice.find(columns[at], field, plan.offered, fixed, originals),
+      advice: Advice.find(columns[at], field, plan.offers_for(columns[at]), fixed, originals),
     })
   }
 

@@ -432,6 +432,34 @@ test "an offer's export goes to an open stage, where a changed answer refuses it
   })
 }
 
+test "the default offers have a decimal for prices, and none for whole numbers" with scenarios {
+  source = `{"stages": ["db", "export"], "fields": [`
+    + `{"column": "price", "formats": ["float", "%.2f"], "comparisons": [">= 19.99"]}, `
+    + `{"column": "qty", "formats": ["int32", "exact"]}]}`
+  with_plan(source, () => {
+    stdout = """
+      price: float -> %.2f
+        2 of 2 values preserved
+        price >= 19.99 changes its answer for 1 row:
+          line 2: turns false at db, but ends true: 19.99 -> 19.9899997711181640625 -> 19.99
+        narrowest format: decimal(6,2) exact (rehearsed as decimal(6,2) -> exact)
+          with int8 exact, the chain damages line 2: 19.99 -> 20 -> 20
+          with int16 exact, the chain damages line 2: 19.99 -> 20 -> 20
+
+      qty: int32 -> exact
+        2 of 2 values preserved
+        narrowest format: int32 exact (rehearsed as int32 -> exact)
+          with int8 exact, the chain damages line 3: 99999 -> rejected -> rejected
+          with int16 exact, the chain damages line 3: 99999 -> rejected -> rejected
+
+      PASSED
+
+      """
+    input = "price,qty\n19.99,3\n1250.00,99999\n"
+    expect run_command("plan -", input: input) == CommandResult { stdout }
+  })
+}
+
 test "one bad value fails the run, whichever row and field it's in" with scenarios {
   with_fields(`{"column": "count", "formats": ["int8", "exact"]}, ` + price, () => {
     (row, verdict) = each(("128,1\n", "FAILED: count\n"), ("1,0.001\n", "FAILED: price\n"))

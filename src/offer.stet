@@ -22,6 +22,9 @@ pub const usual_offers: List<Offer> = [
   Offer { storage: :given(:text), export: :exact },
 ]
 
+// What comes before those, for a field whose values are written with places.
+pub const usual_decimal = Offer { storage: :decimal, export: :exact }
+
 fn OfferedType.read(text: Str) -> OfferedType? {
   if text == "decimal" { :decimal } else { :given(try Storage.read(text)) }
 }

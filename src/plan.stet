@@ -1,7 +1,8 @@
 // The proposed migration, which the user writes in JSON.
 import json { Json }
 import ./comparisons { Comparison }
-import ./journey { Chain }
+import ./digits { Digits }
+import ./journey { Chain, Sample }
 import ./offer { Offer }
 
 // Every field has one format for each stage.
@@ -9,7 +10,7 @@ pub type Plan {
   pub readonly stages: Stages,
   pub readonly fixed: List<Text> = [],
   pub readonly fields: Fields,
-  pub readonly offered: List<Offer> = offer.usual_offers,
+  pub readonly offered: List<Offer>? = none,
 }
 
 pub data Field {
@@ -22,7 +23,7 @@ pub data Field {
 pub type Stages = List<Text> where it.size > 0
 pub type Fields = List<Field> where it.size > 0
 
-Plan is Json
+Plan is Json { null_is_none = false }
 
 pub data Invalid { message: Text }
 
@@ -72,6 +73,23 @@ pub fn Plan.columns(self) -> List<Text> {
   claim result.size == @fields.size and every at, field in @fields { result[at] == field.column }
 
   @fields.map(field => field.column)
+}
+
+// What's on offer for a field that has these values.
+pub fn Plan.offers_for(self, samples: [Sample]) -> List<Offer> {
+  claim result
+    == if @offered is some(listed) {
+      listed
+    } else if samples.any(sample => sample.original.places() > 0) {
+      [offer.usual_decimal] + offer.usual_offers
+    } else {
+      offer.usual_offers
+    }
+
+  if @offered is some(listed) { return listed }
+  var offers = copy offer.usual_offers
+  if Digits.of(samples).places > 0 { offers.insert(0, offer.usual_decimal) }
+  offers
 }
 
 // The positions of the stages that the user can't change. The others are open.

@@ -1,3 +1,5 @@
+import ./helpers { samples_of }
+
 fn complaint(source: Str) -> Text {
   _ = Plan.parse(source) catch e { return e.message }
   "none"
@@ -51,4 +53,22 @@ test "fixed stages are found by name, in any order" {
   start = `{"stages": ["a", "b", "c"], `
   expect Plan.parse(start + `"fixed": ["c", "a", "c"], ` + fields).fixed_stages() == [0, 2]
   expect Plan.parse(start + each("", `"fixed": [], `) + fields).fixed_stages().is_empty()
+}
+
+fn offers(listed: Str, numbers: Str) -> List<Text> {
+  plan = Plan.parse(`{"stages": ["db"], ` + listed + `"fields": [` + price + "]}")
+  plan.offers_for(samples_of(numbers)).map(each => "{each}")
+}
+
+test "the default offers begin with a decimal if any value is written with places" {
+  usual = offers("", "1 1e3 1.5e1 2.")
+  expect usual.size == 7 and usual[0] == "int8 exact"
+  with_places = offers("", each("1 2.5", "1 20.00", "10e-1 1"))
+  expect with_places[0] == "decimal exact" and with_places[1..] == usual
+}
+
+test "a plan's own offers gain nothing, and can't be null" {
+  expect offers(`"offered": ["int8"], `, "2.5") == ["int8"]
+  expect offers(`"offered": [], `, "2.5").is_empty()
+  expect offers(`"offered": null, `, "2.5") fails Invalid { message: `"offered": is null` }
 }

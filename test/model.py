@@ -197,7 +197,7 @@ class Model:
 
     def __init__(self, plan, columns, max_examples):
         self.stages, self.fields = plan["stages"], plan["fields"]
-        self.offers = plan.get("offered", USUAL_OFFERS)
+        self.offers = plan.get("offered")
         self.fixed = {self.stages.index(name) for name in plan.get("fixed", [])}
         self.chains = {field["column"]: field["formats"] for field in self.fields}
         self.columns, self.max_examples = columns, max_examples
@@ -312,7 +312,10 @@ class Model:
         return None
 
     def advice(self, field):
+        whole, places = digits_needed(self.columns[field["column"]].values())
         offers = self.offers
+        if offers is None:
+            offers = ["decimal exact"] * (places > 0) + USUAL_OFFERS
         if self.fixed:
             changeable = [name for at, name in enumerate(field["formats"]) if at not in self.fixed]
             if all(map(is_export, changeable)):
@@ -320,7 +323,6 @@ class Model:
             if not any(map(is_export, changeable)):
                 offers = [offer.split()[0] for offer in offers]
 
-        whole, places = digits_needed(self.columns[field["column"]].values())
         precision = max(whole + places, 1)
 
         def sized(offer):
@@ -447,6 +449,8 @@ def constrained(rng):
     """Has one of the kinds of plan above, with some stages fixed and plain decimal on offer."""
     plan, *rest = rng.choice([one_identifier, whole_plan, close_calls, two_hops])(rng)
     plan["fixed"] = rng.choices(plan["stages"], k=rng.choice([0, 1, 1, 2]))
+    if rng.random() < 0.2:
+        plan.pop("offered", None)
     if "offered" in plan:
         plan["offered"] += random_offers(rng, ["decimal"] * rng.randint(0, 2))
         rng.shuffle(plan["offered"])
