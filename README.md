@@ -109,18 +109,31 @@ all of its values, with exponents applied:
 - W is the most digits before the point, without leading zeros.
 - S is the most places as written, counting trailing zeros. So `20.00` has two, `1.50e1` one and
   `1e3` none.
+- N is the field's headroom, or 0.
 
-It becomes `decimal(P,S)`, where P is W + S, and at least 1. It's then named, ordered and rehearsed
+It becomes `decimal(P,S)`, where P is W + N + S, and at least 1. It's then named, ordered and rehearsed
 like any other offer. If P is over 38, it keeps its place in the order but is refused untried. That
 limit doesn't apply to a decimal that you size. Plain `decimal` can't be a stage's format.
 
+### Headroom
+`"headroom": N` on a field is the digits that its values may grow by, from 1 to 18. These types have
+room:
+- An integer type, if every value times 10 to the N is within its range, unrounded.
+- A decimal, if it has at least W + N digits before the point.
+- `float` if W + N + S is at most 6, and `double` if it's at most 15.
+- `text` always.
+
+**Exports and fixed stages aren't judged for room,** so a value that has grown may still be damaged
+by one of those. A field without headroom isn't judged at all.
+
 ### Why an offer is refused
-An offer is refused for the first of these that its chain does:
-1. It damages a value.
+An offer that's tried is refused for the first of these that applies:
+1. Its chain damages a value.
 2. It makes identifiers collide.
 3. It drops an identifier's leading zeros.
 4. At any open stage, it changes the answer of a comparison that has the field on either side, even if
    the answer changes back. A field that's compared with itself never changes its answer.
+5. Its type has no room for the field's headroom.
 
 **Two fields' recommendations aren't tried together.** While an offer is tried for one field, a field
 that it's compared with keeps its original values. So if you take both recommendations, put them in

@@ -7,6 +7,7 @@ import ./leading_zeros
 import ./offer { Candidate, Offer }
 import ./plan { Field }
 import ./rehearsal { Rehearsal }
+import ./room { Headroom, has_room }
 
 pub type Obstacle =
   | too_many_digits
@@ -14,6 +15,7 @@ pub type Obstacle =
   | collision
   | lost_zeros(Journey)
   | changed_answer(Change)
+  | no_room(Headroom)
 
 pub data Refusal { candidate: Candidate, obstacle: Obstacle }
 
@@ -30,7 +32,7 @@ pub fn Advice.find(
   fixed: [Int],
   originals: Originals,
 ) -> Advice {
-  spec decimal = Digits.of(samples).decimal()
+  spec decimal = Digits.of(samples).grown_by(field.headroom else 0).decimal()
   claim if result.choice is :recommended(chosen) {
     samples.size > 0
       and offers.any(each => each.fitted_to(field.formats, fixed, decimal) == chosen)
@@ -70,7 +72,7 @@ pub fn Advice.find(
   // With no values, every offer would pass without showing anything.
   if samples.is_empty() { return Advice { choice: :none_offered, refusals: [] } }
 
-  sized = Digits.of(samples).decimal()
+  sized = Digits.of(samples).grown_by(field.headroom else 0).decimal()
   candidates = offers.map(each => each.fitted_to(field.formats, fixed, sized))
   var refusals = List<Refusal>()
   for candidate in candidates.sorted_by(each => each.storage.width()) {
@@ -99,7 +101,13 @@ fn obstacle_to(
     }
   }
 
+  claim if result is none { has_room(candidate.storage, samples, field.headroom) }
+
   // No offer is refused needlessly.
+  claim if result is some(:no_room(headroom)) {
+    field.headroom == headroom and not has_room(candidate.storage, samples, headroom)
+  }
+
   claim (result is some(:too_many_digits)) == candidate.is_oversized
   claim if result is some(:damaged(journey)) {
     samples.has(journey.sample)
@@ -130,6 +138,10 @@ fn obstacle_to(
 
   if originals.first_change(field.column, rehearsed, fixed) is some(change) {
     return :changed_answer(change)
+  }
+
+  if field.headroom is some(headroom) and not has_room(candidate.storage, samples, headroom) {
+    return :no_room(headroom)
   }
 
   none

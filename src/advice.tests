@@ -8,9 +8,10 @@ fn best(
   identifier: Bool = false,
   compared: [Str] = [],
   fixed: [Int] = [],
+  headroom: Headroom? = none,
 ) -> Text {
   comparisons = compared.map(text => Comparison.read(text) else panic("it's a comparison"))
-  field = Field { column: "x", formats: chain_of(planned), identifier, comparisons }
+  field = Field { column: "x", formats: chain_of(planned), identifier, comparisons, headroom }
   offers = offered.map(name => Offer.read(name) else panic("it's an offer"))
   (fields, columns) = ([field], [samples_of(numbers)])
   advice = Advice.find(columns[0], field, offers, fixed, Originals { fields, columns })
@@ -102,4 +103,21 @@ test "only a sized decimal is limited to 38 digits" {
   expect best("1e38", "text", ["decimal"]) == "none"
   expect best("1e38", "text", ["decimal", "decimal(39,0)"]) == "decimal(39,0)"
   expect best("1e999999999999999999 1e-999999999999999999", "text", ["decimal", "text"]) == "text"
+}
+
+test "an offer without room is passed over" {
+  expect best("2147483000", "int32", ["int32", "int64"]) == "int32"
+  expect best("2147483000", "int32", ["int32", "int64"], headroom: 1) == "int64"
+  expect best("{"1 ".repeat(1100)}13", "int8", ["int8", "int16"], headroom: 1) == "int16"
+}
+
+test "a sized decimal includes the headroom, which counts toward its 38 digits" {
+  expect best("19.99", "text", ["decimal"], headroom: 2) == "decimal(6,2)"
+  expect best("0", "text", ["decimal"], headroom: 2) == "decimal(2,0)"
+  expect best("1e19", "text", ["decimal"], headroom: 18) == "decimal(38,0)"
+  expect best("1e20", "text", ["decimal"], headroom: 18) == "none"
+}
+
+test "exports and fixed stages aren't judged for room" {
+  expect best("100", "int8 %.1g int8", ["int16"], fixed: [0], headroom: 2) == "int16"
 }

@@ -24,7 +24,11 @@ pub fn Digits.of(samples: [Sample]) -> Digits {
   Digits { whole, places }
 }
 
+pub fn Digits.grown_by(self, more: Size) -> Digits { Digits { ..self, whole: @whole + more } }
+
+pub fn Digits.total(self) -> Int { @whole + @places }
+
 // The smallest decimal type that has these digits.
 pub fn Digits.decimal(self) -> FixedPoint {
-  FixedPoint { precision: max(@whole + @places, 1), scale: @places }
+  FixedPoint { precision: max(@total(), 1), scale: @places }
 }

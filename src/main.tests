@@ -460,6 +460,15 @@ test "the default offers have a decimal for prices, and none for whole numbers" 
   })
 }
 
+test "a headroom of 0 is refused by name" with scenarios {
+  with_fields(`{"column": "price", "formats": ["double", "%.2f"], "headroom": 0}`, () => {
+    expect run_command("plan -", input: "price\n19.99\n") == CommandResult {
+      exit_code: 2,
+      stderr: "rehearse: plan: \"fields[0].headroom\": must be 1 to 18\n",
+    }
+  })
+}
+
 test "one bad value fails the run, whichever row and field it's in" with scenarios {
   with_fields(`{"column": "count", "formats": ["int8", "exact"]}, ` + price, () => {
     (row, verdict) = each(("128,1\n", "FAILED: count\n"), ("1,0.001\n", "FAILED: price\n"))

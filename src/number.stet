@@ -90,6 +90,10 @@ pub fn Number.whole_digits(self) -> Int { max(@point, 0) }
 // The decimal place of the last significant digit, which is 2 for 19.99 and -2 for 1200.
 pub fn Number.last_place(self) -> Int { @digits.size - @point }
 
+pub fn Number.times_ten_to(self, power: Int) -> Number {
+  if @digits.is_empty() { self } else { Number { ..self, point: @point + power } }
+}
+
 // Rounds to a decimal place. A half goes away from zero, as it does in SQL's exact types.
 pub fn Number.rounded(self, places: Int) -> Number {
   if @last_place() <= places { return self }

@@ -4,6 +4,7 @@ import ./comparisons { Comparison }
 import ./digits { Digits }
 import ./journey { Chain, Sample }
 import ./offer { Offer }
+import ./room { Headroom }
 
 // Every field has one format for each stage.
 pub type Plan {
@@ -18,12 +19,14 @@ pub data Field {
   formats: Chain,
   identifier: Bool = false,
   comparisons: List<Comparison> = [],
+  headroom: Headroom? = none,
 }
 
 pub type Stages = List<Text> where it.size > 0
 pub type Fields = List<Field> where it.size > 0
 
 Plan is Json { null_is_none = false }
+Field is Json { null_is_none = false }
 
 pub data Invalid { message: Text }
 

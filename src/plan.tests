@@ -72,3 +72,10 @@ test "a plan's own offers gain nothing, and can't be null" {
   expect offers(`"offered": [], `, "2.5").is_empty()
   expect offers(`"offered": null, `, "2.5") fails Invalid { message: `"offered": is null` }
 }
+
+test "a headroom is a whole number from 1 to 18" {
+  start = `{"column": "x", "formats": ["float"], "headroom": `
+  expect complaint_about(start + each("1", "18") + "}") == "none"
+  expect complaint_about(start + each("0", "19", "-1", "1.5", "2.0", `"2"`, "null", "true") + "}")
+    .starts_with(`"fields[0].headroom": `)
+}

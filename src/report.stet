@@ -200,6 +200,7 @@ fn Report.add_advice(edit self, findings: Findings) {
       :lost_zeros(journey) => "the chain drops leading zeros on {located_trail(journey)}"
       :changed_answer(Change { left, comparison, journey }) =>
         "the chain changes {left} {comparison} on {located_trail(journey)}"
+      :no_room(headroom) => "the type has {no_room_for(headroom)}"
     }
 
     @add_line(2, "with {refusal.candidate}, {reason}")
@@ -218,6 +219,10 @@ fn describe_choice(choice: Choice) -> Text {
 
 fn Report.stage_label(self, rehearsal: Rehearsal, stage: Int) -> Text {
   "{@stages[stage]} ({rehearsal.chain[stage]})"
+}
+
+fn no_room_for(headroom: Int) -> Text {
+  "no room for {headroom.with_noun("more digit", "more digits")}"
 }
 
 fn values(count: Int) -> Text { count.with_noun("value", "values") }

@@ -78,8 +78,11 @@ fn from_libc(printed: Str) -> Value {
 fn Value.in_integer(self, integer: Integer) -> Value {
   held = @number() else return :rejected
   whole = held.rounded(0)
-  is_outside = whole.is_below(bound(integer.lowest)) or bound(integer.highest).is_below(whole)
-  if is_outside { :rejected } else { :finite(whole) }
+  if is_in_range(whole, integer) { :finite(whole) } else { :rejected }
+}
+
+pub fn is_in_range(number: Number, integer: Integer) -> Bool {
+  not number.is_below(bound(integer.lowest)) and not bound(integer.highest).is_below(number)
 }
 
 fn bound(text: Str) -> Number {

@@ -1,0 +1,43 @@
+// Judges whether a storage type has room for a field's values to grow.
+import ./digits { Digits }
+import ./formats { Storage }
+import ./journey { Sample }
+import ./value { is_in_range }
+
+// How many digits a field's values may grow by.
+pub type Headroom = Int where 1 <= it <= 18
+
+// The most decimal digits that each binary float always keeps.
+const float_digits = 6
+const double_digits = 15
+
+// A field without headroom is never short of room.
+pub fn has_room(storage: Storage, samples: [Sample], headroom: Headroom?) -> Bool {
+  // No value outgrows the type, even with as many places as any other value has.
+  claim if headroom is some(growth) and not samples.is_empty() {
+    result == every sample in samples {
+      number = sample.original.number
+      grown = number.whole_digits() + growth
+      match storage {
+        :integer(integer) => is_in_range(number.times_ten_to(growth), integer)
+        :decimal(fixed) => grown + fixed.scale <= fixed.precision
+        :float => every other in samples { grown + other.original.places() <= 6 }
+        :double => every other in samples { grown + other.original.places() <= 15 }
+        :text => true
+      }
+    }
+  }
+
+  claim if headroom is none { result }
+
+  more = headroom else return true
+  needed = Digits.of(samples).grown_by(more)
+  match storage {
+    :integer(integer) =>
+      samples.all(sample => is_in_range(sample.original.number.times_ten_to(more), integer))
+    :decimal(fixed) => needed.whole <= fixed.precision - fixed.scale
+    :float => needed.total() <= float_digits
+    :double => needed.total() <= double_digits
+    :text => true
+  }
+}

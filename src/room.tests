@@ -1,0 +1,34 @@
+import ./formats { Integer }
+import ./helpers { samples_of }
+
+fn fits(name: Str, numbers: Str, headroom: Headroom) -> Bool {
+  has_room(Storage.read(name) else panic("it's a storage type"), samples_of(numbers), headroom)
+}
+
+test fits {
+  "int8", "-12.8 12.7", 1              => true
+  "int8", "1 12.71", 1                 => false
+  "int8", "-12.81 1", 1                => false
+  "int8", "0", 18                      => true
+  "uint8", "-0 25.5", 1                => true
+  "uint8", "-0.001", 1                 => false
+  "int64", "9.223372036854775807", 18  => true
+  "int64", "9.223372036854775808", 18  => false
+  "uint64", "1e999999999999999999", 18 => false
+  "decimal(5,2)", "99.999", 1          => true
+  "decimal(5,2)", "1 -100", 1          => false
+  "decimal(3,2)", "0.001", 2           => false
+  "float", "100 0.10", 1               => true
+  "float", "100 0.100", 1              => false
+  "double", "19.99", 11                => true
+  "double", "19.99", 12                => false
+  "text", "1e999999999999999999", 18   => true
+}
+
+test "an integer type's room agrees with integer arithmetic" (value: i32, headroom: Headroom) {
+  integer = each(Integer.all)
+  grown = i128(value) * i128(Int(10).pow(headroom))
+  bits = 8 * integer.bytes
+  lowest = if integer.name.starts_with("u") { i128(0) } else { -(i128(1) << (bits - 1)) }
+  expect fits(integer.name, "{value}", headroom) == (lowest <= grown < lowest + (i128(1) << bits))
+}
