@@ -123,6 +123,9 @@ room:
 - `float` if W + N + S is at most 6, and `double` if it's at most 15.
 - `text` always.
 
+Each open stage whose planned type has no room gets a line just before the advice, such as
+`no room for 2 more digits at db (int32)`. That doesn't fail the run.
+
 **Exports and fixed stages aren't judged for room,** so a value that has grown may still be damaged
 by one of those. A field without headroom isn't judged at all.
 

@@ -7,11 +7,13 @@ import ./journey { Sample }
 import ./leading_zeros { Loss }
 import ./plan { Field, Plan }
 import ./rehearsal { Rehearsal }
+import ./room
 
 pub type Findings {
   pub readonly field: Field,
   pub readonly rehearsal: Rehearsal,
   pub readonly collisions: List<Collision>,
+  pub readonly cramped_stages: List<Int>,
   pub readonly advice: Advice,
 }
 
@@ -59,6 +61,16 @@ pub fn gather(plan: Plan, columns: [List<Sample>]) -> List<Findings> {
     }
   }
 
+  // And so is the room at its planned stages.
+  claim every at, found in result {
+    found.cramped_stages == room.cramped_stages(
+      found.field.formats,
+      plan.fixed_stages(),
+      columns[at],
+      found.field.headroom,
+    )
+  }
+
   // Each identifier is searched for collisions, and no other field has any.
   claim every found in result {
     if found.field.identifier {
@@ -78,6 +90,7 @@ pub fn gather(plan: Plan, columns: [List<Sample>]) -> List<Findings> {
       field,
       rehearsal: rehearsed,
       collisions: merged,
+      cramped_stages: room.cramped_stages(field.formats, fixed, columns[at], field.headroom),
       advice: Advice.find(columns[at], field, plan.offers_for(columns[at]), fixed, originals),
     })
   }

@@ -469,6 +469,110 @@ test "a headroom of 0 is refused by name" with scenarios {
   })
 }
 
+test "each kind of storage type is judged for room" with scenarios {
+  source = `{"stages": ["db", "cache", "export"], `
+    + `"offered": ["int8", "int16", "float", "double"], "fields": [`
+    + `{"column": "low", "formats": ["int8", "uint8", "exact"], "headroom": 1}, `
+    + `{"column": "high", "formats": ["int8", "uint8", "exact"], "headroom": 1}, `
+    + `{"column": "six", "formats": ["decimal(5,2)", "float", "%.2f"], "headroom": 2}, `
+    + `{"column": "seven", "formats": ["double", "float", "%.2f"], "headroom": 3}, `
+    + `{"column": "none", "formats": ["int8", "int8", "exact"], "headroom": 18}]}`
+  with_plan(source, () => {
+    stdout = """
+      low: int8 -> uint8 -> exact
+        1 of 2 values preserved
+        1 value first damaged at cache (uint8):
+          line 2: -12 -> -12 -> rejected -> rejected
+        no room for 1 more digit at cache (uint8)
+        narrowest format: int8 (rehearsed as int8 -> int8 -> exact)
+
+      high: int8 -> uint8 -> exact
+        2 of 2 values preserved
+        no room for 1 more digit at db (int8)
+        narrowest format: int16 (rehearsed as int16 -> int16 -> exact)
+          with int8, the type has no room for 1 more digit
+
+      six: decimal(5,2) -> float -> %.2f
+        2 of 2 values preserved
+        no room for 2 more digits at db (decimal(5,2))
+        narrowest format: float (rehearsed as float -> float -> %.2f)
+          with int8, the chain damages line 2: 19.99 -> 20 -> 20 -> 20
+          with int16, the chain damages line 2: 19.99 -> 20 -> 20 -> 20
+
+      seven: double -> float -> %.2f
+        2 of 2 values preserved
+        no room for 3 more digits at cache (float)
+        narrowest format: double (rehearsed as double -> double -> %.2f)
+          with int8, the chain damages line 2: 19.99 -> 20 -> 20 -> 20
+          with int16, the chain damages line 2: 19.99 -> 20 -> 20 -> 20
+          with float, the type has no room for 3 more digits
+
+      none: int8 -> int8 -> exact
+        no values to rehearse
+
+      FAILED: low
+
+      """
+    input = "low,high,six,seven,none\n-12,13,19.99,19.99,\n12,0,0.5,0.5,\n"
+    expect run_command("plan -", input: input) == CommandResult { exit_code: 1, stdout }
+  })
+}
+
+test "only open stages are judged for room, and a sized decimal includes it" with scenarios {
+  source = `{"stages": ["legacy", "extract", "db"], "fixed": ["legacy", "extract"], "fields": [`
+    + `{"column": "id", "formats": ["int32", "exact", "int32"], `
+    + `"identifier": true, "headroom": 1}, `
+    + `{"column": "price", "formats": ["double", "%.2f", "float"], "comparisons": [">= 19.99"], `
+    + `"headroom": 2}]}`
+  with_plan(source, () => {
+    stdout = """
+      id: int32 -> exact -> int32
+        2 of 2 values preserved
+        no identifiers collide
+        no room for 1 more digit at db (int32)
+        narrowest format: int64 (rehearsed as int32 -> exact -> int64)
+          with int8, the chain damages line 2: 2147483000 -> 2147483000 -> 2147483000 -> rejected
+          with int16, the chain damages line 2: 2147483000 -> 2147483000 -> 2147483000 -> rejected
+          with int32, the type has no room for 1 more digit
+          with float, the chain damages line 2: 2147483000 -> 2147483000 -> 2147483000 -> 2147483008
+
+      price: double -> %.2f -> float
+        1 of 2 values preserved
+        1 value first damaged at db (float):
+          line 2: 19.99 -> 19.9899999999999984368059... -> 19.99 -> 19.9899997711181640625
+        price >= 19.99 changes its answer for 1 row:
+          line 2: turns false at legacy: 19.99 -> 19.9899999999999984368059... -> 19.99 -> 19.9899997711181640625
+        no room for 2 more digits at db (float)
+        narrowest format: decimal(7,2) (rehearsed as double -> %.2f -> decimal(7,2))
+          with int8, the chain damages line 2: 19.99 -> 19.9899999999999984368059... -> 19.99 -> 20
+          with int16, the chain damages line 2: 19.99 -> 19.9899999999999984368059... -> 19.99 -> 20
+
+      FAILED: price
+
+      """
+    input = "id,price\n2147483000,19.99\n2147483001,250.50\n"
+    expect run_command("plan -", input: input) == CommandResult { exit_code: 1, stdout }
+  })
+}
+
+test "every open stage without room is listed in order, and the run still passes" with scenarios {
+  source = `{"stages": ["a", "b", "c", "d"], "fixed": ["b"], "offered": [], "fields": [`
+    + `{"column": "n", "formats": ["uint8", "int8", "%.0f", "int8"], "headroom": 2}]}`
+  with_plan(source, () => {
+    stdout = """
+      n: uint8 -> int8 -> %.0f -> int8
+        1 of 1 value preserved
+        no room for 2 more digits at a (uint8)
+        no room for 2 more digits at d (int8)
+        narrowest format: none of those offered
+
+      PASSED
+
+      """
+    expect run_command("plan -", input: "n\n3\n") == CommandResult { stdout }
+  })
+}
+
 test "one bad value fails the run, whichever row and field it's in" with scenarios {
   with_fields(`{"column": "count", "formats": ["int8", "exact"]}, ` + price, () => {
     (row, verdict) = each(("128,1\n", "FAILED: count\n"), ("1,0.001\n", "FAILED: price\n"))

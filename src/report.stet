@@ -63,6 +63,7 @@ fn Report.add_field(edit self, findings: Findings) {
       and (if findings.lost_zeros() is some(loss) {
         Report.add_lost_zeros(_, findings.rehearsal, loss) called
       })
+      and Report.add_room(_, findings) called
       and Report.add_advice(_, findings) called
       and every comparison in findings.field.comparisons {
         Report.add_comparison(_, findings, comparison) called
@@ -78,6 +79,7 @@ fn Report.add_field(edit self, findings: Findings) {
     if findings.field.identifier { @add_collisions(rehearsal, findings.collisions) }
     if findings.lost_zeros() is some(loss) { @add_lost_zeros(rehearsal, loss) }
     for comparison in findings.field.comparisons { @add_comparison(findings, comparison) }
+    @add_room(findings)
     @add_advice(findings)
   }
 
@@ -186,6 +188,21 @@ fn describe_outcome(subject: Findings, comparison: Comparison, changed_rows: Int
 fn describe_flip(flip: Flip, stages: [Text]) -> Text {
   ending = if flip.is_restored { ", but ends {flip.was}" } else { "" }
   "turns {not flip.was} at {stages[flip.stage]}{ending}"
+}
+
+fn Report.add_room(edit self, findings: Findings) {
+  claim if findings.field.headroom is some(headroom) {
+    every stage in findings.cramped_stages {
+      Report.add_cramped_stage(_, findings.rehearsal, stage, headroom) called
+    }
+  }
+
+  headroom = findings.field.headroom else return
+  for stage in findings.cramped_stages { @add_cramped_stage(findings.rehearsal, stage, headroom) }
+}
+
+fn Report.add_cramped_stage(edit self, rehearsal: Rehearsal, stage: Int, headroom: Int) {
+  @add_line(1, "{no_room_for(headroom)} at {@stage_label(rehearsal, stage)}")
 }
 
 fn Report.add_advice(edit self, findings: Findings) {

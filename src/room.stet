@@ -1,7 +1,7 @@
 // Judges whether a storage type has room for a field's values to grow.
 import ./digits { Digits }
 import ./formats { Storage }
-import ./journey { Sample }
+import ./journey { Chain, Sample }
 import ./value { is_in_range }
 
 // How many digits a field's values may grow by.
@@ -40,4 +40,25 @@ pub fn has_room(storage: Storage, samples: [Sample], headroom: Headroom?) -> Boo
     :double => needed.total() <= double_digits
     :text => true
   }
+}
+
+// The open stages whose storage types have no room, in order.
+pub fn cramped_stages(
+  chain: Chain,
+  fixed: [Int],
+  samples: [Sample],
+  headroom: Headroom?,
+) -> List<Int> {
+  claim every stage, format in chain {
+    result.has(stage)
+      == (not fixed.has(stage)
+        and format is :storage(storage)
+        and not has_room(storage, samples, headroom))
+  }
+
+  List.filled_by(chain.size, stage => stage).filter(stage => {
+    not fixed.has(stage)
+      and chain[stage] is :storage(storage)
+      and not has_room(storage, samples, headroom)
+  })
 }

@@ -143,6 +143,18 @@ def digits_needed(texts):
     return whole, max(0, *(-Decimal(text).as_tuple().exponent for text in texts))
 
 
+def has_room(storage, texts, headroom):
+    whole, places = digits_needed(texts)
+    numbers = [int(each) for each in re.findall(r"\d+", storage)]
+    if "int" in storage:
+        lowest = 0 if storage[0] == "u" else -2 ** (numbers[0] - 1)
+        highest = lowest + 2 ** numbers[0] - 1
+        return all(lowest <= Fraction(text) * 10**headroom <= highest for text in texts)
+    if "decimal" in storage:
+        return numbers[0] - numbers[1] >= whole + headroom
+    return whole + headroom + places <= {"float": 6, "double": 15, "text": inf}[storage]
+
+
 def with_offer(offer, chain, fixed):
     storage, *export = offer.split()
     revised = [(export or [name])[0] if is_export(name) else storage for name in chain]
@@ -213,6 +225,7 @@ class Model:
                     yield from self.lost_zeros(cells, chain)
                 for comparison in field["comparisons"]:
                     yield from self.comparison(field["column"], comparison)
+                yield from self.room(field)
                 yield from self.advice(field)
             else:
                 yield "  no values to rehearse"
@@ -311,6 +324,17 @@ class Model:
                                 f"{show_trail(text, chain)}")
         return None
 
+    def lack_of_room(self, field, storage):
+        headroom, texts = field.get("headroom"), self.columns[field["column"]].values()
+        if headroom and not has_room(storage, texts, headroom):
+            return f"no room for {counted(headroom, 'more digit')}"
+        return None
+
+    def room(self, field):
+        for at, name in enumerate(field["formats"]):
+            if at not in self.fixed and not is_export(name) and self.lack_of_room(field, name):
+                yield f"  {self.lack_of_room(field, name)} at {self.stages[at]} ({name})"
+
     def advice(self, field):
         whole, places = digits_needed(self.columns[field["column"]].values())
         offers = self.offers
@@ -323,7 +347,7 @@ class Model:
             if not any(map(is_export, changeable)):
                 offers = [offer.split()[0] for offer in offers]
 
-        precision = max(whole + places, 1)
+        precision = max(whole + field.get("headroom", 0) + places, 1)
 
         def sized(offer):
             return re.sub(r"decimal(?!\()", f"decimal({precision},{places})", offer)
@@ -336,10 +360,12 @@ class Model:
                 continue
             chain = with_offer(offer, field["formats"], self.fixed)
             obstacle = self.obstacle(field, chain) or self.changed_answer(field["column"], chain)
-            if not obstacle:
+            lack = self.lack_of_room(field, offer.split()[0])
+            if not obstacle and not lack:
                 choice = f"{offer} (rehearsed as {' -> '.join(chain)})"
                 break
-            refusals.append(f"    with {offer}, the chain {obstacle}")
+            reason = f"the chain {obstacle}" if obstacle else f"the type has {lack}"
+            refusals.append(f"    with {offer}, {reason}")
         return [f"  narrowest format: {choice}", *refusals]
 
 
@@ -446,9 +472,12 @@ def two_hops(rng):
 
 
 def constrained(rng):
-    """Has one of the kinds of plan above, with some stages fixed and plain decimal on offer."""
+    """Has one of the kinds of plan above, with fixed stages, headroom and plain decimal on offer."""
     plan, *rest = rng.choice([one_identifier, whole_plan, close_calls, two_hops])(rng)
     plan["fixed"] = rng.choices(plan["stages"], k=rng.choice([0, 1, 1, 2]))
+    for field in plan["fields"]:
+        if rng.random() < 0.6:
+            field["headroom"] = rng.choice([1, 1, 2, 3, 4, rng.randint(1, 18)])
     if rng.random() < 0.2:
         plan.pop("offered", None)
     if "offered" in plan:
