@@ -164,12 +164,21 @@ where its proof stops.
 - **Leading zeros.** The identifiers that go into the report as losing them are just the preserved
   ones that have them and don't arrive as they were written. The stage that's named is the one where
   that changed. Telling whether a spelling has leading zeros is only tested.
-- **Advice.** A recommended format is one of the plan's offers. A chain with that format as its only
-  storage type preserved all of the field's values, and no identifiers collided or lost leading
-  zeros. No stage of it changed the answer of any comparison in the plan, against a threshold or
-  another field's original values. Every narrower offer was tried, and an offer is only refused if it
-  fell short in one of those ways. The widths, the order of that chain's formats, which of two equally
-  narrow offers wins, and which reason, comparison and line a refusal gives, are only tested.
+- **Advice.** A recommended format is one of the field's offers, and is the only storage type at the
+  open stages of its chain. That chain preserved all of the field's values, and no identifiers
+  collided or lost leading zeros. No open stage of it changed the answer of any comparison in the
+  plan, against a threshold or another field's original values. The type has room for any headroom.
+  Every narrower offer was refused, and an offer is only refused if it fell short in one of those ways
+  or is a sized decimal of over 38 digits. The widths, the order of the open stages' formats, which of
+  two equally narrow offers wins, and which reason, comparison and line a refusal gives, are only
+  tested.
+- **Fixed stages.** If any stage is fixed, a recommended chain has just as many stages as the plan,
+  and the planned format at each fixed one. A plan that fixes an unknown stage is refused.
+- **Sizes and room.** A sized decimal has just the digits given above, counted over all of the field's
+  values, and a type has room just when all of them meet its rule. The stages that are found to have
+  no room are just the open ones whose planned types have none, and each goes into the report.
+  Counting one value's digits and places, and setting it against an integer type's range, are only
+  tested.
 - **Blame.** Every value that isn't preserved is put under one stage. That stage changed it, and
   it's wrong from there to the end. A stage is only blamed if its format was also seen to change the
   original number. Which of several such stages is blamed is only tested.
@@ -184,7 +193,7 @@ reading the plan's JSON, formats and comparisons. The proofs rely on the claims 
 including its CSV reader.
 
 test/model.py compares the built program's whole report and exit code with those of an independent
-model in exact fractions, on 900 generated cases, one with over a thousand findings of each kind, and
+model in exact fractions, on 1,200 generated cases, one with over a thousand findings of each kind, and
 one whose stages inherit each other's errors.
 test/large.sh runs it on 200,000 rows, and on a number of a million digits.
 

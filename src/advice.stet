@@ -1,13 +1,12 @@
 // Finds the narrowest offered format that preserves a field.
 import ./answers { Change, Originals }
 import ./collisions
-import ./digits { Digits }
 import ./journey { Journey, Sample }
 import ./leading_zeros
 import ./offer { Candidate, Offer }
 import ./plan { Field }
 import ./rehearsal { Rehearsal }
-import ./room { Headroom, has_room }
+import ./room { Headroom, has_room, sized_decimal }
 
 pub type Obstacle =
   | too_many_digits
@@ -32,7 +31,7 @@ pub fn Advice.find(
   fixed: [Int],
   originals: Originals,
 ) -> Advice {
-  spec decimal = Digits.of(samples).grown_by(field.headroom else 0).decimal()
+  spec decimal = sized_decimal(samples, field.headroom)
   claim if result.choice is :recommended(chosen) {
     samples.size > 0
       and offers.any(each => each.fitted_to(field.formats, fixed, decimal) == chosen)
@@ -72,7 +71,7 @@ pub fn Advice.find(
   // With no values, every offer would pass without showing anything.
   if samples.is_empty() { return Advice { choice: :none_offered, refusals: [] } }
 
-  sized = Digits.of(samples).grown_by(field.headroom else 0).decimal()
+  sized = sized_decimal(samples, field.headroom)
   candidates = offers.map(each => each.fitted_to(field.formats, fixed, sized))
   var refusals = List<Refusal>()
   for candidate in candidates.sorted_by(each => each.storage.width()) {

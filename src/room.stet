@@ -1,6 +1,6 @@
 // Judges whether a storage type has room for a field's values to grow.
 import ./digits { Digits }
-import ./formats { Storage }
+import ./formats { FixedPoint, Storage }
 import ./journey { Chain, Sample }
 import ./value { is_in_range }
 
@@ -10,6 +10,22 @@ pub type Headroom = Int where 1 <= it <= 18
 // The most decimal digits that each binary float always keeps.
 const float_digits = 6
 const double_digits = 15
+
+// What a plain `decimal` offer becomes for a field.
+pub fn sized_decimal(samples: [Sample], headroom: Headroom?) -> FixedPoint {
+  spec needed = Digits.of(samples)
+  spec growth = headroom else 0
+  claim result.scale == needed.places
+  claim result.precision == max(needed.whole + growth + needed.places, 1)
+
+  // Every value fits, with its places and its room to grow.
+  claim every sample in samples {
+    sample.original.places() <= result.scale
+      and sample.original.number.whole_digits() + growth <= result.precision - result.scale
+  }
+
+  Digits.of(samples).grown_by(headroom else 0).decimal()
+}
 
 // A field without headroom is never short of room.
 pub fn has_room(storage: Storage, samples: [Sample], headroom: Headroom?) -> Bool {
