@@ -64,3 +64,15 @@ END
 { echo cost,limit; yes 1,5 | head -n 50000; echo 0.5,; echo 0.7,0.70; } | rehearse
 expect_text 'the chain changes cost == limit on line 50003: 0.7 ->'
 expect_text 'the chain changes cost == limit on line 50003: 0.70 ->'
+
+# It also decides a decimal's size, and whether a type has room.
+cat > plan <<'END'
+{
+  "stages": ["legacy", "db"],
+  "fixed": ["legacy"],
+  "fields": [{"column": "price", "formats": ["text", "int16"], "headroom": 2}]
+}
+END
+{ echo price; yes 1 | head -n 200000; echo 400.50; } | rehearse
+expect_text 'no room for 2 more digits at db (int16)'
+expect_text 'narrowest format: decimal(7,2) (rehearsed as text -> decimal(7,2))'
