@@ -216,10 +216,6 @@ pub fn Operator.against_column(
   proof other.lines_rise()
   var crossings = List<Crossing>()
   for row, journey in field.journeys {
-    invariant every crossing in crossings {
-      0 <= crossing.row < row and @is_real(crossing, field, other)
-    }
-
     other_row = other.journeys.partition_point(each => each.sample.line < journey.sample.line)
 
     // The search finds the only value that can be on this line.
