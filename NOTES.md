@@ -1,7 +1,10 @@
 # Notes
 
 ## Open questions
-None.
+- Should the advice mention an answer that the recommended chain changes at a fixed stage? That
+  doesn't refuse an offer, and the report only lists the planned chain's changed answers. So one that
+  only the recommended chain reaches isn't shown until that chain is planned. Rule 6 is taken to be
+  about the planned chain.
 
 ## Rules that must always hold
 1. A value is called preserved only if its final decimal value equals the original exactly.

@@ -88,10 +88,10 @@ your readers will see.
 - Each of `"comparisons"` is `<`, `<=`, `==`, `!=`, `>=` or `>`, and then a number or another of the
   plan's fields, as in `"<= credit_limit"`. It's tried at every stage of the planned chain, where a
   changed answer is reported but doesn't fail the run. It's tried on the offered formats too.
-- Each of `"offered"` is a storage type, which is rehearsed in place of all of a field's storage
-  types. An export after it, as in `"double %.15g"`, replaces the field's exports too. The default is
+- Each of `"offered"` is a storage type, which is rehearsed in place of a field's storage types at
+  open stages. An export after it, as in `"double %.15g"`, replaces the exports too. The default is
   `int8`, `int16`, `int32`, `int64` and `text`, each with `exact`, and `float %.6g` and `double %.15g`.
-  For a field whose values are written with places, `decimal exact` is listed before those.
+  If any of a field's values is written with places, `decimal exact` is listed before those.
 
 ### Fixed stages
 `"fixed": ["warehouse"]` lists the stages that you can't change. The others are open. When any stage
@@ -102,6 +102,9 @@ is fixed:
   `no storage type can change`.
 - A comparison's changed answer refuses an offer only at an open stage. Damage, collisions and lost
   leading zeros are still judged on the whole chain.
+
+So a recommended chain may still change an answer at a fixed stage. To see whether it does, put it in
+the plan and rehearse again.
 
 ### Sized decimals
 An offer's type may be plain `decimal`, with or without an export. It's sized for each field, from
@@ -142,7 +145,7 @@ An offer that's tried is refused for the first of these that applies:
 that it's compared with keeps its original values. So if you take both recommendations, put them in
 the plan and rehearse again.
 
-Everything is held in memory. A million rows of three fields through three stages took 50 to 90
+Everything is held in memory. A million rows of three fields through three stages took 40 to 90
 seconds, depending on how many offers were tried on every row, and 2.2 GB.
 
 ## What's proved, and what's tested
