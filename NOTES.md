@@ -1,35 +1,46 @@
 # Notes
 
 ## Open questions
-- Should the advice mention an answer that the recommended chain changes at a fixed stage? That
-  doesn't refuse an offer, and the report only lists the planned chain's changed answers. So one that
-  only the recommended chain reaches isn't shown until that chain is planned. Rule 6 is taken to be
-  about the planned chain.
+- With `--only limit`, should the report show that a left-out field's `<= limit` changes its answer
+  on the planned chains? It belongs to that field's section, which the ticket leaves out, so it isn't
+  rehearsed there, and rule 6 is taken to be about the named fields' own comparisons. It still counts
+  toward the advice for `limit`.
 
 ## Rules that must always hold
+With `--only`, rules 1 to 8 are about the named fields. Without it, every field counts as named.
+
 1. A value is called preserved only if its final decimal value equals the original exactly.
 2. Distinct identifiers that become equal are always reported together.
 3. Every recommended format has passed the rehearsal on all of the supplied values. Its whole
    chain preserves them, merges no identifiers and drops no identifier's leading zeros. It changes
-   no comparison's answer at an open stage, and its type has the room that the field asks for.
+   no comparison's answer at an open stage, even a left-out field's, and its type has the room that
+   the field asks for.
 4. No format is recommended when a narrower one on offer does all of that, unless that's a sized
    decimal of over 38 digits.
 5. Every value that isn't preserved is blamed on a stage. That stage did change it, and can't hold
    the original.
-6. No comparison changes its answer without being reported.
+6. No comparison changes its answer on the planned chain without being reported.
 7. The verdict is `PASSED` just when at least one value was rehearsed, every value is preserved, and
    no identifier collides or loses leading zeros.
 8. A recommended chain has the planned format at every fixed stage, and just the plan's stages if
    any is fixed.
+9. Without `--only`, no field is left out, and the option has no effect on the report or exit code.
+10. Every named field gets its section, just as a run of the whole plan would print it. A field
+    that's left out is counted, and is never listed as failed.
 
 ## Other rules
 - Spaces around a name in the dataset's header are ignored, so a plan names the column without them.
 - A header that repeats a name is refused, even if the plan doesn't use that column. Several columns
   may have no name, and `""` in a plan means the first of them.
 - Columns that the plan doesn't name may be in any encoding that extends ASCII, such as Latin-1.
-- A field with no values passes, with no recommendation, so long as another field has some.
+- A field with no values passes, with no recommendation, so long as another named field has some.
+  Values in a column that's only read for a comparison don't count.
+- Which columns `--only` needs is decided from the plan alone, so a named field with no values still
+  needs those that it's compared with.
+- A mistake in the plan is reported before an unknown name in `--only`, and that before the dataset is
+  read. A dataset that isn't well-formed CSV is refused, whichever columns are needed.
 - An empty cell isn't a value, and its row is left out of that column's comparisons.
-- Any other cell of a field has to be a decimal number, with an exponent of at most 18 digits. One
+- Any other cell that's needed has to be a decimal number, with an exponent of at most 18 digits. One
   such as `NaN`, `inf`, `0x10` or `1,000` stops the run with its line and column, and no verdict.
 - -0 equals 0.
 - Among the stages from which a value never recovers, the one that's blamed is the first whose value
