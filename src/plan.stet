@@ -78,6 +78,11 @@ pub fn Plan.columns(self) -> List<Text> {
   @fields.map(field => field.column)
 }
 
+// Whether the column is on the right of one of this field's comparisons.
+pub fn Field.is_compared_with(self, column: Str) -> Bool {
+  @comparisons.any(each => each.operand is :column(name) and name == column)
+}
+
 // What's on offer for a field that has these values.
 pub fn Plan.offers_for(self, samples: [Sample]) -> List<Offer> {
   claim result
