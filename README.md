@@ -70,6 +70,24 @@ fields, which gets no report.
 that ends in `double`, which holds 0.1000000000000000055..., so end the chain with the export that
 your readers will see.
 
+### Rehearsing only some fields
+    tmp/main --only balance example/plan.json example/accounts.csv
+
+`--only COLUMN` names a field, spelled as it is in the plan, and may be given more than once. The
+report has just those fields' sections, in the plan's order and as a whole run would print them. A
+line such as `1 field left out` comes before the verdict. The verdict and the exit code are about the
+named fields, and the run is refused if none of them has a value. The whole plan is still checked.
+
+The dataset only needs these columns. Any other may be missing, or have cells that aren't numbers:
+- The named fields.
+- Those that a named field is compared with. They go through their planned chains for that alone.
+- Those that are compared with a named field, since its offers are tried on their comparisons too.
+  They aren't needed if it has no offer to try, because `"offered"` is empty or no storage type can
+  change.
+
+**A left-out field's comparisons aren't reported,** even with a named field on the right. To see how
+the planned chains answer `balance <= limit`, name `balance`.
+
 ## The plan
 | Format | Kind | What it does | Bytes |
 |-|-|-|-|

@@ -5,7 +5,7 @@ import ./journey { Journey, Sample }
 import ./plan { Field }
 import ./rehearsal { Rehearsal }
 
-// A plan's fields, and the samples of each.
+// The fields that a run has read, and the samples of each.
 pub data Originals { fields: [Field], columns: [List<Sample>] } where fields.size == columns.size
 
 // A comparison of the field `left`, and a value on either side of it that changes its answer.
@@ -22,7 +22,7 @@ fn Originals.samples(self, column: Str) -> [Sample]? {
 
 // A rehearsal in which every stage holds the column's originals.
 fn Originals.untouched(self, column: Str, stages: Size) -> Rehearsal {
-  samples = @samples(column) else panic("a plan only compares its own fields")
+  samples = @samples(column) else panic("both sides of a comparison have been read")
   Rehearsal.run(samples, List.filled(stages, Format.storage(:text)))
 }
 

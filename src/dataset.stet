@@ -6,19 +6,21 @@ import ./value { Numeral }
 pub data Invalid { message: Text }
 
 // Returns the samples of each named column, in order of their lines. An empty cell has none.
-pub fn read_columns(text: Str, names: [Text]) -> List<List<Sample>> {
+// `rehearsed` has the positions in `names` of the columns that the verdict is about.
+pub fn read_columns(text: Str, names: [Text], rehearsed: [Int]) -> List<List<Sample>> {
+  require every at in rehearsed { 0 <= at < names.size }
   claim if succeeds { parse_columns(text, names) returned result }
 
-  // One value in any of the columns is enough.
+  // One value in any of those columns is enough.
   claim every parse_columns(_, _) returned parsed {
-    succeeds == any samples in parsed { samples.size > 0 }
+    succeeds == any at in rehearsed { parsed[at].size > 0 }
   }
 
   columns = parse_columns(text, names) catch csv.ParseError(e) {
     fail Invalid { message: "line {e.line}: {e.kind.message()}" }
   }
 
-  if columns.all(samples => samples.is_empty()) {
+  if rehearsed.all(at => columns[at].is_empty()) {
     fail Invalid { message: "the dataset has no values to rehearse" }
   }
 

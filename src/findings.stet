@@ -1,4 +1,4 @@
-// Rehearses a whole plan, and gathers what there is to report about each field.
+// Rehearses a plan's named fields, and gathers what there is to report about each.
 import ./advice { Advice }
 import ./answers { Originals }
 import ./collisions { Collision }
@@ -8,6 +8,7 @@ import ./leading_zeros { Loss }
 import ./plan { Field, Plan }
 import ./rehearsal { Rehearsal }
 import ./room
+import ./selection { Selection }
 
 pub type Findings {
   pub readonly field: Field,
@@ -30,49 +31,61 @@ pub fn Findings.lost_zeros(self) -> Loss? {
   if @field.identifier { leading_zeros.find_loss(@rehearsal) } else { none }
 }
 
-// `columns` has the samples of each of the plan's fields.
-pub fn gather(plan: Plan, columns: [List<Sample>]) -> List<Findings> {
-  require columns.size == plan.fields.size
+// The findings for the named fields, and what the report needs to know of the others.
+pub type Survey {
+  pub readonly fields: List<Findings>,
+  pub readonly partners: List<Partner>,
+  pub readonly left_out: Size,
+}
 
-  // Each field is rehearsed with its own formats, on all of its own values.
-  claim result.size == plan.fields.size
-  claim every at, found in result {
-    found.field == plan.fields[at]
+// A field that's left out, but is rehearsed because a named one is compared with it.
+pub data Partner { column: Text, rehearsal: Rehearsal }
+
+// `columns` has the samples of each of the fields that the selection needs.
+pub fn gather(plan: Plan, selection: Selection, columns: [List<Sample>]) -> Survey {
+  require columns.size == selection.needed.size
+
+  // Each named field is rehearsed with its own formats, on all of its own values.
+  claim result.fields.size == selection.named.size and result.left_out == selection.left_out
+  claim every index, found in result.fields {
+    at = selection.named[index]
+    found.field == selection.needed[at]
       and found.rehearsal.chain == found.field.formats
       and found.rehearsal.journeys.size == columns[at].size
       and every row, journey in found.rehearsal.journeys { journey.sample == columns[at][row] }
   }
 
-  claim every at, found in result {
+  claim every index, found in result.fields {
     rehearsed = found.rehearsal
-    Rehearsal.run(columns[at], found.field.formats) returned rehearsed
+    Rehearsal.run(columns[selection.named[index]], found.field.formats) returned rehearsed
   }
 
   // Its advice is about those same values, and all of the plan's offers and fixed stages.
-  claim every at, found in result {
+  claim every index, found in result.fields {
+    at = selection.named[index]
     any Advice.find(samples, field, offers, fixed, others) returned given {
       given == found.advice
         and samples == columns[at]
         and field == found.field
         and offers == plan.offers_for(columns[at])
         and fixed == plan.fixed_stages()
-        and others.fields == plan.fields
+        and others.fields == selection.needed
         and others.columns == columns
     }
   }
 
   // And so is the room at its planned stages.
-  claim every at, found in result {
+  claim every index, found in result.fields {
     found.cramped_stages == room.cramped_stages(
       found.field.formats,
       plan.fixed_stages(),
-      columns[at],
+      columns[selection.named[index]],
       found.field.headroom,
     )
   }
 
   // Each identifier is searched for collisions, and no other field has any.
-  claim every found in result {
+  claim every found in result.fields {
     if found.field.identifier {
       found.collisions == collisions.find(found.rehearsal)
     } else {
@@ -80,10 +93,11 @@ pub fn gather(plan: Plan, columns: [List<Sample>]) -> List<Findings> {
     }
   }
 
-  originals = Originals { fields: plan.fields, columns }
+  originals = Originals { fields: selection.needed, columns }
   fixed = plan.fixed_stages()
   var gathered = List<Findings>()
-  for at, field in plan.fields {
+  for at in selection.named {
+    field = selection.needed[at]
     rehearsed = Rehearsal.run(columns[at], field.formats)
     merged = if field.identifier { collisions.find(rehearsed) } else { List<Collision>() }
     gathered.push(Findings {
@@ -95,35 +109,51 @@ pub fn gather(plan: Plan, columns: [List<Sample>]) -> List<Findings> {
     })
   }
 
-  gathered
+  partners = rehearse_partners(selection, columns)
+  Survey { fields: gathered, partners, left_out: selection.left_out }
 }
 
-pub fn of_column(fields: [Findings], name: Str) -> read Findings {
-  from fields
+fn rehearse_partners(selection: Selection, columns: [List<Sample>]) -> List<Partner> {
+  var partners = List<Partner>()
+  for at, field in selection.needed {
+    if selection.named.has(at) { continue }
+    if selection.named.any(named => selection.needed[named].is_compared_with(field.column)) {
+      rehearsal = Rehearsal.run(columns[at], field.formats)
+      partners.push(Partner { column: field.column, rehearsal })
+    }
+  }
 
-  fields.first_where(each => each.field.column == name)
-    else panic("a plan only compares its own fields")
+  partners
+}
+
+pub fn Survey.rehearsal_of(self, column: Str) -> read Rehearsal {
+  claim @fields.any(each => each.field.column == column and each.rehearsal == result)
+    or @partners.any(each => each.column == column and each.rehearsal == result)
+
+  if @fields.first_where(each => each.field.column == column) is some(found) {
+    return found.rehearsal
+  }
+
+  partner = @partners.first_where(each => each.column == column)
+    else panic("a field is rehearsed if a named one is compared with it")
+  partner.rehearsal
 }
 
 // Returns the rows of this field for which a comparison changes its answer.
-pub fn Findings.crossings(self, comparison: Comparison, fields: [Findings]) -> List<Crossing> {
+pub fn Findings.crossings(self, comparison: Comparison, survey: Survey) -> List<Crossing> {
   claim match comparison.operand {
     :threshold(numeral) =>
       Operator.against_threshold(comparison.operator, @rehearsal, numeral, []) returned result
-    :column(name) => any other in fields {
-      other.field.column == name
-        and Operator.against_column(
-          comparison.operator,
-          @rehearsal,
-          other.rehearsal,
-          [],
-        ) returned result
-    }
+    :column(name) => Operator.against_column(
+      comparison.operator,
+      @rehearsal,
+      survey.rehearsal_of(name),
+      [],
+    ) returned result
   }
 
   match comparison.operand {
     :threshold(numeral) => comparison.operator.against_threshold(@rehearsal, numeral)
-    :column(name) =>
-      comparison.operator.against_column(@rehearsal, of_column(fields, name).rehearsal)
+    :column(name) => comparison.operator.against_column(@rehearsal, survey.rehearsal_of(name))
   }
 }

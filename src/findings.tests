@@ -33,13 +33,7 @@ fn Case.field_source(self, name: Name, chain: Chain) -> Text {
 }
 
 // Plans this chain for one field, and the format `rest` at every stage for the other.
-fn Case.findings(
-  self,
-  subject: Name,
-  chain: Chain,
-  rest: Str,
-  fixed: [Int] = [],
-) -> List<Findings> {
+fn Case.survey(self, subject: Name, chain: Chain, rest: Str, fixed: [Int] = []) -> Survey {
   stages = List.filled_by(chain.size, stage => "\"{stage}\"").join(", ")
   other_chain = chain_of("{rest} ".repeat(chain.size))
   fields =
@@ -49,22 +43,23 @@ fn Case.findings(
   source = "\{\"stages\": [{stages}], \"fixed\": [{names}], "
     + "\"fields\": [{fields.join(", ")}], \"offered\": [{offered}]}"
   columns = [@rows.map(row => row.0.text), @rows.map(row => row.1.text)]
-  gather(Plan.parse(source), columns.map(cells => samples_of(cells.join(" "))))
+  migration = Plan.parse(source)
+  gather(migration, Selection.of(migration, []), columns.map(cells => samples_of(cells.join(" "))))
 }
 
 // Whether a second run finds nothing wrong, once the offer has been written into the plan.
 fn Case.works_with(self, subject: Name, chain: Chain) -> Bool {
-  fields = @findings(subject, chain, "text")
-  fields.all(found => {
+  survey = @survey(subject, chain, "text")
+  survey.fields.all(found => {
     found.has_passed()
-      and found.field.comparisons.all(each => found.crossings(each, fields).is_empty())
+      and found.field.comparisons.all(each => found.crossings(each, survey).is_empty())
   })
 }
 
 test "a recommended format works when it's planned, and a refused one doesn't" (drawn: Case) {
   planned = chain_of(each("double %.2f", "%.2f", "exact double %.2f"))
   for subject in Name.all {
-    advice = drawn.findings(subject, planned, "int8")[Int(subject)].advice
+    advice = drawn.survey(subject, planned, "int8").fields[Int(subject)].advice
     if advice.choice is :recommended(chosen) { expect drawn.works_with(subject, chosen.chain) }
 
     for refusal in advice.refusals {
@@ -78,8 +73,8 @@ test "a fixed stage's changed answer is still reported, for the field on either 
   asked = Question { left: :a, operator: :equal, right: :field(:b) }
   tied = Case { rows: [(cell, cell); 3], questions: [asked; 2] }
   subject = each(Name.all)
-  fields = tied.findings(subject, chain_of("float %g double %g"), "text", [0])
-  crossings = fields[0].crossings(fields[0].field.comparisons[0], fields)
+  survey = tied.survey(subject, chain_of("float %g double %g"), "text", [0])
+  crossings = survey.fields[0].crossings(survey.fields[0].field.comparisons[0], survey)
   expect crossings.map(each => each.flip.stage) == [0, 0, 0]
-  expect fields[Int(subject)].advice.choice is :recommended(chosen) and "{chosen}" == "text"
+  expect survey.fields[Int(subject)].advice.choice is :recommended(chosen) and "{chosen}" == "text"
 }

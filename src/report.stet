@@ -4,7 +4,7 @@ import ./advice { Choice }
 import ./answers { Change }
 import ./collisions { Collision }
 import ./comparisons { Comparison, Crossing, Flip }
-import ./findings { Findings }
+import ./findings { Findings, Survey }
 import ./journey { Chain, Journey, Sample }
 import ./leading_zeros { Loss }
 import ./offer
@@ -13,30 +13,35 @@ import ./rehearsal { Rehearsal }
 // A double's exact value can run to hundreds of digits, of which this many show its error.
 const shown_digits = 24
 
-type Report { stages: [Text], fields: [Findings], max_examples: Size, text: Text = "" }
+type Report { stages: [Text], survey: read Survey, max_examples: Size, text: Text = "" }
   // A line that has been added stays, so the claims below only have to say which ones are added.
   claim every method {
     @text.starts_with(old @text)
       and @stages == old @stages
-      and @fields == old @fields
+      and @survey == old @survey
       and @max_examples == old @max_examples
   }
 
 // Lists up to `max_examples` values under each finding.
-pub fn render(stages: [Text], fields: [Findings], max_examples: Size) -> Text {
+pub fn render(stages: [Text], survey: Survey, max_examples: Size) -> Text {
   // With no values, every field would pass without showing anything.
-  proved require fields.any(each => not each.rehearsal.journeys.is_empty())
-  claim every findings in fields { Report.add_field(_, findings) called }
+  proved require survey.fields.any(each => not each.rehearsal.journeys.is_empty())
+  claim every findings in survey.fields { Report.add_field(_, findings) called }
 
-  // The last line says PASSED just when every field has passed.
+  // The last line says PASSED just when every named field has passed.
   claim any Report.add_line(report, _, line) returned _ {
-    result == report.text and (line == "PASSED") == fields.all(each => each.has_passed())
+    result == report.text and (line == "PASSED") == survey.fields.all(each => each.has_passed())
   }
 
-  var report = Report { stages, fields, max_examples }
-  for findings in fields { report.add_field(findings) }
+  var report = Report { stages, survey, max_examples }
+  for findings in survey.fields { report.add_field(findings) }
 
-  failed = fields.filter_map(each => if each.has_passed() { none } else { each.field.column })
+  if survey.left_out > 0 {
+    report.add_line(0, "{survey.left_out.with_noun("field", "fields")} left out")
+  }
+
+  failed =
+    survey.fields.filter_map(each => if each.has_passed() { none } else { each.field.column })
   report.add_line(0, if failed.is_empty() { "PASSED" } else { "FAILED: {failed.join(", ")}" })
   report.text
 }
@@ -152,23 +157,23 @@ fn Report.add_lost_zeros(edit self, rehearsal: Rehearsal, loss: Loss) {
 
 fn Report.add_comparison(edit self, subject: Findings, comparison: Comparison) {
   // Every row that was found is counted, and is there to be listed.
-  claim any Findings.crossings(given, asked, fields) returned found {
+  claim any Findings.crossings(given, asked, survey) returned found {
     given == subject
       and asked == comparison
-      and fields == old @fields
+      and survey == old @survey
       and Report.add_line(_, 1, describe_outcome(subject, comparison, found.size)) called
       and Report.add_examples<Crossing>(_, found) called
   }
 
-  (stages, fields) = (@stages, @fields)
-  crossings = subject.crossings(comparison, fields)
+  (stages, survey) = (@stages, @survey)
+  crossings = subject.crossings(comparison, survey)
   @add_line(1, describe_outcome(subject, comparison, crossings.size))
   @add_examples(crossings, crossing => {
     journey = subject.rehearsal.journeys[crossing.row]
     var line =
       "line {journey.sample.line}: {describe_flip(crossing.flip, stages)}: {trail(journey)}"
     if comparison.operand is :column(name) and crossing.other_row is some(row) {
-      line += ", against {trail(findings.of_column(fields, name).rehearsal.journeys[row])}"
+      line += ", against {trail(survey.rehearsal_of(name).journeys[row])}"
     }
 
     line

@@ -9,6 +9,7 @@ pub type Selection {
   pub readonly named: List<Int>,
   pub readonly left_out: Size,
 }
+  claim every at in @named { 0 <= at < @needed.size }
 
 pub data UnknownField { name: Text }
 
