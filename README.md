@@ -214,8 +214,9 @@ reading the plan's JSON, formats and comparisons. The proofs rely on the claims 
 including its CSV reader.
 
 test/model.py compares the built program's whole report and exit code with those of an independent
-model in exact fractions, on 1,200 generated cases, one with over a thousand findings of each kind, and
-one whose stages inherit each other's errors.
+model in exact fractions, on 1,500 generated cases, one with over a thousand findings of each kind, and
+one whose stages inherit each other's errors. In 300 of them, the program gets `--only` and just the
+columns that it needs, while the model has them all.
 test/large.sh runs it on 200,000 rows, and on a number of a million digits.
 
 These are checked at run time, and stop the run with no verdict if they fail: that C read the whole

@@ -12,7 +12,7 @@ END
 # Rehearses standard input, which should fail, and saves the report in the file out.
 rehearse() {
   code=0
-  "$PROGRAM" plan - --examples 0 > out || code=$?
+  "$PROGRAM" plan - --examples 0 "$@" > out || code=$?
   [ "$code" = 1 ] || { echo "expected exit code 1, but got $code"; exit 1; }
 }
 
@@ -76,3 +76,20 @@ END
 { echo price; yes 1 | head -n 200000; echo 400.50; } | rehearse
 expect_text 'no room for 2 more digits at db (int16)'
 expect_text 'narrowest format: decimal(7,2) (rehearsed as text -> decimal(7,2))'
+
+# With --only, the last row of a left-out field still counts, and other columns aren't read.
+cat > plan <<'END'
+{
+  "stages": ["db"],
+  "fields": [
+    {"column": "cost", "formats": ["int8"], "comparisons": ["== limit"]},
+    {"column": "limit", "formats": ["int8"]},
+    {"column": "note", "formats": ["int8"]},
+    {"column": "absent", "formats": ["int8"], "comparisons": ["< cost"]}
+  ],
+  "offered": ["float %.6g"]
+}
+END
+{ echo cost,limit,note; yes 1,5,NULL | head -n 200000; echo 0.7,0.70,NULL; } | rehearse --only limit
+expect_text 'the chain changes cost == limit on line 200002: 0.70 ->'
+[ "$(tail -n 2 out)" = "$(printf '3 fields left out\nFAILED: limit')" ]

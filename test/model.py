@@ -207,15 +207,16 @@ def counted(count, noun):
 class Model:
     """Works out a report. `columns` has each column's cells that aren't empty, by their lines."""
 
-    def __init__(self, plan, columns, max_examples):
+    def __init__(self, plan, columns, max_examples, only):
         self.stages, self.fields = plan["stages"], plan["fields"]
+        self.named = [field for field in self.fields if not only or field["column"] in only]
         self.offers = plan.get("offered")
         self.fixed = {self.stages.index(name) for name in plan.get("fixed", [])}
         self.chains = {field["column"]: field["formats"] for field in self.fields}
         self.columns, self.max_examples = columns, max_examples
 
     def report(self):
-        for field in self.fields:
+        for field in self.named:
             cells, chain = self.columns[field["column"]], field["formats"]
             yield f"{field['column']}: {' -> '.join(chain)}"
             if cells:
@@ -230,11 +231,13 @@ class Model:
             else:
                 yield "  no values to rehearse"
             yield ""
+        if self.named != self.fields:
+            yield f"{counted(len(self.fields) - len(self.named), 'field')} left out"
         failed = self.failed()
         yield "FAILED: " + ", ".join(failed) if failed else "PASSED"
 
     def failed(self):
-        return [field["column"] for field in self.fields if self.obstacle(field, field["formats"])]
+        return [field["column"] for field in self.named if self.obstacle(field, field["formats"])]
 
     def obstacle(self, field, chain):
         cells = self.columns[field["column"]]
@@ -369,23 +372,49 @@ class Model:
         return [f"  narrowest format: {choice}", *refusals]
 
 
-def check(plan, header, rows, max_examples):
+def needed_columns(plan, only):
+    """Follows the list in README.md."""
+    needed = set(only)
+    for field in plan["fields"]:
+        rights = {split_comparison(each)[1] for each in field["comparisons"]}
+        if field["column"] in only:
+            needed |= rights
+        for other in plan["fields"]:
+            can_change = not plan.get("fixed") or any(
+                stage not in plan["fixed"] and not is_export(name)
+                for stage, name in zip(plan["stages"], other["formats"]))
+            if other["column"] in rights & set(only) and can_change and plan.get("offered") != []:
+                needed.add(field["column"])
+    return needed
+
+
+def partial_extract(header, rows, needed):
+    """Has no numbers in the columns that aren't needed, and lacks every other one's name."""
+    names = [name if name in needed or at % 2 else "" for at, name in enumerate(header)]
+    return [names, *([cell if name in needed else "NULL" for name, cell in zip(header, row)]
+                     for row in rows)]
+
+
+def check(plan, header, rows, max_examples, only=()):
+    """With `only`, the program gets a partial extract, while the model still has every column."""
     with open("plan", "w") as file:
         json.dump(plan, file)
-    dataset = "\n".join(",".join(row) for row in [header, *rows])
-    run = subprocess.run([os.environ["PROGRAM"], "plan", "-", "-n", str(max_examples)],
+    table = partial_extract(header, rows, needed_columns(plan, only)) if only else [header, *rows]
+    dataset = "\n".join(",".join(row) for row in table)
+    options = [word for name in only for word in ("--only", name)]
+    run = subprocess.run([os.environ["PROGRAM"], "plan", "-", "-n", str(max_examples), *options],
                          input=dataset, capture_output=True, text=True)
-    case = f"{plan}\n{dataset[:2000]}\n"
+    case = f"{options}\n{plan}\n{dataset[:2000]}\n"
 
     columns = {name: {line: row[at] for line, row in enumerate(rows, 2) if row[at]}
                for at, name in enumerate(header)}
-    if not any(columns[field["column"]] for field in plan["fields"]):
+    model = Model(plan, columns, max_examples, only)
+    if not any(columns[field["column"]] for field in model.named):
         refusal = (2, "", "rehearse: -: the dataset has no values to rehearse\n")
         assert (run.returncode, run.stdout, run.stderr) == refusal, f"{case}{run}"
         return
 
     assert run.stderr == "", case + run.stderr
-    model = Model(plan, columns, max_examples)
     expected, reported = [*model.report(), ""], run.stdout.split("\n")
     assert reported == expected, case + "\n".join(
         difflib.unified_diff(expected, reported, "expected", "reported", lineterm=""))
@@ -486,6 +515,13 @@ def constrained(rng):
     return plan, *rest
 
 
+def some_fields(rng):
+    """Has one of the kinds of plan above, and names a few of its fields, perhaps twice."""
+    plan, *rest = rng.choice([whole_plan, close_calls, two_hops, constrained])(rng)
+    names = [field["column"] for field in plan["fields"]]
+    return plan, *rest, rng.choices(names, k=rng.choice([1, 1, 2, 3]))
+
+
 def many_findings():
     """Has over a thousand of each kind of finding, all of which are listed."""
     fields = [{"column": "id", "formats": ["float", "%.0f"], "identifier": True,
@@ -513,5 +549,6 @@ for seed in range(200):
     check(*close_calls(random.Random(seed)))
 for seed in range(300):
     check(*constrained(random.Random(seed)))
+    check(*some_fields(random.Random(seed)))
 check(*many_findings())
 check(*inherited_errors())
