@@ -168,8 +168,14 @@ seconds, depending on how many offers were tried on every row, and 2.2 GB.
 
 ## What's proved, and what's tested
 These are proved for runs that finish, at any size, and whatever the C library answers. Each says
-where its proof stops.
+where its proof stops. With `--only`, they're about the named fields.
 
+- **Named fields.** Just the named fields go into the report, once each and in the plan's order, or
+  all of them without `--only`. The others are counted, and the count goes into the report. A run is
+  refused if a name isn't a field. The columns that are read are just the needed ones listed above,
+  and a format is only recommended if those include every field that's compared with it. A left-out
+  field on the right of a comparison is rehearsed with its own formats and values. That a section is
+  the same as in a whole run, the names after `FAILED`, and where the count goes, are only tested.
 - **No value is left out.** The dataset is read to its end, and every cell of a field that isn't
   empty is rehearsed. Each stage is given its own format, and what the stage before it held. Turning
   text into a number, and what each format does to one, are only tested.
@@ -220,5 +226,6 @@ columns that it needs, while the model has them all.
 test/large.sh runs it on 200,000 rows, and on a number of a million digits.
 
 These are checked at run time, and stop the run with no verdict if they fail: that C read the whole
-number and printed a number or an infinity, and that two columns are in order of their lines before
-they're compared. The C code runs in a sandbox, with no access to your data files or the network.
+number and printed a number or an infinity, and that two columns have both been rehearsed, and are in
+order of their lines, before they're compared. The C code runs in a sandbox, with no access to your
+data files or the network.

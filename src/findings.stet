@@ -8,7 +8,7 @@ import ./leading_zeros { Loss }
 import ./plan { Field, Plan }
 import ./rehearsal { Rehearsal }
 import ./room
-import ./selection { Selection }
+import ./selection { Selection, tries_offers }
 
 pub type Findings {
   pub readonly field: Field,
@@ -74,6 +74,10 @@ pub fn gather(plan: Plan, selection: Selection, columns: [List<Sample>]) -> Surv
     }
   }
 
+  claim every found in result.fields {
+    if found.advice.choice is :recommended(_) { tries_offers(plan, found.field) }
+  }
+
   // And so is the room at its planned stages.
   claim every index, found in result.fields {
     found.cramped_stages == room.cramped_stages(
@@ -92,6 +96,8 @@ pub fn gather(plan: Plan, selection: Selection, columns: [List<Sample>]) -> Surv
       found.collisions.is_empty()
     }
   }
+
+  claim rehearse_partners(selection, columns) returned result.partners
 
   originals = Originals { fields: selection.needed, columns }
   fixed = plan.fixed_stages()
@@ -114,6 +120,17 @@ pub fn gather(plan: Plan, selection: Selection, columns: [List<Sample>]) -> Surv
 }
 
 fn rehearse_partners(selection: Selection, columns: [List<Sample>]) -> List<Partner> {
+  require columns.size == selection.needed.size
+
+  // Each is rehearsed with its own formats, on its own values.
+  claim every partner in result {
+    rehearsed = partner.rehearsal
+    any at, field in selection.needed {
+      field.column == partner.column
+        and Rehearsal.run(columns[at], field.formats) returned rehearsed
+    }
+  }
+
   var partners = List<Partner>()
   for at, field in selection.needed {
     if selection.named.has(at) { continue }

@@ -44,6 +44,17 @@ fn run(options: Options) -> Bool {
       and dataset.read_columns(_, selected.columns(), selected.named) returned columns
   }
 
+  // No format is recommended in ignorance of a left-out field's comparison with it.
+  claim every findings.gather(migration, selected, _) returned survey {
+    every found in survey.fields {
+      every other in migration.fields {
+        if found.advice.choice is :recommended(_) and other.is_compared_with(found.field.column) {
+          selected.needed.has(other)
+        }
+      }
+    }
+  }
+
   // The columns are read from the whole dataset.
   claim before dataset.read_columns(text, _, _) {
     any io.Reader.read_all(_) returned bytes { text.bytes == system.escaped_name(bytes) }

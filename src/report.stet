@@ -28,6 +28,10 @@ pub fn render(stages: [Text], survey: Survey, max_examples: Size) -> Text {
   proved require survey.fields.any(each => not each.rehearsal.journeys.is_empty())
   claim every findings in survey.fields { Report.add_field(_, findings) called }
 
+  claim if survey.left_out > 0 {
+    Report.add_line(_, 0, describe_left_out(survey.left_out)) called
+  }
+
   // The last line says PASSED just when every named field has passed.
   claim any Report.add_line(report, _, line) returned _ {
     result == report.text and (line == "PASSED") == survey.fields.all(each => each.has_passed())
@@ -36,15 +40,15 @@ pub fn render(stages: [Text], survey: Survey, max_examples: Size) -> Text {
   var report = Report { stages, survey, max_examples }
   for findings in survey.fields { report.add_field(findings) }
 
-  if survey.left_out > 0 {
-    report.add_line(0, "{survey.left_out.with_noun("field", "fields")} left out")
-  }
+  if survey.left_out > 0 { report.add_line(0, describe_left_out(survey.left_out)) }
 
   failed =
     survey.fields.filter_map(each => if each.has_passed() { none } else { each.field.column })
   report.add_line(0, if failed.is_empty() { "PASSED" } else { "FAILED: {failed.join(", ")}" })
   report.text
 }
+
+fn describe_left_out(count: Int) -> Text { "{count.with_noun("field", "fields")} left out" }
 
 fn Report.add_line(edit self, depth: Size, line: Str) {
   claim @text == "{old @text}{"  ".repeat(depth)}{printf.replace_control_chars(line)}\n"
