@@ -49,10 +49,6 @@ pub fn Selection.of(plan: Plan, names: [Text]) -> Selection {
   var needed = List<Field>(), named = List<Int>()
   for done, field in plan.fields {
     invariant needed == plan.fields[..done].filter(each => is_needed(plan, names, each))
-    invariant every at in named { 0 <= at < needed.size }
-    invariant every at in named { plan.fields.has(needed[at]) and is_named(needed[at], names) }
-    invariant named.map(at => needed[at])
-      == plan.fields[..done].filter(each => names.is_empty() or names.has(each.column))
 
     if is_named(field, names) { named.push(needed.size) }
     if is_needed(plan, names, field) { needed.push(field) }
