@@ -17,7 +17,7 @@ data Options {
   plan: cli.File,           // the stages and their formats, in JSON
   dataset: cli.FileOrDash,  // the values, in CSV with a header row, or - for standard input
   examples: Size = 5,       // how many values to list under each finding
-  only: List<Text>,         // rehearse just this field of the plan; repeat it to name others
+  only: List<Text>,         // rehearse just this field of the plan
 }
 
 Options is cli.Cli {
