@@ -167,57 +167,58 @@ Everything is held in memory. A million rows of three fields through three stage
 seconds, depending on how many offers were tried on every row, and 2.2 GB.
 
 ## What's proved, and what's tested
-These are proved for runs that finish, at any size, and whatever the C library answers. Each says
-where its proof stops. With `--only`, they're about the named fields.
+The rules below are proved for every run that finishes, at any size. With `--only`, they're about the
+named fields. The proofs rely on the claims of Stet's libraries, including its CSV reader.
 
-- **Named fields.** Just the named fields go into the report, once each and in the plan's order, or
-  all of them without `--only`. The others are counted, and the count goes into the report. A run is
-  refused if a name isn't a field. The columns that are read are just the needed ones listed above,
-  and a format is only recommended if those include every field that's compared with it. A left-out
-  field on the right of a comparison is rehearsed with its own formats and values. That a section is
-  the same as in a whole run, the names after `FAILED`, and where the count goes, are only tested.
-- **No value is left out.** The dataset is read to its end, and every cell of a field that isn't
-  empty is rehearsed. Each stage is given its own format, and what the stage before it held. Turning
-  text into a number, and what each format does to one, are only tested.
+All of the rules share three gaps, which are only tested:
+- **Reading.** Turning a cell's text into a number, and reading the plan's JSON, formats and
+  comparisons.
+- **Converting.** What each format does to a number, whether in the C library or in this program.
+- **Wording.** "Reported" below means that a finding reaches the code that words it, and the text is
+  then printed whole. The words, the stages' names, the examples under each finding and the order of
+  the report aren't proved.
+
+The rules, each with any gap of its own:
+- **Named fields.** Every named field is reported, and the others are counted. A name that isn't a
+  field is refused. Just the needed columns, listed above, are read. A format is only recommended if
+  every field that's compared with it was read. A left-out field that a named one is compared with
+  goes through its own formats, with its own values. It's only tested that the report has each named
+  field's section once and no others, and that a section is the same as in a whole run.
+- **No value is left out.** The dataset is read to its end, and every cell of a field is rehearsed
+  unless it's empty. Each stage applies its own format to what the stage before it held.
 - **The verdict.** A value is called preserved just when its final number equals the original. The
-  report's last line is `PASSED` just when every value of every field is preserved and no
-  identifiers collide or lose leading zeros. Once the report is printed, the exit code is 0 in that
-  case and 1 otherwise. There's only a report if at least one value was rehearsed. A run that has no
-  values, or can't read its input or print its report, exits with 2. The exit codes for `--help` and
-  a wrong command line aren't proved.
-- **Collisions.** Two differently spelled identifiers that any stage holds as one value are found in
-  one group, and every spelling in every group goes into the report. A group only has identifiers
-  that its stage holds as one value, and that weren't all the same before it.
-- **Leading zeros.** The identifiers that go into the report as losing them are just the preserved
-  ones that have them and don't arrive as they were written. The stage that's named is the one where
-  that changed. Telling whether a spelling has leading zeros is only tested.
-- **Advice.** A recommended format is one of the field's offers, and is the only storage type at the
-  open stages of its chain. That chain preserved all of the field's values, and no identifiers
-  collided or lost leading zeros. No open stage of it changed the answer of any comparison in the
-  plan, against a threshold or another field's original values. The type has room for any headroom.
-  Every narrower offer was refused, and an offer is only refused if it fell short in one of those ways
-  or is a sized decimal of over 38 digits. The widths, the order of the open stages' formats, which of
-  two equally narrow offers wins, and which reason, comparison and line a refusal gives, are only
-  tested.
-- **Fixed stages.** If any stage is fixed, a recommended chain has just as many stages as the plan,
-  and the planned format at each fixed one. A plan that fixes an unknown stage is refused.
-- **Sizes and room.** A sized decimal has just the digits given above, counted over all of the field's
-  values, and a type has room just when all of them meet its rule. The stages that are found to have
-  no room are just the open ones whose planned types have none, and each goes into the report.
-  Counting one value's digits and places, and setting it against an integer type's range, are only
-  tested.
-- **Blame.** Every value that isn't preserved is put under one stage. That stage changed it, and
-  it's wrong from there to the end. A stage is only blamed if its format was also seen to change the
-  original number. Which of several such stages is blamed is only tested.
-- **Comparisons.** For a field that has values, every comparison goes into the report, with a count
-  of just the rows for which some stage gives the opposite answer. The first such stage is found.
-  Each operator agrees with one order of the numbers, in which no two different ones tie. That it's
-  the numerical order, the answers for infinities, and "but ends", are only tested.
-
-The proofs about the report say which findings are handed to the code that words them, and that the
-text is printed whole. The wording, and the examples under each finding, are only tested. So is
-reading the plan's JSON, formats and comparisons. The proofs rely on the claims of Stet's libraries,
-including its CSV reader.
+  last line is `PASSED` just when every value is preserved, and no identifiers collide or lose leading
+  zeros. The names after `FAILED` are only tested.
+- **The exit code.** It's 0 after `PASSED`, and 1 after any other report. There's only a report if at
+  least one value was rehearsed. A run that has no values, or can't read its input or print its report,
+  exits with 2. The codes for `--help` and a wrong command line aren't proved.
+- **Collisions.** If any stage holds two differently spelled identifiers as one value, they're reported
+  in one group. A group's identifiers really are one value at its stage, and weren't all the same
+  before it. Rejected values don't collide.
+- **Leading zeros.** The identifiers that are found to lose them are just those that have them, keep
+  their value, and don't arrive as they were written. The stage that drops the zeros is found too.
+  Telling whether a spelling has leading zeros, and listing the losses in the report, are only tested.
+- **A recommendation works.** It's one of the field's offers, and its type is the only storage type at
+  the open stages. Its chain preserved all of the field's values, and no identifiers collided or lost
+  leading zeros. No open stage changed a comparison's answer, against a threshold or another field's
+  original values. The type has room for any headroom. That the chain keeps its storage types and
+  exports in the planned order is only tested.
+- **It's the narrowest.** Every narrower offer was refused, and only for failing the rule above or
+  being a sized decimal of over 38 digits. These are only tested: each type's width, which of two
+  equally narrow offers wins, which reason and line a refusal gives, and that
+  `no storage type can change` is only said when it's true.
+- **Fixed stages.** If any stage is fixed, a recommended chain has as many stages as the plan, and the
+  planned format at each fixed one. A plan that fixes an unknown stage is refused.
+- **Sizes and room.** Sized decimals and room follow the rules above, over all of the field's values.
+  The stages found to have no room are just the open ones whose types have none, and each is reported.
+  Counting one value's digits and places, and whether it's in an integer type's range, are only tested.
+- **Blame.** Every value that isn't preserved is blamed on one stage. That stage changed it, the value
+  is wrong from there to the end, and the stage's format can't hold the original either. If several
+  stages fit that, the choice of the first damaging one is only tested.
+- **Comparisons.** For a field that has values, every comparison is reported. It counts just the rows
+  for which some stage gives the opposite answer, and the first such stage is found. A rejected value
+  gives no answer, so it doesn't count. Two different numbers never compare as equal. Which of them is
+  the smaller, the answers for infinities, and a row's answer at the end, are only tested.
 
 test/model.py compares the built program's whole report and exit code with those of an independent
 model in exact fractions, on 1,500 generated cases, one with over a thousand findings of each kind, and
