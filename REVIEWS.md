@@ -46,3 +46,43 @@ Each of these is as README.md or NOTES.md says, but could hurt a user. The worst
    `int32`, and the second on the `float`.
 9. **An empty column passes** if another field has a value. Its section says "no values to rehearse",
    but the exit code is 0, even if a faulty extract emptied it.
+
+## 2027-01-08, second review, at 2c94b2a
+**No bug found.**
+
+Tried, on the built program, where the review above didn't look:
+- 2,500 cases against a new checker that calls glibc itself, with values at and beside the midpoints
+  of floats. It agreed on the preserved counts, collisions, changed answers and verdicts.
+- On those cases, each of 5,928 recommended chains passed when it was planned for its field alone.
+  `--only` printed the same section as a whole run, and reordering rows and columns changed no count
+  of damage and no advice. Without `--only`, reports and exit codes were just as at e903517, before
+  that option.
+- Near misses for numbers, formats and operators, such as `++5`, `%.2ff` and `>> 5`. Field names that
+  look like options, lists or verdicts. A path through a link and `..`, and an empty environment.
+- Signals, a pause of 35 s, the C process killed, the dataset replaced during a run, a reader that
+  waits 70 s, one core, and eight runs at once. Each gave the usual report, or none.
+- 200,000 rows with 200 thresholds (5 s), 779 offers (3 s) or 20 stages (19 s). 400,000 identifiers
+  that collide in small groups (4 s). Plans of up to 60,000 fields, which are slow (13 below).
+
+### For the owner to decide
+These add to the nine above. None breaks a rule in SPEC.md, README.md or NOTES.md. The worst is first.
+
+10. **A threshold is never converted, so an all-clear may not hold in the real system.** For 16777216
+    in `float`, `>= 16777217` "never changes its answer". A system that keeps the threshold in a
+    `float` too holds it as 16777216, and answers true. NOTES.md has this rule, but README.md doesn't.
+11. **Prices that happen to be whole get an integer type.** For `20.00` and `35.00` in
+    `decimal(9,2) -> exact`, with `"headroom": 2`, the advice is `int16 exact`. That has no room for
+    cents, though the values' written places count toward a sized decimal and a float's room.
+12. **An export's text isn't what the next stage is judged on.** The identifier 1000000 passes through
+    `int32 -> %g -> int32`. But `%g` writes `1e+06`, which many loaders of integers refuse or read
+    as 1. The report never shows that spelling.
+13. **A very wide plan is slow, even with `--only`.** Give every field `float -> %.2f`, `"> 0"` and
+    `"< 500"`, use a dataset of one row, and name one field. It takes 0.1 s with 1,600 fields, 5 s with
+    10,000, 23 s with 20,000 and 198 s with 60,000. I don't count it as a bug, since it only takes
+    minutes far beyond a database table's width. It is one if you mean to rehearse wide matrices, such
+    as one with a column for each gene.
+14. **Identifiers that differ only by spaces merge unreported.** `" 7"` and `7` in `int32` give
+    `no identifiers collide` and `PASSED`, though a text column may hold them as two keys.
+15. **Headroom can be met by a chain that has none.** For 2000000000 with `"headroom": 3`, in
+    `int32 -> int32` with the first stage fixed, the advice is `int32 -> int64`. Only the open stage is
+    said to have no room. And 12 with `"headroom": 1` gets `int8`, which holds 120 but not 130.
