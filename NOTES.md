@@ -1,10 +1,7 @@
 # Notes
 
 ## Open questions
-- With `--only limit`, should the report show that a left-out field's `<= limit` changes its answer
-  on the planned chains? It belongs to that field's section, which the ticket leaves out, so it isn't
-  rehearsed there, and rule 6 is taken to be about the named fields' own comparisons. It still counts
-  toward the advice for `limit`.
+None.
 
 ## Rules that must always hold
 With `--only`, rules 1 to 8 are about the named fields. Without it, every field counts as named.
@@ -19,7 +16,8 @@ With `--only`, rules 1 to 8 are about the named fields. Without it, every field 
    decimal of over 38 digits.
 5. Every value that isn't preserved is blamed on a stage. That stage did change it, and can't hold
    the original.
-6. No comparison changes its answer on the planned chain without being reported.
+6. No comparison changes its answer on the planned chain without being reported. A left-out field's
+   comparisons stay out of those findings, even with a named field on the right.
 7. The verdict is `PASSED` just when at least one value was rehearsed, every value is preserved, and
    no identifier collides or loses leading zeros.
 8. A recommended chain has the planned format at every fixed stage, and just the plan's stages if
