@@ -37,6 +37,7 @@ def width(storage):
     return size // 8 if "int" in storage else size // 2 + 1
 
 
+@lru_cache(maxsize=None)
 def exponent(value, base):
     power = 0
     while abs(value) >= Fraction(base) ** (power + 1):
