@@ -328,6 +328,32 @@ class Model:
                                 f"{show_trail(text, chain)}")
         return None
 
+    def reversals(self, column, chain):
+        """Tries the comparisons with other fields, which follow their planned chains."""
+        def held(side, line):
+            """Returns the original, and then what each of the plan's stages holds."""
+            original, *values = trail(self.columns[side][line], chains[side])
+            if side == column and all(map(is_export, self.chains[column])):
+                values.pop(0)  # The offer has added a stage for its type.
+            return original, *values[:len(self.stages)]
+
+        def turns(left, symbol, right):
+            for line in sorted(self.columns[left].keys() & self.columns[right].keys()):
+                was, *answers = [None if None in pair else OPERATORS[symbol](*pair)
+                                 for pair in zip(held(left, line), held(right, line))]
+                for at, answer in enumerate(answers):
+                    if answer == (not was) and at not in self.fixed:
+                        yield f"turns {str(answer).lower()} at {self.stages[at]} on line {line}"
+
+        chains = {**self.chains, column: chain}
+        for field in self.fields:
+            for comparison in field["comparisons"]:
+                left, (symbol, right) = field["column"], split_comparison(comparison)
+                if right in chains and left != right and column in (left, right):
+                    other = right if left == column else left
+                    if turn := next(turns(left, symbol, right), None):
+                        yield f"    but with {other} as planned, {left} {symbol} {right} {turn}"
+
     def lack_of_room(self, field, storage):
         headroom, texts = field.get("headroom"), self.columns[field["column"]].values()
         if headroom and not has_room(storage, texts, headroom):
@@ -356,7 +382,7 @@ class Model:
         def sized(offer):
             return re.sub(r"decimal(?!\()", f"decimal({precision},{places})", offer)
 
-        choice, refusals = "none of those offered", []
+        choice, warnings, refusals = "none of those offered", [], []
         for listed in sorted(offers, key=lambda each: width(sized(each).split()[0])):
             offer = sized(listed)
             if offer != listed and precision > 38:
@@ -367,10 +393,11 @@ class Model:
             lack = self.lack_of_room(field, offer.split()[0])
             if not obstacle and not lack:
                 choice = f"{offer} (rehearsed as {' -> '.join(chain)})"
+                warnings = self.reversals(field["column"], chain)
                 break
             reason = f"the chain {obstacle}" if obstacle else f"the type has {lack}"
             refusals.append(f"    with {offer}, {reason}")
-        return [f"  narrowest format: {choice}", *refusals]
+        return [f"  narrowest format: {choice}", *warnings, *refusals]
 
 
 def needed_columns(plan, only):
@@ -523,6 +550,25 @@ def some_fields(rng):
     return plan, *rest, rng.choices(names, k=rng.choice([1, 1, 2, 3]))
 
 
+def linked_fields(rng):
+    """Has fields that tie and are compared, in chains that an offer often adds a stage to."""
+    texts = rng.sample(["0.1", "0.7", "-0.7", "19.99", "0.5", "7", "300"], 2)
+    names, stages = rng.sample("pqr", 3), list("abc"[:rng.randint(1, 3)])
+    storage = ["float", "double", "text", "int8", "decimal(5,2)"]
+    exports = ["exact", "%.2f", "%.6g", "%.17g"]
+    fields = [{"column": name, "identifier": False,
+               "formats": rng.choices(rng.choice([storage, exports, storage + exports]),
+                                      k=len(stages)),
+               "comparisons": [f"{rng.choice(list(OPERATORS))} {other}"
+                               for other in rng.choices(names, k=rng.randint(0, 3))]}
+              for name in names]
+    plan = {"stages": stages, "fields": fields,
+            "fixed": rng.choices(stages, k=rng.choice([0, 0, 1])),
+            "offered": random_offers(rng, ["float", "double", "decimal(18,4)", "text"])}
+    rows = [rng.choices([*texts, *texts, ""], k=3) for _ in range(rng.randint(1, 6))]
+    return plan, list("pqr"), rows, rng.choice([0, 2, 99]), rng.sample(names, rng.randint(0, 1))
+
+
 def many_findings():
     """Has over a thousand of each kind of finding, all of which are listed."""
     fields = [{"column": "id", "formats": ["float", "%.0f"], "identifier": True,
@@ -551,5 +597,6 @@ for seed in range(200):
 for seed in range(300):
     check(*constrained(random.Random(seed)))
     check(*some_fields(random.Random(seed)))
+    check(*linked_fields(random.Random(seed)))
 check(*many_findings())
 check(*inherited_errors())
