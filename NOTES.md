@@ -4,7 +4,7 @@
 None.
 
 ## Rules that must always hold
-With `--only`, rules 1 to 8 are about the named fields. Without it, every field counts as named.
+With `--only`, rules 1 to 8 and 11 are about the named fields. Without it, every field counts as named.
 
 1. A value is called preserved only if its final decimal value equals the original exactly.
 2. Distinct identifiers that become equal are always reported together.
@@ -25,6 +25,8 @@ With `--only`, rules 1 to 8 are about the named fields. Without it, every field 
 9. Without `--only`, no field is left out, and the option has no effect on the report or exit code.
 10. Every named field gets its section, just as a run of the whole plan would print it. A field
     that's left out is counted, and is never listed as failed.
+11. No recommendation reverses a comparison against another field's planned chain, at an open stage
+    of the plan, without a warning.
 
 ## Other rules
 - Spaces around a name in the dataset's header are ignored, so a plan names the column without them.
@@ -67,6 +69,9 @@ With `--only`, rules 1 to 8 are about the named fields. Without it, every field 
 - A stage may be listed twice in `"fixed"`, and every stage may be fixed.
 - At an open stage, a comparison's answer is set against the original's. So an offer is refused if an
   open stage only passes on an answer that a fixed stage changed.
+- A warning is set against the original's answer too, so it's given even if the planned chains change
+  that answer as well. `--examples` doesn't limit warnings, and a comparison that's listed twice gets
+  two.
 - Offers that are the same once they're sized, or once their exports are dropped, are each tried and
   listed.
 - A zero has no digits before the point, and its places count like any value's: `0.00` has two.

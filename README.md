@@ -80,13 +80,14 @@ named fields, and the run is refused if none of them has a value. The whole plan
 
 The dataset only needs these columns. Any other may be missing, or have cells that aren't numbers:
 - The named fields.
-- Those that a named field is compared with. They go through their planned chains for that alone.
+- Those that a named field is compared with.
 - Those that are compared with a named field, since its offers are tried on their comparisons too.
   They aren't needed if it has no offer to try, because `"offered"` is empty or no storage type can
   change.
 
-**A left-out field's comparisons aren't reported,** even with a named field on the right. To see how
-the planned chains answer `balance <= limit`, name `balance`.
+**A left-out field's comparisons aren't reported,** even with a named field on the right, except where
+they refuse an offer or warn of a recommendation. To see how the planned chains answer
+`balance <= limit`, name `balance`.
 
 ## The plan
 | Format | Kind | What it does | Bytes |
@@ -159,9 +160,18 @@ An offer that's tried is refused for the first of these that applies:
    the answer changes back. A field that's compared with itself never changes its answer.
 5. Its type has no room for the field's headroom.
 
-**Two fields' recommendations aren't tried together.** While an offer is tried for one field, a field
-that it's compared with keeps its original values. So if you take both recommendations, put them in
-the plan and rehearse again.
+### Warnings under a recommendation
+While an offer is tried for one field, a field that it's compared with keeps its original values. The
+recommended chain is then tried against that field's planned chain, even if `--only` leaves it out.
+Each comparison that gives the opposite answer at an open stage gets a line, before the refusals:
+
+    but with due as planned, paid == due turns false at db on line 3
+
+It names the first such line of the dataset, and that line's first such stage. A stage that the offer
+adds isn't judged, and a rejected value gives no answer. A warning doesn't fail the run.
+
+**Two fields' recommendations aren't tried together.** So if you take both, put them in the plan and
+rehearse again.
 
 Everything is held in memory. A million rows of three fields through three stages took 40 to 90
 seconds, depending on how many offers were tried on every row, and 2.2 GB.

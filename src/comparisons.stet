@@ -57,7 +57,7 @@ fn is_below(left: Value, right: Value) -> Bool? {
   (try rank(left)) < (try rank(right))
 }
 
-fn Operator.answer(self, left: Value, right: Value) -> Bool? {
+pub fn Operator.answer(self, left: Value, right: Value) -> Bool? {
   claim (result is none) == (left is :rejected or right is :rejected)
   claim if left.number() is some(a) and right.number() is some(b) {
     result == match self {
@@ -72,6 +72,11 @@ fn Operator.answer(self, left: Value, right: Value) -> Bool? {
 
   if try is_below(left, right) { return @if_below }
   if try is_below(right, left) { @if_above } else { @if_equal }
+}
+
+pub fn Operator.original_answer(self, left: Journey, right: Journey) -> Bool {
+  @answer(:verbatim(left.sample.original), :verbatim(right.sample.original))
+    else panic("an original is never rejected")
 }
 
 // An answer that `was` one thing for the originals, and first becomes the opposite at `stage`.
@@ -94,8 +99,7 @@ fn Operator.flip(self, left: Journey, right: Journey, ignored: [Int]) -> Flip? {
       and @answer(left.held[found.stage], right.held[found.stage]) == (not found.was)
   }
 
-  was = @answer(:verbatim(left.sample.original), :verbatim(right.sample.original))
-    else panic("an original is never rejected")
+  was = @original_answer(left, right)
   for stage, held in left.held {
     if @answer(held, right.held[stage]) == (not was) and not ignored.has(stage) {
       return Flip { was, stage, is_restored: @answer(left.final(), right.final()) == was }
@@ -212,20 +216,10 @@ pub fn Operator.against_column(
   claim every crossing in result { not ignored.has(crossing.flip.stage) }
   claim has_each_row_once(result)
 
-  proof field.lines_rise()
-  proof other.lines_rise()
   var crossings = List<Crossing>()
   for row, journey in field.journeys {
-    other_row = other.journeys.partition_point(each => each.sample.line < journey.sample.line)
-
-    // The search finds the only value that can be on this line.
-    prove every at, each in other.journeys {
-      if each.sample.line == journey.sample.line { at == other_row }
-    }
-
-    partner = other.journeys.get(other_row) else break
-    if partner.sample.line == journey.sample.line
-        and @flip(journey, partner, ignored) is some(flip) {
+    other_row = other.row_on(journey.sample.line) else continue
+    if @flip(journey, other.journeys[other_row], ignored) is some(flip) {
       crossings.push(Crossing { flip, row, other_row })
     }
   }

@@ -31,14 +31,17 @@ pub fn Findings.lost_zeros(self) -> Loss? {
   if @field.identifier { leading_zeros.find_loss(@rehearsal) } else { none }
 }
 
-// The findings for the named fields, and what the report needs to know of the others.
+// The findings for the named fields, and what the report needs to know of the others. `needed` has
+// all the fields that were read, in the plan's order, and `fixed` has the fixed stages' positions.
 pub type Survey {
   pub readonly fields: List<Findings>,
   pub readonly partners: List<Partner>,
+  pub readonly needed: List<Field>,
+  pub readonly fixed: List<Int>,
   pub readonly left_out: Size,
 }
 
-// A field that's left out, but is rehearsed because a named one is compared with it.
+// A field that's left out, but is rehearsed because a comparison links it to a named one.
 pub data Partner { column: Text, rehearsal: Rehearsal }
 
 // `columns` has the samples of each of the fields that the selection needs.
@@ -98,6 +101,7 @@ pub fn gather(plan: Plan, selection: Selection, columns: [List<Sample>]) -> Surv
   }
 
   claim rehearse_partners(selection, columns) returned result.partners
+  claim result.needed == selection.needed and result.fixed == plan.fixed_stages()
 
   originals = Originals { fields: selection.needed, columns }
   fixed = plan.fixed_stages()
@@ -116,7 +120,13 @@ pub fn gather(plan: Plan, selection: Selection, columns: [List<Sample>]) -> Surv
   }
 
   partners = rehearse_partners(selection, columns)
-  Survey { fields: gathered, partners, left_out: selection.left_out }
+  Survey {
+    fields: gathered,
+    partners,
+    needed: selection.needed,
+    fixed,
+    left_out: selection.left_out,
+  }
 }
 
 fn rehearse_partners(selection: Selection, columns: [List<Sample>]) -> List<Partner> {
@@ -134,10 +144,8 @@ fn rehearse_partners(selection: Selection, columns: [List<Sample>]) -> List<Part
   var partners = List<Partner>()
   for at, field in selection.needed {
     if selection.named.has(at) { continue }
-    if selection.named.any(named => selection.needed[named].is_compared_with(field.column)) {
-      rehearsal = Rehearsal.run(columns[at], field.formats)
-      partners.push(Partner { column: field.column, rehearsal })
-    }
+    rehearsal = Rehearsal.run(columns[at], field.formats)
+    partners.push(Partner { column: field.column, rehearsal })
   }
 
   partners
@@ -152,7 +160,7 @@ pub fn Survey.rehearsal_of(self, column: Str) -> read Rehearsal {
   }
 
   partner = @partners.first_where(each => each.column == column)
-    else panic("a field is rehearsed if a named one is compared with it")
+    else panic("a field is rehearsed if a comparison links it to a named one")
   partner.rehearsal
 }
 

@@ -177,6 +177,7 @@ test "a comparison's changed answers are listed" with scenarios {
       price: float -> %.2f
         1 of 1 value preserved
         narrowest format: text exact (rehearsed as text -> exact)
+          but with cost as planned, cost < price turns false at db on line 3
 
       FAILED: cost
 
@@ -771,6 +772,7 @@ test "a named field is compared with one that's left out, on its planned chain" 
         balance <= limit changes its answer for 1 row:
           line 2: turns false at db, but ends true: 0.70 -> 0.7 -> 0.7, against 0.70 -> 0.699999988079071044921875 -> 0.7
         narrowest format: text exact (rehearsed as text -> exact)
+          but with limit as planned, balance <= limit turns false at db on line 2
 
       1 field left out
       PASSED

@@ -48,11 +48,13 @@ pub Offer is Shown {
   }
 }
 
-// An offer as it's tried for one field, and the chain that it's rehearsed as.
+// An offer as it's tried for one field, and the chain that it's rehearsed as. `start` is the
+// position in that chain of the plan's first stage, since the offer may add a stage before it.
 pub type Candidate {
   pub readonly storage: Storage,
   pub readonly export: Export?,
   pub readonly chain: Chain,
+  pub readonly start: Size,
   pub readonly is_oversized: Bool,
 }
 
@@ -74,6 +76,11 @@ fn takes_export(planned: Chain, fixed: [Int]) -> Bool {
   fixed.is_empty() or any stage, format in planned { format is :export(_) and not fixed.has(stage) }
 }
 
+// Whether an offer's storage type gets a stage of its own, before the planned ones.
+fn adds_storage(planned: Chain, fixed: [Int]) -> Bool {
+  fixed.is_empty() and planned.all(format => format is :export(_))
+}
+
 // `sized` is what plain `decimal` becomes for this field.
 pub fn Offer.fitted_to(self, planned: Chain, fixed: [Int], sized: FixedPoint) -> Candidate {
   claim match @storage {
@@ -87,7 +94,14 @@ pub fn Offer.fitted_to(self, planned: Chain, fixed: [Int], sized: FixedPoint) ->
   storage = if @storage is :given(given) { given } else { Storage.decimal(sized) }
   export = if takes_export(planned, fixed) { @export } else { none }
   is_oversized = @storage is :decimal and sized.precision > max_sized_digits
-  Candidate { storage, export, chain: revised(planned, fixed, storage, export), is_oversized }
+  start = if adds_storage(planned, fixed) { 1 } else { 0 }
+  Candidate {
+    storage,
+    export,
+    chain: revised(planned, fixed, storage, export),
+    start,
+    is_oversized,
+  }
 }
 
 // Replaces each open stage's format of the same kind. If there's none to replace and no stage is
@@ -124,9 +138,8 @@ fn revised(planned: Chain, fixed: [Int], storage: Storage, export: Export?) -> C
     }
   })
 
-  if not fixed.is_empty() { return chain }
-  if not chain.has(:storage(storage)) { chain.insert(0, :storage(storage)) }
-  if export is some(offered) { chain.push_unique(:export(offered)) }
+  if adds_storage(planned, fixed) { chain.insert(0, :storage(storage)) }
+  if fixed.is_empty() and export is some(offered) { chain.push_unique(:export(offered)) }
   chain
 }
 

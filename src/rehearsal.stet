@@ -15,6 +15,17 @@ pub fn Rehearsal.run(samples: [Sample], chain: Chain) -> Rehearsal {
   Rehearsal { chain, journeys: samples.map(sample => Journey.rehearse(sample, chain)) }
 }
 
+// Passes the same values through another chain.
+pub fn Rehearsal.rerun(self, chain: Chain) -> Rehearsal {
+  claim result.chain == chain and result.journeys.size == @journeys.size
+  claim every at, journey in result.journeys {
+    journey.sample == @journeys[at].sample
+      and Journey.rehearse(@journeys[at].sample, chain) returned journey
+  }
+
+  Rehearsal { chain, journeys: @journeys.map(each => Journey.rehearse(each.sample, chain)) }
+}
+
 pub data Damaged { journey: Journey }
 
 // Like `run`, but fails at the first value that isn't preserved.
@@ -81,7 +92,18 @@ pub fn Rehearsal.is_in_line_order(self) -> Bool {
   every at in 1..@journeys.size { @journeys[at - 1].sample.line < @journeys[at].sample.line }
 }
 
-pub proof fn Rehearsal.lines_rise(self) {
+// The position of the value that's on this line of the dataset, unless that cell was empty.
+pub fn Rehearsal.row_on(self, line: Size) -> Int? {
+  proved require @is_in_line_order()
+  claim if result is some(row) { 0 <= row < @journeys.size }
+  claim every row, journey in @journeys { (journey.sample.line == line) == (result == row) }
+
+  proof @lines_rise()
+  row = @journeys.partition_point(each => each.sample.line < line)
+  if @journeys.get(row)?.sample.line == line { row } else { none }
+}
+
+proof fn Rehearsal.lines_rise(self) {
   require @is_in_line_order()
   claim every later in 0..@journeys.size {
     every at in 0..later { @journeys[at].sample.line < @journeys[later].sample.line }

@@ -9,6 +9,7 @@ import ./journey { Chain, Journey, Sample }
 import ./leading_zeros { Loss }
 import ./offer
 import ./rehearsal { Rehearsal }
+import ./warnings { Warning }
 
 // A double's exact value can run to hundreds of digits, of which this many show its error.
 const shown_digits = 24
@@ -218,6 +219,8 @@ fn Report.add_advice(edit self, findings: Findings) {
   claim Report.add_line(_, 1, describe_choice(findings.advice.choice)) called
 
   @add_line(1, describe_choice(findings.advice.choice))
+  for warning in warnings.find(findings, @survey) { @add_warning(findings.field.column, warning) }
+
   for refusal in findings.advice.refusals {
     reason = match refusal.obstacle {
       :too_many_digits => "the type needs more than {offer.max_sized_digits} digits"
@@ -231,6 +234,12 @@ fn Report.add_advice(edit self, findings: Findings) {
 
     @add_line(2, "with {refusal.candidate}, {reason}")
   }
+}
+
+fn Report.add_warning(edit self, column: Str, warning: Warning) {
+  Warning { link, turn } = warning
+  outcome = "turns {turn.answer} at {@stages[turn.stage]} on line {turn.line}"
+  @add_line(2, "but with {link.other_than(column)} as planned, {link} {outcome}")
 }
 
 fn describe_choice(choice: Choice) -> Text {
