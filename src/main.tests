@@ -158,6 +158,61 @@ test "zeros that are kept, aren't leading or aren't an identifier's pass" with s
   })
 }
 
+test "an identifier that loses its plus sign fails" with scenarios {
+  phone = `{"column": "phone", "formats": ["int64", "exact"], "identifier": true}`
+  with_offers(`"int64", "text"`, phone, () => {
+    stdout = """
+      phone: int64 -> exact
+        2 of 2 values preserved
+        no identifiers collide
+        spelling lost at db (int64) in 1 row:
+          line 3: +442071838750 -> 442071838750 -> 442071838750
+        narrowest format: text (rehearsed as text -> exact)
+          with int64, the chain respells line 3: +442071838750 -> 442071838750 -> 442071838750
+
+      FAILED: phone
+
+      """
+    expect run_command("plan -", input: "phone\n14155552671\n+442071838750\n")
+      == CommandResult { exit_code: 1, stdout }
+  })
+}
+
+test "lost spellings follow lost zeros, and only count for other preserved values" with scenarios {
+  source = `{"stages": ["feed", "db"], "offered": ["decimal", "text"], "fields": [`
+    + `{"column": "code", "formats": ["text", "decimal(9,2)"], "identifier": true}, `
+    + `{"column": "size", "formats": ["text", "decimal(9,2)"]}]}`
+  with_plan(source, () => {
+    stdout = """
+      code: text -> decimal(9,2)
+        8 of 9 values preserved
+        1 value first damaged at db (decimal(9,2)):
+          line 10: 1.2340 -> 1.2340 -> 1.23
+        no identifiers collide
+        leading zeros lost at db (decimal(9,2)) in 1 row:
+          line 4: +007 -> +007 -> 7
+        spelling lost at db (decimal(9,2)) in 5 rows:
+          line 2: 12E3 -> 12E3 -> 12000
+          line 3: 1.10 -> 1.10 -> 1.1
+          line 5: .5 -> .5 -> 0.5
+          line 6: 6. -> 6. -> 6
+          and 1 more
+        narrowest format: text (rehearsed as text -> text)
+          with decimal(9,4), the chain drops leading zeros on line 4: +007 -> 7 -> 7
+
+      size: text -> decimal(9,2)
+        9 of 9 values preserved
+        narrowest format: decimal(6,2) (rehearsed as decimal(6,2) -> decimal(6,2))
+
+      FAILED: code
+
+      """
+    input =
+      "code,size\n12E3,1.50\n1.10,+2\n+007,1e3\n.5,.5\n6.,6.\n-0,-0\n-2.5,1\n0.25,1\n1.2340,1\n"
+    expect run_command("-n 4 plan -", input: input) == CommandResult { exit_code: 1, stdout }
+  })
+}
+
 test "a comparison's changed answers are listed" with scenarios {
   cost =
     `{"column": "cost", "formats": ["int8", "exact"], "comparisons": ["> 0", ">= 2", "< price"]}`
