@@ -95,7 +95,7 @@ fn obstacle_to(
       given == samples
         and chain == candidate.chain
         and (not field.identifier or collisions.find(passed).is_empty())
-        and (not field.identifier or passed.journeys.all(each => each.keeps_leading_zeros()))
+        and (not field.identifier or passed.journeys.all(each => each.keeps_spelling()))
         and originals.keep_answers(field.column, passed, fixed)
     }
   }

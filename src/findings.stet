@@ -21,7 +21,7 @@ pub type Findings {
 pub fn Findings.has_passed(self) -> Bool {
   claim result
     == (@collisions.is_empty() and every journey in @rehearsal.journeys {
-      journey.is_preserved() and (not @field.identifier or journey.keeps_leading_zeros())
+      journey.is_preserved() and (not @field.identifier or journey.keeps_spelling())
     })
 
   @rehearsal.preserves_all() and @collisions.is_empty() and @lost_zeros() is none

@@ -1,6 +1,6 @@
 // Passes one value through a chain of formats, and judges what comes out.
 import ./formats { Format }
-import ./number { has_leading_zeros }
+import ./number { has_leading_zeros, is_fragile }
 import ./value { Numeral, Value }
 
 // The format at each stage.
@@ -69,6 +69,12 @@ pub fn Journey.is_preserved(self) -> Bool {
 // Whether the original has no leading zeros, or else arrives just as it was spelled.
 pub spec fn Journey.keeps_leading_zeros(self) -> Bool {
   not has_leading_zeros(@sample.original.text) or @final() == :verbatim(@sample.original)
+}
+
+// Whether the original has no leading zeros and isn't fragile, or else arrives as it was spelled.
+pub spec fn Journey.keeps_spelling(self) -> Bool {
+  @keeps_leading_zeros()
+    and (not is_fragile(@sample.original.text) or @final() == :verbatim(@sample.original))
 }
 
 // Whether rounding would still bring the original back, as it does 19.99 from 19.98999977.

@@ -37,6 +37,15 @@ fn is_digits(text: [u8]) -> Bool { not text.is_empty() and text.all(byte => byte
 // Whether, after any sign, it begins with 0 and another digit, as 007 does and 0.7 doesn't.
 pub fn has_leading_zeros(text: Str) -> Bool { split_sign(text).1.bytes is ['0', '0'..='9', ..] }
 
+// Whether it has a plus sign, an exponent, a point without a digit on each side or places that end
+// in 0, or is -0.
+pub fn is_fragile(text: Str) -> Bool {
+  (mantissa, exponent) = split_exponent(split_sign(text).1)
+  if text.starts_with("+") or exponent is not none or text == "-0" { return true }
+  (whole, some(places)) = mantissa.cut('.') else return false
+  whole.is_empty() or places.is_empty() or places.ends_with("0")
+}
+
 fn parse_exponent(text: Str) -> Exponent {
   if not is_digits(split_sign(text).1) { fail Unreadable.not_decimal }
   exponent = text.to_int() else fail Unreadable.huge_exponent

@@ -77,6 +77,14 @@ test "a leading zero is one that has another digit after it" {
   )
 }
 
+test "a spelling is fragile or has leading zeros just when its number is written another way" {
+  mantissa =
+    each("", "0", "00", "07", "7", "70") + each("", ".", ".0", ".05", ".5", ".50", ".00", ".505")
+  if mantissa is "" | "." { return }
+  text = each("", "-", "+") + mantissa + each("", "e0", "E1", "e+1", "e-01")
+  expect (is_fragile(text) or has_leading_zeros(text)) == ("{Number.parse(text)}" != text)
+}
+
 test written_places {
   "20.00"    => 2
   "1.50e1"   => 1

@@ -130,10 +130,19 @@ def collisions(cells, chain):
                 yield stage, lines
 
 
-def lost_zeros(cells, chain):
-    """Yields the line and the trail of each preserved value that loses leading zeros."""
+def at_risk(text):
+    """Returns the report's name for what a stage that reads this text as a number would lose."""
+    if re.match(r"[+-]?0\d", text):
+        return "leading zeros"
+    if re.search(r"\+|[eE]|(?<!\d)\.|\.(?!\d)|\.\d*0$|^-0$", text):
+        return "spelling"
+    return None
+
+
+def losses(what, cells, chain):
+    """Yields the line and the trail of each preserved value that loses that."""
     for line, text in cells.items():
-        if (re.match(r"[+-]?0\d", text) and not keeps_spelling(chain)
+        if (at_risk(text) == what and not keeps_spelling(chain)
                 and trail(text, chain)[-1] == Fraction(text)):
             yield f"line {line}: {show_trail(text, chain)}"
 
@@ -224,7 +233,8 @@ class Model:
                 yield from self.damage(cells, chain)
                 if field["identifier"]:
                     yield from list(self.collisions(cells, chain)) or ["  no identifiers collide"]
-                    yield from self.lost_zeros(cells, chain)
+                    yield from self.losses("leading zeros", cells, chain)
+                    yield from self.losses("spelling", cells, chain)
                 for comparison in field["comparisons"]:
                     yield from self.comparison(field["column"], comparison)
                 yield from self.room(field)
@@ -247,8 +257,9 @@ class Model:
                 return f"damages line {line}: {show_trail(text, chain)}"
         if field["identifier"] and any(collisions(cells, chain)):
             return "makes identifiers collide"
-        if field["identifier"] and any(lost_zeros(cells, chain)):
-            return f"drops leading zeros on {next(lost_zeros(cells, chain))}"
+        for what, verb in ("leading zeros", "drops leading zeros on"), ("spelling", "respells"):
+            if field["identifier"] and any(losses(what, cells, chain)):
+                return f"{verb} {next(losses(what, cells, chain))}"
         return None
 
     def examples(self, lines):
@@ -280,11 +291,11 @@ class Model:
                 repeats = f" (in {len(lines):,} rows)" * (len(lines) > 1)
                 yield f"    line {lines[0]}: {text}{repeats}"
 
-    def lost_zeros(self, cells, chain):
-        lost = list(lost_zeros(cells, chain))
+    def losses(self, what, cells, chain):
+        lost = list(losses(what, cells, chain))
         if lost:
             stage = next(at for at, name in enumerate(chain) if not keeps_spelling([name]))
-            yield (f"  leading zeros lost at {self.stages[stage]} ({chain[stage]}) "
+            yield (f"  {what} lost at {self.stages[stage]} ({chain[stage]}) "
                    f"in {counted(len(lost), 'row')}:")
             yield from self.examples(lost)
 
@@ -569,6 +580,18 @@ def linked_fields(rng):
     return plan, list("pqr"), rows, rng.choice([0, 2, 99]), rng.sample(names, rng.randint(0, 1))
 
 
+def odd_spellings(rng):
+    """Has close calls among identifiers that are spelled in every way that a number can be."""
+    def spelling():
+        sign, power = rng.choice(["", "", "", "-", "+"]), rng.choice(["", "", "", "", "e0", "E+1"])
+        return sign + rng.choice(["0", "7", "70", "07", ".5", "6.", "0.5", "1.10", "0.0"]) + power
+
+    plan, header, rows, max_examples = close_calls(rng)
+    for field in plan["fields"]:
+        field["identifier"] = rng.random() < 0.8
+    return plan, header, [[cell and spelling() for cell in row] for row in rows], max_examples
+
+
 def many_findings():
     """Has over a thousand of each kind of finding, all of which are listed."""
     fields = [{"column": "id", "formats": ["float", "%.0f"], "identifier": True,
@@ -594,6 +617,7 @@ for seed in range(500):
 for seed in range(200):
     check(*whole_plan(random.Random(seed)))
     check(*close_calls(random.Random(seed)))
+    check(*odd_spellings(random.Random(seed)))
 for seed in range(300):
     check(*constrained(random.Random(seed)))
     check(*some_fields(random.Random(seed)))
