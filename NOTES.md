@@ -9,9 +9,9 @@ With `--only`, rules 1 to 8 and 11 are about the named fields. Without it, every
 1. A value is called preserved only if its final decimal value equals the original exactly.
 2. Distinct identifiers that become equal are always reported together.
 3. Every recommended format has passed the rehearsal on all of the supplied values. Its whole
-   chain preserves them, merges no identifiers and drops no identifier's leading zeros. It changes
-   no comparison's answer at an open stage, even a left-out field's, and its type has the room that
-   the field asks for.
+   chain preserves them, merges no identifiers and loses no identifier's leading zeros or fragile
+   spelling. It changes no comparison's answer at an open stage, even a left-out field's, while the
+   other field keeps its original values. Its type has the room that the field asks for.
 4. No format is recommended when a narrower one on offer does all of that, unless that's a sized
    decimal of over 38 digits.
 5. Every value that isn't preserved is blamed on a stage. That stage did change it, and can't hold
@@ -19,7 +19,7 @@ With `--only`, rules 1 to 8 and 11 are about the named fields. Without it, every
 6. No comparison changes its answer on the planned chain without being reported. A left-out field's
    comparisons stay out of those findings, even with a named field on the right.
 7. The verdict is `PASSED` just when at least one value was rehearsed, every value is preserved, and
-   no identifier collides or loses leading zeros.
+   no identifier collides, or loses leading zeros or a fragile spelling.
 8. A recommended chain has the planned format at every fixed stage, and just the plan's stages if
    any is fixed.
 9. Without `--only`, no field is left out, and the option has no effect on the report or exit code.

@@ -3,7 +3,7 @@
 Before you move records between systems, find out which digits will survive. `rehearse` passes a
 dataset's numbers through a chain of storage types and exports, using the GNU C library's `strtof`,
 `strtod` and `snprintf`, and checks the results against the original decimal text. For each field it
-shows the first damaging stage, the identifiers that collide or lose leading zeros, the comparisons
+shows the first damaging stage, the identifiers that collide or lose their spelling, the comparisons
 that change their answer, and the narrowest offered format that preserves it.
 
 ## Running it
@@ -62,8 +62,8 @@ FAILED: account, balance
 ```
 
 It lists five values under each finding, or `--examples N`. Collisions are always listed in full.
-The exit code is 0 if every value is preserved and no identifiers collide or lose leading zeros, 1 if
-not, and 2 if the input can't be used. That includes a dataset with no value in any of the plan's
+The exit code is 0 if every value is preserved and no identifiers collide or lose their spelling, 1
+if not, and 2 if the input can't be used. That includes a dataset with no value in any of the plan's
 fields, which gets no report.
 
 **Preserved means exactly equal at the end.** 1.50 may end as 1.5. But 0.1 isn't preserved by a chain
@@ -99,11 +99,8 @@ they refuse an offer or warn of a recommendation. To see how the planned chains 
 | `%.2f`, `%.6e`, `%g` and so on | export | prints with `snprintf`, which takes a double, so `strtod` comes first | |
 | `exact` | export | writes every digit | |
 
-- `"identifier": true` looks for collisions, and for lost leading zeros. Identifiers are distinct if
-  they're spelled differently, as `007` and `7` are. One has leading zeros if, after any sign, it
-  begins with 0 and another digit. It loses them at the first stage that isn't `text` or `exact`, and
-  its field then fails, even though its value is preserved. Other changes of spelling, such as a lost
-  plus sign or trailing zero, aren't looked for.
+- `"identifier": true` looks for collisions, and for lost spellings (below). Identifiers are distinct
+  if they're spelled differently, as `007` and `7` are.
 - Each of `"comparisons"` is `<`, `<=`, `==`, `!=`, `>=` or `>`, and then a number or another of the
   plan's fields, as in `"<= credit_limit"`. It's tried at every stage of the planned chain, where a
   changed answer is reported but doesn't fail the run. It's tried on the offered formats too.
@@ -111,6 +108,18 @@ they refuse an offer or warn of a recommendation. To see how the planned chains 
   open stages. An export after it, as in `"double %.15g"`, replaces the exports too. The default is
   `int8`, `int16`, `int32`, `int64` and `text`, each with `exact`, and `float %.6g` and `double %.15g`.
   If any of a field's values is written with places, `decimal exact` is listed before those.
+
+### An identifier's spelling
+An identifier's field fails if it loses either of these, even though its value is preserved:
+- **Leading zeros.** After any sign, it begins with 0 and another digit.
+- **A fragile spelling.** It has a plus sign, an exponent, a point without a digit on each side, or
+  places that end in 0, or it's `-0`. Examples are `+44`, `12E3`, `.5`, `6.` and `1.10`.
+
+Only preserved values are counted, and one that has both is counted for its leading zeros.
+
+**Either is lost at the first stage that isn't `text` or `exact`, whatever an export would write.** So
+`1.10` fails in `%.2f`, although that would print `1.10` again. No other spelling is taken to be lost,
+so 1000000 passes in `%g`, although that would print `1e+06`.
 
 ### Fixed stages
 `"fixed": ["warehouse"]` lists the stages that you can't change. The others are open. When any stage
@@ -120,7 +129,7 @@ is fixed:
 - If it has no storage type at an open stage, no offer is tried, and the advice is
   `no storage type can change`.
 - A comparison's changed answer refuses an offer only at an open stage. Damage, collisions and lost
-  leading zeros are still judged on the whole chain.
+  spellings are still judged on the whole chain.
 
 So a recommended chain may still change an answer at a fixed stage. To see whether it does, put it in
 the plan and rehearse again.
@@ -156,9 +165,10 @@ An offer that's tried is refused for the first of these that applies:
 1. Its chain damages a value.
 2. It makes identifiers collide.
 3. It drops an identifier's leading zeros.
-4. At any open stage, it changes the answer of a comparison that has the field on either side, even if
+4. It loses an identifier's fragile spelling.
+5. At any open stage, it changes the answer of a comparison that has the field on either side, even if
    the answer changes back. A field that's compared with itself never changes its answer.
-5. Its type has no room for the field's headroom.
+6. Its type has no room for the field's headroom.
 
 ### Warnings under a recommendation
 While an offer is tried for one field, a field that it's compared with keeps its original values. The
@@ -197,22 +207,23 @@ The rules, each with any gap of its own:
 - **No value is left out.** The dataset is read to its end, and every cell of a field is rehearsed
   unless it's empty. Each stage applies its own format to what the stage before it held.
 - **The verdict.** A value is called preserved just when its final number equals the original. The
-  last line is `PASSED` just when every value is preserved, and no identifiers collide or lose leading
-  zeros. The names after `FAILED` are only tested.
+  last line is `PASSED` just when every value is preserved, and no identifiers collide, or lose leading
+  zeros or a fragile spelling. The names after `FAILED` are only tested.
 - **The exit code.** It's 0 after `PASSED`, and 1 after any other report. There's only a report if at
   least one value was rehearsed. A run that has no values, or can't read its input or print its report,
   exits with 2. The codes for `--help` and a wrong command line aren't proved.
 - **Collisions.** If any stage holds two differently spelled identifiers as one value, they're reported
   in one group. A group's identifiers really are one value at its stage, and weren't all the same
   before it. Rejected values don't collide.
-- **Leading zeros.** The identifiers that are found to lose them are just those that have them, keep
-  their value, and don't arrive as they were written. The stage that drops the zeros is found too.
-  Telling whether a spelling has leading zeros, and listing the losses in the report, are only tested.
+- **Spellings.** The identifiers that are found to lose leading zeros, or else a fragile spelling, are
+  just those that have one, keep their value, and don't arrive as they were written. The stage that
+  loses it is found too, and the losses are reported. Telling whether a spelling has leading zeros or
+  is fragile is only tested.
 - **A recommendation works.** It's one of the field's offers, and its type is the only storage type at
   the open stages. Its chain preserved all of the field's values, and no identifiers collided or lost
-  leading zeros. No open stage changed a comparison's answer, against a threshold or another field's
-  original values. The type has room for any headroom. That the chain keeps its storage types and
-  exports in the planned order is only tested.
+  leading zeros or a fragile spelling. No open stage changed a comparison's answer, against a
+  threshold or another field's original values. The type has room for any headroom. That the chain
+  keeps its storage types and exports in the planned order is only tested.
 - **It's the narrowest.** Every narrower offer was refused, and only for failing the rule above or
   being a sized decimal of over 38 digits. These are only tested: each type's width, which of two
   equally narrow offers wins, which reason and line a refusal gives, and that

@@ -2,17 +2,18 @@
 import ./answers { Change, Originals }
 import ./collisions
 import ./journey { Journey, Sample }
-import ./leading_zeros
 import ./offer { Candidate, Offer }
 import ./plan { Field }
 import ./rehearsal { Rehearsal }
 import ./room { Headroom, has_room, sized_decimal }
+import ./spelling
 
 pub type Obstacle =
   | too_many_digits
   | damaged(Journey)
   | collision
   | lost_zeros(Journey)
+  | respelled(Journey)
   | changed_answer(Change)
   | no_room(Headroom)
 
@@ -114,12 +115,14 @@ fn obstacle_to(
       and not journey.is_preserved()
   }
 
-  claim if result is some(:collision | :lost_zeros(_) | :changed_answer(_)) {
+  claim if result is some(:collision | :lost_zeros(_) | :respelled(_) | :changed_answer(_)) {
     any Rehearsal.run_unless_damaged(given, chain) returned passed {
       given == samples and chain == candidate.chain and match result {
         some(:collision) => field.identifier and not collisions.find(passed).is_empty()
         some(:lost_zeros(journey)) =>
           field.identifier and passed.journeys.has(journey) and not journey.keeps_leading_zeros()
+        some(:respelled(journey)) =>
+          field.identifier and passed.journeys.has(journey) and not journey.keeps_spelling()
         else => not originals.keep_answers(field.column, passed, fixed)
       }
     }
@@ -131,8 +134,12 @@ fn obstacle_to(
   }
 
   if field.identifier and not collisions.find(rehearsed).is_empty() { return :collision }
-  if field.identifier and leading_zeros.find_loss(rehearsed) is some(loss) {
+  if field.identifier and spelling.find_loss(rehearsed, :leading_zeros) is some(loss) {
     return :lost_zeros(rehearsed.journeys[loss.rows[0]])
+  }
+
+  if field.identifier and spelling.find_loss(rehearsed, :fragile) is some(loss) {
+    return :respelled(rehearsed.journeys[loss.rows[0]])
   }
 
   if originals.first_change(field.column, rehearsed, fixed) is some(change) {

@@ -50,6 +50,12 @@ test "an offer that merges identifiers is refused" {
   expect best("007 7", "double", ["int8", "text"], identifier: true) == "text"
 }
 
+test "an offer that respells an identifier is refused" {
+  numbers = "1 {each("+7", "12E3", "1.50", ".5", "6.", "-0")}"
+  expect best(numbers, "double", ["float", "text"]) == "float"
+  expect best(numbers, "double", ["float", "text"], identifier: true) == "text"
+}
+
 test "the last of many values can change a comparison" {
   many = "1 ".repeat(1100)
   expect best("{many}0.7", "double %g", ["float", "text"], compared: [">= 0.7"]) == "text"

@@ -4,11 +4,11 @@ import ./answers { Originals }
 import ./collisions { Collision }
 import ./comparisons { Comparison, Crossing, Operator }
 import ./journey { Sample }
-import ./leading_zeros { Loss }
 import ./plan { Field, Plan }
 import ./rehearsal { Rehearsal }
 import ./room
 import ./selection { Selection, tries_offers }
+import ./spelling { Loss, Quirk }
 
 pub type Findings {
   pub readonly field: Field,
@@ -24,11 +24,13 @@ pub fn Findings.has_passed(self) -> Bool {
       journey.is_preserved() and (not @field.identifier or journey.keeps_spelling())
     })
 
-  @rehearsal.preserves_all() and @collisions.is_empty() and @lost_zeros() is none
+  @rehearsal.preserves_all()
+    and @collisions.is_empty()
+    and Quirk.all.all(quirk => @loss_of(quirk) is none)
 }
 
-pub fn Findings.lost_zeros(self) -> Loss? {
-  if @field.identifier { leading_zeros.find_loss(@rehearsal) } else { none }
+pub fn Findings.loss_of(self, quirk: Quirk) -> Loss? {
+  if @field.identifier { spelling.find_loss(@rehearsal, quirk) } else { none }
 }
 
 // The findings for the named fields, and what the report needs to know of the others. `needed` has

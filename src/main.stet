@@ -11,8 +11,8 @@ import ./report
 import ./selection { Selection }
 
 // Finds which digits of a dataset's numbers will survive a migration. Exits with 0 if they all do,
-// with 1 if a value changes or identifiers collide or lose leading zeros, and with 2 if it can't
-// tell.
+// with 1 if a value changes or identifiers collide or lose their spelling, and with 2 if it
+// can't tell.
 data Options {
   plan: cli.File,           // the stages and their formats, in JSON
   dataset: cli.FileOrDash,  // the values, in CSV with a header row, or - for standard input

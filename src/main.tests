@@ -65,6 +65,8 @@ test "every collision is listed, and fails even if the values are preserved" wit
           line 7: 1000
         leading zeros lost at db (int32) in 2 rows:
           and 2 more
+        spelling lost at db (int32) in 1 row:
+          and 1 more
         narrowest format: text exact (rehearsed as text -> exact)
 
       FAILED: id

@@ -6,9 +6,9 @@ import ./collisions { Collision }
 import ./comparisons { Comparison, Crossing, Flip }
 import ./findings { Findings, Survey }
 import ./journey { Chain, Journey, Sample }
-import ./leading_zeros { Loss }
 import ./offer
 import ./rehearsal { Rehearsal }
+import ./spelling { Quirk }
 import ./warnings { Warning }
 
 // A double's exact value can run to hundreds of digits, of which this many show its error.
@@ -70,9 +70,8 @@ fn Report.add_field(edit self, findings: Findings) {
     Report.add_damage(_, findings.rehearsal) called
       and (not findings.field.identifier
         or Report.add_collisions(_, findings.rehearsal, findings.collisions) called)
-      and (if findings.lost_zeros() is some(loss) {
-        Report.add_lost_zeros(_, findings.rehearsal, loss) called
-      })
+      and Report.add_loss(_, findings, :leading_zeros) called
+      and Report.add_loss(_, findings, :fragile) called
       and Report.add_room(_, findings) called
       and Report.add_advice(_, findings) called
       and every comparison in findings.field.comparisons {
@@ -87,7 +86,8 @@ fn Report.add_field(edit self, findings: Findings) {
   } else {
     @add_damage(rehearsal)
     if findings.field.identifier { @add_collisions(rehearsal, findings.collisions) }
-    if findings.lost_zeros() is some(loss) { @add_lost_zeros(rehearsal, loss) }
+    @add_loss(findings, :leading_zeros)
+    @add_loss(findings, :fragile)
     for comparison in findings.field.comparisons { @add_comparison(findings, comparison) }
     @add_room(findings)
     @add_advice(findings)
@@ -154,10 +154,19 @@ fn Report.add_identifier(edit self, text: Str, rows: [Sample]) {
   @add_line(2, "line {rows[0].line}: {text}{repeats}")
 }
 
-fn Report.add_lost_zeros(edit self, rehearsal: Rehearsal, loss: Loss) {
-  place = @stage_label(rehearsal, loss.stage)
-  @add_line(1, "leading zeros lost at {place} in {loss.rows.size.with_noun("row", "rows")}:")
-  @add_examples(loss.rows, at => located_trail(rehearsal.journeys[at]))
+fn Report.add_loss(edit self, findings: Findings, quirk: Quirk) {
+  claim if findings.loss_of(quirk) is some(found) { Report.add_examples<Int>(_, found.rows) called }
+
+  loss = findings.loss_of(quirk) else return
+  place = @stage_label(findings.rehearsal, loss.stage)
+  rows = loss.rows.size.with_noun("row", "rows")
+  @add_line(1, "{describe_quirk(quirk)} lost at {place} in {rows}:")
+  @add_examples(loss.rows, at => located_trail(findings.rehearsal.journeys[at]))
+}
+
+table describe_quirk(quirk: Quirk) -> Str {
+  :leading_zeros => "leading zeros"
+  :fragile       => "spelling"
 }
 
 fn Report.add_comparison(edit self, subject: Findings, comparison: Comparison) {
@@ -227,6 +236,7 @@ fn Report.add_advice(edit self, findings: Findings) {
       :damaged(journey) => "the chain damages {located_trail(journey)}"
       :collision => "the chain makes identifiers collide"
       :lost_zeros(journey) => "the chain drops leading zeros on {located_trail(journey)}"
+      :respelled(journey) => "the chain respells {located_trail(journey)}"
       :changed_answer(Change { left, comparison, journey }) =>
         "the chain changes {left} {comparison} on {located_trail(journey)}"
       :no_room(headroom) => "the type has {no_room_for(headroom)}"
