@@ -115,7 +115,8 @@ test "lost zeros follow the collisions, and only count for preserved values" wit
           line 2: 007 -> 7 -> 7
           line 5: -01 -> -1 -> -1
           and 1 more
-        id > 0 never changes its answer
+        id > 0 loses its answer for 1 row:
+          line 4: no answer at db: 0999 -> rejected -> rejected
         narrowest format: text (rehearsed as text -> exact)
           with int16, the chain makes identifiers collide
 
@@ -240,6 +241,54 @@ test "a comparison's changed answers are listed" with scenarios {
 
       """
     expect run_command("plan -", input: "cost,price\n1,\n1.5,1.75\n")
+      == CommandResult { exit_code: 1, stdout }
+  })
+}
+
+test "a row has no answer if the other field's value is rejected" with scenarios {
+  source = `{"stages": ["db"], "fields": [`
+    + `{"column": "balance", "formats": ["int32"], "comparisons": ["<= limit"]}, `
+    + `{"column": "limit", "formats": ["int8"]}]}`
+  with_plan(source, () => {
+    stdout = """
+      balance: int32
+        2 of 2 values preserved
+        balance <= limit loses its answer for 1 row:
+          line 2: no answer at db: 100 -> 100, against 5000 -> rejected
+        narrowest format: int8 exact (rehearsed as int8 -> exact)
+
+      1 field left out
+      PASSED
+
+      """
+    expect run_command("--only balance plan -", input: "balance,limit\n100,5000\n100,120\n,5000\n")
+      == CommandResult { stdout }
+  })
+}
+
+test "lost answers follow the changed ones, and no row is in both" with scenarios {
+  source = `{"stages": ["cache", "db"], "offered": [], "fields": [`
+    + `{"column": "qty", "formats": ["int32", "int8"], "comparisons": ["> 200"]}]}`
+  with_plan(source, () => {
+    stdout = """
+      qty: int32 -> int8
+        1 of 4 values preserved
+        2 values first damaged at cache (int32):
+          line 2: 200.4 -> 200 -> rejected
+          line 5: 3000000000 -> rejected -> rejected
+        1 value first damaged at db (int8):
+          line 3: 5000 -> 5000 -> rejected
+        qty > 200 changes its answer for 1 row:
+          line 2: turns false at cache: 200.4 -> 200 -> rejected
+        qty > 200 loses its answer for 2 rows:
+          line 3: no answer at db: 5000 -> 5000 -> rejected
+          line 5: no answer at cache: 3000000000 -> rejected -> rejected
+        narrowest format: none of those offered
+
+      FAILED: qty
+
+      """
+    expect run_command("plan -", input: "qty\n200.4\n5000\n7\n3000000000\n")
       == CommandResult { exit_code: 1, stdout }
   })
 }
