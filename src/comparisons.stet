@@ -144,6 +144,14 @@ spec fn Operator.reverses(self, left: Journey, right: Journey, stage: Int) -> Bo
     and now != @answer(:verbatim(left.sample.original), :verbatim(right.sample.original))
 }
 
+// Whether every stage gives the originals' answer.
+spec fn Operator.always_holds(self, left: Journey, right: Journey) -> Bool {
+  every stage in 0..min(left.held.size, right.held.size) {
+    @answer(left.held[stage], right.held[stage])
+      == @answer(:verbatim(left.sample.original), :verbatim(right.sample.original))
+  }
+}
+
 spec fn Operator.is_real(self, crossing: Crossing, field: Rehearsal, other: Rehearsal) -> Bool {
   field.journeys.get(crossing.row) is some(journey)
     and crossing.other_row is some(other_row)
@@ -158,6 +166,16 @@ pub fn Operator.against_threshold(
   threshold: Numeral,
   ignored: [Int] = [],
 ) -> List<Crossing> {
+  // There's only nothing to report if every row gives its original answer at every stage.
+  claim if result.is_empty() and ignored.is_empty() {
+    every journey in field.journeys {
+      every held in journey.held {
+        @answer(held, :verbatim(threshold))
+          == @answer(:verbatim(journey.sample.original), :verbatim(threshold))
+      }
+    }
+  }
+
   // Every row whose answer changes is listed, and no other.
   claim every row, journey in field.journeys {
     every stage in 0..field.chain.size {
@@ -200,6 +218,15 @@ pub fn Operator.against_column(
   ignored: [Int] = [],
 ) -> List<Crossing> {
   require field.is_in_line_order(), other.is_in_line_order()
+
+  // There's only nothing to report if every row gives its original answer at every stage.
+  claim if result.is_empty() and ignored.is_empty() {
+    every journey in field.journeys {
+      every partner in other.journeys {
+        if journey.sample.line == partner.sample.line { @always_holds(journey, partner) }
+      }
+    }
+  }
 
   // Every row whose answer changes is listed, and no other.
   claim every row, journey in field.journeys {

@@ -301,7 +301,7 @@ class Model:
 
     def comparison(self, column, comparison):
         symbol, operand = split_comparison(comparison)
-        chain, changed = self.chains[column], []
+        chain, changed, lost = self.chains[column], [], []
         for line, text in self.columns[column].items():
             if operand not in self.chains:
                 others, against = [Fraction(operand)] * (len(chain) + 1), ""
@@ -316,10 +316,16 @@ class Model:
                 turn = f"turns {str(not was).lower()} at {self.stages[answers.index(not was)]}"
                 ending = f", but ends {str(was).lower()}" * (answers[-1] == was)
                 changed.append(f"line {line}: {turn}{ending}: {show_trail(text, chain)}{against}")
-        outcome = (f"changes its answer for {counted(len(changed), 'row')}:" if changed
-                   else "never changes its answer")
-        yield f"  {column} {symbol} {operand} {outcome}"
-        yield from self.examples(changed)
+            elif None in answers:
+                lapse = f"no answer at {self.stages[answers.index(None)]}"
+                lost.append(f"line {line}: {lapse}: {show_trail(text, chain)}{against}")
+        name = f"{column} {symbol} {operand}"
+        if not changed and not lost:
+            yield f"  {name} never changes its answer"
+        for verb, rows in ("changes", changed), ("loses", lost):
+            if rows:
+                yield f"  {name} {verb} its answer for {counted(len(rows), 'row')}:"
+                yield from self.examples(rows)
 
     def changed_answer(self, column, chain):
         """Tries all of the plan's comparisons, with only this column passing through the chain."""
