@@ -4,7 +4,7 @@
 None.
 
 ## Rules that must always hold
-With `--only`, rules 1 to 8 and 11 are about the named fields. Without it, every field counts as named.
+With `--only`, rules 1 to 8, 11 and 12 are about the named fields. Without it, every field counts as named.
 
 1. A value is called preserved only if its final decimal value equals the original exactly.
 2. Distinct identifiers that become equal are always reported together.
@@ -27,6 +27,8 @@ With `--only`, rules 1 to 8 and 11 are about the named fields. Without it, every
     that's left out is counted, and is never listed as failed.
 11. No recommendation reverses a comparison against another field's planned chain, at an open stage
     of the plan, without a warning.
+12. A comparison is said never to change its answer only if each of its rows gives the original answer
+    at every stage.
 
 ## Other rules
 - Spaces around a name in the dataset's header are ignored, so a plan names the column without them.
@@ -39,7 +41,8 @@ With `--only`, rules 1 to 8 and 11 are about the named fields. Without it, every
   needs those that it's compared with.
 - A mistake in the plan is reported before an unknown name in `--only`, and that before the dataset is
   read. A dataset that isn't well-formed CSV is refused, whichever columns are needed.
-- An empty cell isn't a value, and its row is left out of that column's comparisons.
+- An empty cell isn't a value, and its row is left out of that column's comparisons. So a comparison
+  with no rows left "never changes its answer".
 - Any other cell that's needed has to be a decimal number, with an exponent of at most 18 digits. One
   such as `NaN`, `inf`, `0x10` or `1,000` stops the run with its line and column, and no verdict.
 - -0 equals 0.
@@ -51,8 +54,7 @@ With `--only`, rules 1 to 8 and 11 are about the named fields. Without it, every
   is blamed, and not the `float` before it.
 - Identifiers are distinct if they're spelled differently, as `007` and `7` are. Spaces around a cell
   are ignored, even in quotes, so `" 7"` and `7` are one identifier.
-- A rejected value goes no further. From there on it collides with nothing, and changes no
-  comparison, so one "never changes its answer" even if its rows are rejected. Infinities of one sign
+- A rejected value goes no further. From there on it collides with nothing. Infinities of one sign
   do collide.
 - A group of colliding identifiers is listed where it forms, and again at each stage where it grows.
 - On the planned chain, a comparison that changes its answer is reported, even if it changes back,

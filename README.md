@@ -4,7 +4,7 @@ Before you move records between systems, find out which digits will survive. `re
 dataset's numbers through a chain of storage types and exports, using the GNU C library's `strtof`,
 `strtod` and `snprintf`, and checks the results against the original decimal text. For each field it
 shows the first damaging stage, the identifiers that collide or lose their spelling, the comparisons
-that change their answer, and the narrowest offered format that preserves it.
+that change or lose their answer, and the narrowest offered format that preserves it.
 
 ## Running it
 It needs Linux with glibc, and a C compiler to build. Keep main.foreign beside the program.
@@ -103,7 +103,9 @@ they refuse an offer or warn of a recommendation. To see how the planned chains 
   if they're spelled differently, as `007` and `7` are.
 - Each of `"comparisons"` is `<`, `<=`, `==`, `!=`, `>=` or `>`, and then a number or another of the
   plan's fields, as in `"<= credit_limit"`. It's tried at every stage of the planned chain, where a
-  changed answer is reported but doesn't fail the run. It's tried on the offered formats too.
+  changed answer is reported but doesn't fail the run. Its other rows lose their answer if either side
+  is rejected, which is reported next and doesn't itself fail the run either. It "never changes its
+  answer" only if it has no rows of either kind. It's tried on the offered formats too.
 - Each of `"offered"` is a storage type, which is rehearsed in place of a field's storage types at
   open stages. An export after it, as in `"double %.15g"`, replaces the exports too. The default is
   `int8`, `int16`, `int32`, `int64` and `text`, each with `exact`, and `float %.6g` and `double %.15g`.

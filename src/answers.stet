@@ -99,11 +99,14 @@ fn Originals.first_changed_row(
   (operator, stages) = (comparison.operator, rehearsal.chain.size)
   match comparison.operand {
     :threshold(numeral) if left == column =>
-      operator.against_threshold(rehearsal, numeral, fixed).first()?.row
+      operator.against_threshold(rehearsal, numeral, fixed).crossings.first()?.row
     :column(right) if left == column and right != column =>
-      operator.against_column(rehearsal, @untouched(right, stages), fixed).first()?.row
-    :column(right) if left != column and right == column =>
-      operator.against_column(@untouched(left, stages), rehearsal, fixed).first()?.other_row
+      operator.against_column(rehearsal, @untouched(right, stages), fixed).crossings.first()?.row
+    :column(right) if left != column and right == column => operator.against_column(
+      @untouched(left, stages),
+      rehearsal,
+      fixed,
+    ).crossings.first()?.other_row
     else => none
   }
 }

@@ -1,4 +1,5 @@
-// The comparisons that matter to the business, and the rows for which their answers change.
+// The comparisons that matter to the business, and the rows for which their answers change or are
+// lost.
 import ./journey { Journey, Sample }
 import ./formats { Format }
 import ./rehearsal { Rehearsal }
@@ -113,6 +114,30 @@ fn Operator.flip(self, left: Journey, right: Journey, ignored: [Int]) -> Flip? {
 // in the rehearsal of the column that it's compared with, if any.
 pub data Crossing { flip: Flip, row: Int, other_row: Int? }
 
+// A row that never gives the opposite answer, but gives none from `stage` on.
+pub data Lapse { stage: Int, row: Int, other_row: Int? }
+
+// The rows that don't give their original answer at every stage.
+pub data Outcome { crossings: List<Crossing>, lapses: List<Lapse> }
+
+pub fn Outcome.is_empty(self) -> Bool { @crossings.is_empty() and @lapses.is_empty() }
+
+// The first stage at which either value is rejected.
+fn first_rejection(left: Journey, right: Journey) -> Int? {
+  require left.held.size == right.held.size
+  claim if result is some(first) { 0 <= first < left.held.size }
+  claim every stage in 0..left.held.size {
+    (left.held[stage] is :rejected or right.held[stage] is :rejected)
+      == (result is some(first) and first <= stage)
+  }
+
+  for stage, held in left.held {
+    if held is :rejected or right.held[stage] is :rejected { return stage }
+  }
+
+  none
+}
+
 // Whether the row is listed, as changing its answer no later than this stage.
 spec fn lists(crossings: [Crossing], row: Int, stage: Int) -> Bool {
   any crossing in crossings { crossing.row == row and crossing.flip.stage <= stage }
@@ -159,13 +184,13 @@ spec fn Operator.is_real(self, crossing: Crossing, field: Rehearsal, other: Rehe
     and @reverses(journey, partner, crossing.flip.stage)
 }
 
-// The threshold itself stays exact at every stage. The answers at `ignored` stages don't count.
+// The threshold itself stays exact at every stage. Changed answers at `ignored` stages don't count.
 pub fn Operator.against_threshold(
   self,
   field: Rehearsal,
   threshold: Numeral,
   ignored: [Int] = [],
-) -> List<Crossing> {
+) -> Outcome {
   // There's only nothing to report if every row gives its original answer at every stage.
   claim if result.is_empty() and ignored.is_empty() {
     every journey in field.journeys {
@@ -180,22 +205,22 @@ pub fn Operator.against_threshold(
   claim every row, journey in field.journeys {
     every stage in 0..field.chain.size {
       if @crosses(journey, threshold, stage) and not ignored.has(stage) {
-        lists(result, row, stage)
+        lists(result.crossings, row, stage)
       }
     }
   }
 
-  claim every crossing in result {
+  claim every crossing in result.crossings {
     0 <= crossing.row < field.journeys.size
       and @crosses(field.journeys[crossing.row], threshold, crossing.flip.stage)
   }
 
-  claim every crossing in result { not ignored.has(crossing.flip.stage) }
-  claim has_each_row_once(result)
+  claim every crossing in result.crossings { not ignored.has(crossing.flip.stage) }
+  claim has_each_row_once(result.crossings)
 
   untouched = List.filled(field.chain.size, Format.storage(:text))
   exact = Journey.rehearse(Sample { line: 0, original: threshold }, untouched)
-  var crossings = List<Crossing>()
+  var crossings = List<Crossing>(), lapses = List<Lapse>()
   for row, journey in field.journeys {
     invariant every crossing in crossings {
       0 <= crossing.row < row
@@ -204,19 +229,21 @@ pub fn Operator.against_threshold(
 
     if @flip(journey, exact, ignored) is some(flip) {
       crossings.push(Crossing { flip, row, other_row: none })
+    } else if first_rejection(journey, exact) is some(stage) {
+      lapses.push(Lapse { stage, row, other_row: none })
     }
   }
 
-  crossings
+  Outcome { crossings, lapses }
 }
 
-// Compares the values that are on the same line. The answers at `ignored` stages don't count.
+// Compares the values that are on the same line. Changed answers at `ignored` stages don't count.
 pub fn Operator.against_column(
   self,
   field: Rehearsal,
   other: Rehearsal,
   ignored: [Int] = [],
-) -> List<Crossing> {
+) -> Outcome {
   require field.is_in_line_order(), other.is_in_line_order()
 
   // There's only nothing to report if every row gives its original answer at every stage.
@@ -233,23 +260,26 @@ pub fn Operator.against_column(
     every partner in other.journeys {
       every stage in 0..field.chain.size {
         if @reverses(journey, partner, stage) and not ignored.has(stage) {
-          lists(result, row, stage)
+          lists(result.crossings, row, stage)
         }
       }
     }
   }
 
-  claim every crossing in result { @is_real(crossing, field, other) }
-  claim every crossing in result { not ignored.has(crossing.flip.stage) }
-  claim has_each_row_once(result)
+  claim every crossing in result.crossings { @is_real(crossing, field, other) }
+  claim every crossing in result.crossings { not ignored.has(crossing.flip.stage) }
+  claim has_each_row_once(result.crossings)
 
-  var crossings = List<Crossing>()
+  var crossings = List<Crossing>(), lapses = List<Lapse>()
   for row, journey in field.journeys {
     other_row = other.row_on(journey.sample.line) else continue
-    if @flip(journey, other.journeys[other_row], ignored) is some(flip) {
+    partner = other.journeys[other_row]
+    if @flip(journey, partner, ignored) is some(flip) {
       crossings.push(Crossing { flip, row, other_row })
+    } else if first_rejection(journey, partner) is some(stage) {
+      lapses.push(Lapse { stage, row, other_row })
     }
   }
 
-  crossings
+  Outcome { crossings, lapses }
 }

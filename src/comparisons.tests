@@ -1,7 +1,7 @@
 import ./helpers { rehearsal_of }
 
 fn flips(numbers: Str, formats: Str, operator: Operator, threshold: Str) -> List<Flip> {
-  operator.against_threshold(rehearsal_of(numbers, formats), Numeral.parse(threshold))
+  operator.against_threshold(rehearsal_of(numbers, formats), Numeral.parse(threshold)).crossings
     .map(crossing => crossing.flip)
 }
 
@@ -50,15 +50,27 @@ test "an infinity is beyond every threshold, and a rejected value has no answer"
 test "two columns are compared by line, though either has empty cells" {
   balances = rehearsal_of("1.4 - 5.4 9 7.4", "int8")
   limits = rehearsal_of("- - 5.04 5 -", "decimal(3,1)")
-  expect Operator.above.against_column(balances, limits)
+  expect Operator.above.against_column(balances, limits).crossings
     == [Crossing { flip: Flip { was: true, stage: 0, is_restored: false }, row: 1, other_row: 0 }]
+}
+
+test "an answer is lost where either side is first rejected, unless a cell is empty" {
+  balances = rehearsal_of("300 1 300 - 300 1", "text text int8")
+  limits = rehearsal_of("1 5000 5000 5000 - 1", "text decimal(3,0) text")
+  lapses = [
+    Lapse { stage: 2, row: 0, other_row: 0 },
+    Lapse { stage: 1, row: 1, other_row: 1 },
+    Lapse { stage: 1, row: 2, other_row: 2 },
+  ]
+  expect each(Operator.all).against_column(balances, limits) == Outcome { crossings: [], lapses }
 }
 
 test "the last of many rows is compared" {
   many = "1 ".repeat(1100)
   balances = rehearsal_of("{many}5.4", "int8")
-  expect Operator.above.against_threshold(balances, Numeral.parse("5")).map(each => each.row)
+  expect Operator.above.against_threshold(balances, Numeral.parse("5")).crossings
+      .map(each => each.row)
     == [1100]
-  expect Operator.above.against_column(balances, rehearsal_of("{many}5", "int8"))
+  expect Operator.above.against_column(balances, rehearsal_of("{many}5", "int8")).crossings
     is [Crossing { row: 1100, other_row: some(1100), .. }]
 }

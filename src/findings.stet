@@ -2,7 +2,7 @@
 import ./advice { Advice }
 import ./answers { Originals }
 import ./collisions { Collision }
-import ./comparisons { Comparison, Crossing, Operator }
+import ./comparisons { Comparison, Operator, Outcome }
 import ./journey { Sample }
 import ./plan { Field, Plan }
 import ./rehearsal { Rehearsal }
@@ -166,8 +166,8 @@ pub fn Survey.rehearsal_of(self, column: Str) -> read Rehearsal {
   partner.rehearsal
 }
 
-// Returns the rows of this field for which a comparison changes its answer.
-pub fn Findings.crossings(self, comparison: Comparison, survey: Survey) -> List<Crossing> {
+// Returns the rows of this field for which a comparison changes or loses its answer.
+pub fn Findings.outcome(self, comparison: Comparison, survey: Survey) -> Outcome {
   claim match comparison.operand {
     :threshold(numeral) =>
       Operator.against_threshold(comparison.operator, @rehearsal, numeral, []) returned result

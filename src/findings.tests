@@ -52,7 +52,7 @@ fn Case.works_with(self, subject: Name, chain: Chain) -> Bool {
   survey = @survey(subject, chain, "text")
   survey.fields.all(found => {
     found.has_passed()
-      and found.field.comparisons.all(each => found.crossings(each, survey).is_empty())
+      and found.field.comparisons.all(each => found.outcome(each, survey).is_empty())
   })
 }
 
@@ -74,7 +74,7 @@ test "a fixed stage's changed answer is still reported, for the field on either 
   tied = Case { rows: [(cell, cell); 3], questions: [asked; 2] }
   subject = each(Name.all)
   survey = tied.survey(subject, chain_of("float %g double %g"), "text", [0])
-  crossings = survey.fields[0].crossings(survey.fields[0].field.comparisons[0], survey)
-  expect crossings.map(each => each.flip.stage) == [0, 0, 0]
+  outcome = survey.fields[0].outcome(survey.fields[0].field.comparisons[0], survey)
+  expect outcome.crossings.map(each => each.flip.stage) == [0, 0, 0]
   expect survey.fields[Int(subject)].advice.choice is :recommended(chosen) and "{chosen}" == "text"
 }

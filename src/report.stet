@@ -3,7 +3,7 @@ import printf
 import ./advice { Choice }
 import ./answers { Change }
 import ./collisions { Collision }
-import ./comparisons { Comparison, Crossing, Flip }
+import ./comparisons { Comparison, Crossing, Flip, Lapse }
 import ./findings { Findings, Survey }
 import ./journey { Chain, Journey, Sample }
 import ./offer
@@ -170,38 +170,61 @@ table describe_quirk(quirk: Quirk) -> Str {
 }
 
 fn Report.add_comparison(edit self, subject: Findings, comparison: Comparison) {
-  // Every row that was found is counted, and is there to be listed.
-  claim any Findings.crossings(given, asked, survey) returned found {
+  // Every row that was found is counted, and is there to be listed. The all-clear needs there to be
+  // none of either kind.
+  claim any Findings.outcome(given, asked, survey) returned found {
     given == subject
       and asked == comparison
       and survey == old @survey
-      and Report.add_line(_, 1, describe_outcome(subject, comparison, found.size)) called
-      and Report.add_examples<Crossing>(_, found) called
+      and (Report.add_all_clear called) == found.is_empty()
+      and Report.add_rows<Crossing>(_, _, found.crossings) called
+      and Report.add_rows<Lapse>(_, _, found.lapses) called
   }
 
   (stages, survey) = (@stages, @survey)
-  crossings = subject.crossings(comparison, survey)
-  @add_line(1, describe_outcome(subject, comparison, crossings.size))
-  @add_examples(crossings, crossing => {
-    journey = subject.rehearsal.journeys[crossing.row]
-    var line =
-      "line {journey.sample.line}: {describe_flip(crossing.flip, stages)}: {trail(journey)}"
-    if comparison.operand is :column(name) and crossing.other_row is some(row) {
-      line += ", against {trail(survey.rehearsal_of(name).journeys[row])}"
-    }
+  outcome = subject.outcome(comparison, survey)
+  name = "{subject.field.column} {comparison}"
+  if outcome.is_empty() { @add_all_clear(name) }
+  @add_rows("{name} changes its answer", outcome.crossings, each => {
+    event = describe_flip(each.flip, stages)
+    describe_row(event, subject.rehearsal.journeys[each.row], comparison, each.other_row, survey)
+  })
 
-    line
+  @add_rows("{name} loses its answer", outcome.lapses, each => {
+    event = "no answer at {stages[each.stage]}"
+    describe_row(event, subject.rehearsal.journeys[each.row], comparison, each.other_row, survey)
   })
 }
 
-fn describe_outcome(subject: Findings, comparison: Comparison, changed_rows: Int) -> Text {
-  outcome = if changed_rows == 0 {
-    "never changes its answer"
-  } else {
-    "changes its answer for {changed_rows.with_noun("row", "rows")}:"
+fn Report.add_all_clear(edit self, name: Str) { @add_line(1, "{name} never changes its answer") }
+
+fn Report.add_rows<T>(edit self, finding: Str, rows: [T], describe: fn(T) -> Text) {
+  claim rows.is_empty()
+    or (Report.add_line(_, 1, describe_rows(finding, rows.size)) called
+      and Report.add_examples<T>(_, rows) called)
+
+  if rows.is_empty() { return }
+  @add_line(1, describe_rows(finding, rows.size))
+  @add_examples(rows, describe)
+}
+
+fn describe_rows(finding: Str, count: Int) -> Text {
+  "{finding} for {count.with_noun("row", "rows")}:"
+}
+
+fn describe_row(
+  event: Str,
+  journey: Journey,
+  comparison: Comparison,
+  other_row: Int?,
+  survey: Survey,
+) -> Text {
+  var line = "line {journey.sample.line}: {event}: {trail(journey)}"
+  if comparison.operand is :column(name) and other_row is some(row) {
+    line += ", against {trail(survey.rehearsal_of(name).journeys[row])}"
   }
 
-  "{subject.field.column} {comparison} {outcome}"
+  line
 }
 
 fn describe_flip(flip: Flip, stages: [Text]) -> Text {
