@@ -625,7 +625,7 @@ test "each kind of storage type is judged for room" with scenarios {
   })
 }
 
-test "only open stages are judged for room, and a sized decimal includes it" with scenarios {
+test "a fixed stage is judged for room too, and a sized decimal includes it" with scenarios {
   source = `{"stages": ["legacy", "extract", "db"], "fixed": ["legacy", "extract"], "fields": [`
     + `{"column": "id", "formats": ["int32", "exact", "int32"], `
     + `"identifier": true, "headroom": 1}, `
@@ -636,6 +636,7 @@ test "only open stages are judged for room, and a sized decimal includes it" wit
       id: int32 -> exact -> int32
         2 of 2 values preserved
         no identifiers collide
+        no room for 1 more digit at legacy (int32)
         no room for 1 more digit at db (int32)
         narrowest format: int64 (rehearsed as int32 -> exact -> int64)
           with int8, the chain damages line 2: 2147483000 -> 2147483000 -> 2147483000 -> rejected
@@ -662,7 +663,7 @@ test "only open stages are judged for room, and a sized decimal includes it" wit
   })
 }
 
-test "every open stage without room is listed in order, and the run still passes" with scenarios {
+test "every stage without room is listed in order, and the run still passes" with scenarios {
   source = `{"stages": ["a", "b", "c", "d"], "fixed": ["b"], "offered": [], "fields": [`
     + `{"column": "n", "formats": ["uint8", "int8", "%.0f", "int8"], "headroom": 2}]}`
   with_plan(source, () => {
@@ -670,6 +671,7 @@ test "every open stage without room is listed in order, and the run still passes
       n: uint8 -> int8 -> %.0f -> int8
         1 of 1 value preserved
         no room for 2 more digits at a (uint8)
+        no room for 2 more digits at b (int8)
         no room for 2 more digits at d (int8)
         narrowest format: none of those offered
 
@@ -677,6 +679,39 @@ test "every open stage without room is listed in order, and the run still passes
 
       """
     expect run_command("plan -", input: "n\n3\n") == CommandResult { stdout }
+  })
+}
+
+test "an export is judged for room, which refuses no offer" with scenarios {
+  source = `{"stages": ["source", "db", "export"], "fixed": ["source"], "offered": ["int64"], `
+    + `"fields": [`
+    + `{"column": "id", "formats": ["int32", "int64", "%g"], "identifier": true, "headroom": 4}, `
+    + `{"column": "price", "formats": ["%.5e", "%.2f", "%.5g"], "headroom": 2}, `
+    + `{"column": "ref", "formats": ["int64", "%.0f", "exact"], "headroom": 1}]}`
+  with_plan(source, () => {
+    stdout = """
+      id: int32 -> int64 -> %.6g
+        1 of 1 value preserved
+        no identifiers collide
+        no room for 4 more digits at source (int32)
+        no room for 4 more digits at export (%.6g)
+        narrowest format: int64 (rehearsed as int32 -> int64 -> %.6g)
+
+      price: %.5e -> %.2f -> %.5g
+        1 of 1 value preserved
+        no room for 2 more digits at export (%.5g)
+        narrowest format: no storage type can change
+
+      ref: int64 -> %.0f -> exact
+        1 of 1 value preserved
+        no room for 1 more digit at db (%.0f)
+        narrowest format: no storage type can change
+
+      PASSED
+
+      """
+    expect run_command("plan -", input: "id,price,ref\n654321,19.99,123456789012345\n")
+      == CommandResult { stdout }
   })
 }
 
