@@ -1,5 +1,5 @@
 import ./formats { Integer }
-import ./helpers { samples_of }
+import ./helpers { chain_of, rehearsal_of, samples_of }
 
 fn fits(name: Str, numbers: Str, headroom: Headroom) -> Bool {
   has_room(Storage.read(name) else panic("it's a storage type"), samples_of(numbers), headroom)
@@ -31,4 +31,19 @@ test "an integer type's room agrees with integer arithmetic" (value: i32, headro
   bits = 8 * integer.bytes
   lowest = if integer.name.starts_with("u") { i128(0) } else { -(i128(1) << (bits - 1)) }
   expect fits(integer.name, "{value}", headroom) == (lowest <= grown < lowest + (i128(1) << bits))
+}
+
+test "a value that has grown survives any stage that isn't short of room" (
+  value: i32,
+  headroom: Headroom,
+) {
+  names =
+    "int32 uint64 decimal(12,2) float double text exact %.0f %.2f %.0e %.8e %.20e %.0g %g %.20g"
+  name = each(names.words().list())
+  fixed: List<Int> = each([], [0])
+  if cramped_stages(chain_of(name), fixed, samples_of("{value}"), headroom).is_empty() {
+    // An integer type's room is only for the value times a power of ten.
+    digit = if name.contains("int") { "0" } else { "7" }
+    expect rehearsal_of("{value}{digit.repeat(headroom)}", name).preserves_all()
+  }
 }

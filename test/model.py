@@ -153,16 +153,19 @@ def digits_needed(texts):
     return whole, max(0, *(-Decimal(text).as_tuple().exponent for text in texts))
 
 
-def has_room(storage, texts, headroom):
+def has_room(name, texts, headroom):
     whole, places = digits_needed(texts)
-    numbers = [int(each) for each in re.findall(r"\d+", storage)]
-    if "int" in storage:
-        lowest = 0 if storage[0] == "u" else -2 ** (numbers[0] - 1)
+    numbers = [int(each) for each in re.findall(r"\d+", name)]
+    if "int" in name:
+        lowest = 0 if name[0] == "u" else -2 ** (numbers[0] - 1)
         highest = lowest + 2 ** numbers[0] - 1
         return all(lowest <= Fraction(text) * 10**headroom <= highest for text in texts)
-    if "decimal" in storage:
+    if "decimal" in name:
         return numbers[0] - numbers[1] >= whole + headroom
-    return whole + headroom + places <= {"float": 6, "double": 15, "text": inf}[storage]
+    needed = whole + headroom + places
+    if name[0] == "%":
+        return needed <= 15 and needed <= {"f": inf, "g": numbers[0], "e": numbers[0] + 1}[name[-1]]
+    return needed <= {"float": 6, "double": 15, "text": inf, "exact": inf}[name]
 
 
 def with_offer(offer, chain, fixed):
@@ -371,15 +374,15 @@ class Model:
                     if turn := next(turns(left, symbol, right), None):
                         yield f"    but with {other} as planned, {left} {symbol} {right} {turn}"
 
-    def lack_of_room(self, field, storage):
+    def lack_of_room(self, field, name):
         headroom, texts = field.get("headroom"), self.columns[field["column"]].values()
-        if headroom and not has_room(storage, texts, headroom):
+        if headroom and not has_room(name, texts, headroom):
             return f"no room for {counted(headroom, 'more digit')}"
         return None
 
     def room(self, field):
         for at, name in enumerate(field["formats"]):
-            if at not in self.fixed and not is_export(name) and self.lack_of_room(field, name):
+            if self.lack_of_room(field, name):
                 yield f"  {self.lack_of_room(field, name)} at {self.stages[at]} ({name})"
 
     def advice(self, field):
