@@ -78,6 +78,7 @@ With `--only`, rules 1 to 8, 11 and 12 are about the named fields. Without it, e
   listed.
 - A zero has no digits before the point, and its places count like any value's: `0.00` has two.
 - A sized decimal of over 38 digits is only listed if its turn comes before the recommended offer's.
+- `%.0g` never has room, since its P is 0, although it prints one digit.
 - A headroom is written as a JSON integer, so `2.0`, `"2"` and `null` are refused.
 - A stage's value is shown to 24 significant digits, or the original's number if that's more, and
   then `...`. Every digit is compared.

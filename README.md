@@ -149,18 +149,19 @@ like any other offer. If P is over 38, it keeps its place in the order but is re
 limit doesn't apply to a decimal that you size. Plain `decimal` can't be a stage's format.
 
 ### Headroom
-`"headroom": N` on a field is the digits that its values may grow by, from 1 to 18. These types have
-room:
+`"headroom": N` on a field is the digits that its values may grow by, from 1 to 18. These formats
+have room:
 - An integer type, if every value times 10 to the N is within its range, unrounded.
 - A decimal, if it has at least W + N digits before the point.
 - `float` if W + N + S is at most 6, and `double` if it's at most 15.
-- `text` always.
+- `text` and `exact` always.
+- Any other export if W + N + S is at most 15, and also at most P for `%.Pg`, or P + 1 for `%.Pe`.
 
-Each open stage whose planned type has no room gets a line just before the advice, such as
+Each planned stage without room, fixed or open, gets a line just before the advice, such as
 `no room for 2 more digits at db (int32)`. That doesn't fail the run.
 
-**Exports and fixed stages aren't judged for room,** so a value that has grown may still be damaged
-by one of those. A field without headroom isn't judged at all.
+**An offer is judged for room by its type alone,** so in a recommended chain, a value that has grown
+may still be damaged by an export or a fixed stage. A field without headroom isn't judged at all.
 
 ### Why an offer is refused
 An offer that's tried is refused for the first of these that applies:
@@ -233,7 +234,7 @@ The rules, each with any gap of its own:
 - **Fixed stages.** If any stage is fixed, a recommended chain has as many stages as the plan, and the
   planned format at each fixed one. A plan that fixes an unknown stage is refused.
 - **Sizes and room.** Sized decimals and room follow the rules above, over all of the field's values.
-  The stages found to have no room are just the open ones whose types have none, and each is reported.
+  The stages found to have no room are just those whose formats have none, and each is reported.
   Counting one value's digits and places, and whether it's in an integer type's range, are only tested.
 - **Blame.** Every value that isn't preserved is blamed on one stage. That stage changed it, the value
   is wrong from there to the end, and the stage's format can't hold the original either. If several

@@ -124,6 +124,6 @@ test "a sized decimal includes the headroom, which counts toward its 38 digits" 
   expect best("1e20", "text", ["decimal"], headroom: 18) == "none"
 }
 
-test "exports and fixed stages aren't judged for room" {
+test "an offer is judged for room by its type alone" {
   expect best("100", "int8 %.1g int8", ["int16"], fixed: [0], headroom: 2) == "int16"
 }

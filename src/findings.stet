@@ -87,7 +87,6 @@ pub fn gather(plan: Plan, selection: Selection, columns: [List<Sample>]) -> Surv
   claim every index, found in result.fields {
     found.cramped_stages == room.cramped_stages(
       found.field.formats,
-      plan.fixed_stages(),
       columns[selection.named[index]],
       found.field.headroom,
     )
@@ -116,7 +115,7 @@ pub fn gather(plan: Plan, selection: Selection, columns: [List<Sample>]) -> Surv
       field,
       rehearsal: rehearsed,
       collisions: merged,
-      cramped_stages: room.cramped_stages(field.formats, fixed, columns[at], field.headroom),
+      cramped_stages: room.cramped_stages(field.formats, columns[at], field.headroom),
       advice: Advice.find(columns[at], field, plan.offers_for(columns[at]), fixed, originals),
     })
   }

@@ -1,6 +1,6 @@
-// Judges whether a storage type has room for a field's values to grow.
+// Judges whether a format has room for a field's values to grow.
 import ./digits { Digits }
-import ./formats { FixedPoint, Storage }
+import ./formats { Export, FixedPoint, Storage }
 import ./journey { Chain, Sample }
 import ./value { is_in_range }
 
@@ -58,23 +58,45 @@ pub fn has_room(storage: Storage, samples: [Sample], headroom: Headroom?) -> Boo
   }
 }
 
-// The open stages whose storage types have no room, in order.
-pub fn cramped_stages(
-  chain: Chain,
-  fixed: [Int],
-  samples: [Sample],
-  headroom: Headroom?,
-) -> List<Int> {
+// `snprintf` takes a double, so it keeps no more digits than one does.
+fn export_has_room(export: Export, samples: [Sample], headroom: Headroom?) -> Bool {
+  claim if headroom is some(growth) and export is :printf(notation, precision) {
+    samples.is_empty()
+      or result == every sample in samples {
+        every other in samples {
+          digits = sample.original.number.whole_digits() + growth + other.original.places()
+          digits <= 15
+            and (notation is not :general or digits <= precision)
+            and (notation is not :scientific or digits <= precision + 1)
+        }
+      }
+  } else {
+    result
+  }
+
+  more = headroom else return true
+  :printf(notation, precision) = export else return true
+  needed = Digits.of(samples).grown_by(more).total()
+  needed <= double_digits and match notation {
+    :fixed => true
+    :general => needed <= precision
+    :scientific => needed <= precision + 1
+  }
+}
+
+// The stages whose formats have no room, in order.
+pub fn cramped_stages(chain: Chain, samples: [Sample], headroom: Headroom?) -> List<Int> {
   claim every stage, format in chain {
-    result.has(stage)
-      == (not fixed.has(stage)
-        and format is :storage(storage)
-        and not has_room(storage, samples, headroom))
+    result.has(stage) == match format {
+      :storage(storage) => not has_room(storage, samples, headroom)
+      :export(export) => not export_has_room(export, samples, headroom)
+    }
   }
 
   List.filled_by(chain.size, stage => stage).filter(stage => {
-    not fixed.has(stage)
-      and chain[stage] is :storage(storage)
-      and not has_room(storage, samples, headroom)
+    match chain[stage] {
+      :storage(storage) => not has_room(storage, samples, headroom)
+      :export(export) => not export_has_room(export, samples, headroom)
+    }
   })
 }

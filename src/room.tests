@@ -2,7 +2,7 @@ import ./formats { Integer }
 import ./helpers { chain_of, rehearsal_of, samples_of }
 
 fn fits(name: Str, numbers: Str, headroom: Headroom) -> Bool {
-  has_room(Storage.read(name) else panic("it's a storage type"), samples_of(numbers), headroom)
+  cramped_stages(chain_of(name), samples_of(numbers), headroom).is_empty()
 }
 
 test fits {
@@ -23,6 +23,16 @@ test fits {
   "double", "19.99", 11                => true
   "double", "19.99", 12                => false
   "text", "1e999999999999999999", 18   => true
+  "exact", "1e999999999999999999", 18  => true
+  "%g", "100 0.10", 1                  => true
+  "%g", "100 0.100", 1                 => false
+  "%.0g", "0", 1                       => false
+  "%.5e", "100 0.10", 1                => true
+  "%.5e", "100 0.100", 1               => false
+  "%.2f", "19.99", 11                  => true
+  "%.2f", "19.99", 12                  => false
+  "%.17g", "19.99", 12                 => false
+  "%.17e", "19.99", 12                 => false
 }
 
 test "an integer type's room agrees with integer arithmetic" (value: i32, headroom: Headroom) {
@@ -40,8 +50,7 @@ test "a value that has grown survives any stage that isn't short of room" (
   names =
     "int32 uint64 decimal(12,2) float double text exact %.0f %.2f %.0e %.8e %.20e %.0g %g %.20g"
   name = each(names.words().list())
-  fixed: List<Int> = each([], [0])
-  if cramped_stages(chain_of(name), fixed, samples_of("{value}"), headroom).is_empty() {
+  if fits(name, "{value}", headroom) {
     // An integer type's room is only for the value times a power of ten.
     digit = if name.contains("int") { "0" } else { "7" }
     expect rehearsal_of("{value}{digit.repeat(headroom)}", name).preserves_all()
