@@ -204,7 +204,7 @@ All of the rules share three gaps, which are only tested:
 The rules, each with any gap of its own:
 - **Named fields.** Every named field is reported, and the others are counted. A name that isn't a
   field is refused. Just the needed columns, listed above, are read. A format is only recommended if
-  every field that's compared with it was read. A left-out field that a named one is compared with
+  every field that's compared with it was read. A left-out field on either side of a comparison
   goes through its own formats, with its own values. It's only tested that the report has each named
   field's section once and no others, and that a section is the same as in a whole run.
 - **No value is left out.** The dataset is read to its end, and every cell of a field is rehearsed
@@ -225,8 +225,12 @@ The rules, each with any gap of its own:
 - **A recommendation works.** It's one of the field's offers, and its type is the only storage type at
   the open stages. Its chain preserved all of the field's values, and no identifiers collided or lost
   leading zeros or a fragile spelling. No open stage changed a comparison's answer, against a
-  threshold or another field's original values. The type has room for any headroom. That the chain
-  keeps its storage types and exports in the planned order is only tested.
+  threshold or another field's original values. The type has room for any headroom. The chain has a
+  storage type or an export just where the plan does, apart from added stages. That each export that it
+  keeps is at its own stage is only tested.
+- **Warnings.** A comparison between a field and another gets a warning just when, on some line, the
+  recommended chain and the other's planned one give the opposite answer at an open stage of the plan.
+  Which line, stage and answer the warning gives is only tested.
 - **It's the narrowest.** Every narrower offer was refused, and only for failing the rule above or
   being a sized decimal of over 38 digits. These are only tested: each type's width, which of two
   equally narrow offers wins, which reason and line a refusal gives, and that

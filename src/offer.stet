@@ -91,6 +91,12 @@ pub fn Offer.fitted_to(self, planned: Chain, fixed: [Int], sized: FixedPoint) ->
   claim result.export == if takes_export(planned, fixed) { @export } else { none }
   claim result.chain == revised(planned, fixed, result.storage, result.export)
 
+  // From `start` on, the chain has the plan's stages in order.
+  claim every stage, format in planned {
+    result.chain.get(result.start + stage) is some(used)
+      and (used is :storage(_)) == (format is :storage(_))
+  }
+
   storage = if @storage is :given(given) { given } else { Storage.decimal(sized) }
   export = if takes_export(planned, fixed) { @export } else { none }
   is_oversized = @storage is :decimal and sized.precision > max_sized_digits

@@ -249,10 +249,10 @@ fn Report.add_cramped_stage(edit self, rehearsal: Rehearsal, stage: Int, headroo
 
 fn Report.add_advice(edit self, findings: Findings) {
   claim Report.add_line(_, 1, describe_choice(findings.advice.choice)) called
+  claim Report.add_warnings(_, findings) called
 
   @add_line(1, describe_choice(findings.advice.choice))
-  for warning in warnings.find(findings, @survey) { @add_warning(findings.field.column, warning) }
-
+  @add_warnings(findings)
   for refusal in findings.advice.refusals {
     reason = match refusal.obstacle {
       :too_many_digits => "the type needs more than {offer.max_sized_digits} digits"
@@ -266,6 +266,24 @@ fn Report.add_advice(edit self, findings: Findings) {
     }
 
     @add_line(2, "with {refusal.candidate}, {reason}")
+  }
+}
+
+// Warnings are never cut short either.
+fn Report.add_warnings(edit self, findings: Findings) {
+  claim any warnings.find(given, survey) returned found {
+    given == findings
+      and survey == old @survey
+      and every warning in found { Report.add_warning(_, findings.field.column, warning) called }
+  }
+
+  reversed = warnings.find(findings, @survey)
+  for done, warning in reversed {
+    invariant every at in 0..done {
+      Report.add_warning(_, findings.field.column, reversed[at]) called
+    }
+
+    @add_warning(findings.field.column, warning)
   }
 }
 
