@@ -244,9 +244,11 @@ The rules, each with any gap of its own:
   is wrong from there to the end, and the stage's format can't hold the original either. If several
   stages fit that, the choice of the first damaging one is only tested.
 - **Comparisons.** For a field that has values, every comparison is reported. It counts just the rows
-  for which some stage gives the opposite answer, and the first such stage is found. A rejected value
-  gives no answer, so it doesn't count. Two different numbers never compare as equal. Which of them is
-  the smaller, the answers for infinities, and a row's answer at the end, are only tested.
+  for which some stage gives the opposite answer, and the first such stage is found. Just its other
+  rows with a rejected side are counted as lost, each at the first stage that rejects one. It only gets
+  "never changes its answer" if every row gives the original answer at every stage. Two different
+  numbers never compare as equal. Which of them is the smaller, the answers for infinities, and a row's
+  answer at the end, are only tested.
 
 test/model.py compares the built program's whole report and exit code with those of an independent
 model in exact fractions, on 1,500 generated cases, one with over a thousand findings of each kind, and

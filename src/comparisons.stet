@@ -184,6 +184,26 @@ spec fn Operator.is_real(self, crossing: Crossing, field: Rehearsal, other: Rehe
     and @reverses(journey, partner, crossing.flip.stage)
 }
 
+spec fn Lapse.is_real(self, field: Rehearsal, other: Rehearsal) -> Bool {
+  field.journeys.get(@row) is some(journey)
+    and @other_row is some(other_row)
+    and other.journeys.get(other_row) is some(partner)
+    and journey.sample.line == partner.sample.line
+    and first_rejection(journey, partner) == @stage
+}
+
+// Whether the row is listed, as either changing or losing its answer.
+spec fn Outcome.has_row(self, row: Int) -> Bool {
+  @crossings.any(each => each.row == row) or @lapses.any(each => each.row == row)
+}
+
+// Whether each lost row is listed once, and isn't among the changed ones.
+spec fn Outcome.has_each_lapse_once(self) -> Bool {
+  every at, lapse in @lapses {
+    (at == 0 or @lapses[at - 1].row < lapse.row) and @crossings.all(each => each.row != lapse.row)
+  }
+}
+
 // The threshold itself stays exact at every stage. Changed answers at `ignored` stages don't count.
 pub fn Operator.against_threshold(
   self,
@@ -217,6 +237,19 @@ pub fn Operator.against_threshold(
 
   claim every crossing in result.crossings { not ignored.has(crossing.flip.stage) }
   claim has_each_row_once(result.crossings)
+
+  // Every other row that's rejected is listed as lost, at the first stage that rejects it.
+  claim every row, journey in field.journeys {
+    if journey.final() is :rejected { result.has_row(row) }
+  }
+
+  claim every lapse in result.lapses {
+    field.journeys.get(lapse.row) is some(journey)
+      and journey.held.get(lapse.stage) is some(:rejected)
+      and journey.received_by(lapse.stage) is not :rejected
+  }
+
+  claim result.has_each_lapse_once()
 
   untouched = List.filled(field.chain.size, Format.storage(:text))
   exact = Journey.rehearse(Sample { line: 0, original: threshold }, untouched)
@@ -270,8 +303,26 @@ pub fn Operator.against_column(
   claim every crossing in result.crossings { not ignored.has(crossing.flip.stage) }
   claim has_each_row_once(result.crossings)
 
+  // Every other row with a rejected side is listed as lost, at the first stage that rejects either.
+  claim every row, journey in field.journeys {
+    every partner in other.journeys {
+      if journey.sample.line == partner.sample.line
+          and (journey.final() is :rejected or partner.final() is :rejected) {
+        result.has_row(row)
+      }
+    }
+  }
+
+  claim every lapse in result.lapses { lapse.is_real(field, other) }
+  claim result.has_each_lapse_once()
+
   var crossings = List<Crossing>(), lapses = List<Lapse>()
   for row, journey in field.journeys {
+    invariant every crossing in crossings { crossing.row < row }
+    invariant every lapse in lapses { lapse.row < row }
+    invariant every at in 1..lapses.size { lapses[at - 1].row < lapses[at].row }
+    invariant every lapse in lapses { crossings.all(each => each.row != lapse.row) }
+
     other_row = other.row_on(journey.sample.line) else continue
     partner = other.journeys[other_row]
     if @flip(journey, partner, ignored) is some(flip) {
