@@ -251,8 +251,8 @@ The rules, each with any gap of its own:
   answer at the end, are only tested.
 
 test/model.py compares the built program's whole report and exit code with those of an independent
-model in exact fractions, on 1,500 generated cases, one with over a thousand findings of each kind, and
-one whose stages inherit each other's errors. In 300 of them, the program gets `--only` and just the
+model in exact fractions, on 2,000 generated cases, one with over a thousand findings of each kind, and
+one whose stages inherit each other's errors. In over 400 of them, the program gets `--only` and just the
 columns that it needs, while the model has them all.
 test/large.sh runs it on 200,000 rows, and on a number of a million digits.
 

@@ -93,3 +93,24 @@ END
 { echo cost,limit,note; yes 1,5,NULL | head -n 200000; echo 0.7,0.70,NULL; } | rehearse --only limit
 expect_text 'the chain changes cost == limit on line 200002: 0.70 ->'
 [ "$(tail -n 2 out)" = "$(printf '3 fields left out\nFAILED: limit')" ]
+
+# The last row also decides a lost spelling, a lost answer and a warning.
+cat > plan <<'END'
+{
+  "stages": ["db", "export"],
+  "fields": [
+    {"column": "paid", "formats": ["double", "%.2f"], "identifier": true},
+    {"column": "fee", "formats": ["double", "%.2f"], "comparisons": ["< cap"]},
+    {"column": "due", "formats": ["double", "exact"], "comparisons": ["== fee"]},
+    {"column": "cap", "formats": ["int8", "exact"]}
+  ],
+  "offered": ["decimal"]
+}
+END
+{ echo paid,fee,due,cap; yes 1,1,1,5 | head -n 200000; echo 2.50,0.1,0.1,300; } |
+  rehearse --only paid --only fee
+expect_text 'spelling lost at db (double) in 1 row:'
+expect_text 'with decimal(3,2), the chain respells line 200002: 2.50 -> 2.5 -> 2.5'
+expect_text 'fee < cap loses its answer for 1 row:'
+expect_text 'but with due as planned, due == fee turns false at db on line 200002'
+[ "$(tail -n 1 out)" = 'FAILED: paid' ]
