@@ -177,26 +177,41 @@ fn Report.add_comparison(edit self, subject: Findings, comparison: Comparison) {
       and asked == comparison
       and survey == old @survey
       and (Report.add_all_clear called) == found.is_empty()
-      and Report.add_rows<Crossing>(_, _, found.crossings) called
-      and Report.add_rows<Lapse>(_, _, found.lapses) called
+      and Report.add_rows<Crossing>(
+        _,
+        describe_effect(subject, comparison, "changes"),
+        found.crossings,
+      ) called
+      and Report.add_rows<Lapse>(
+        _,
+        describe_effect(subject, comparison, "loses"),
+        found.lapses,
+      ) called
   }
 
   (stages, survey) = (@stages, @survey)
   outcome = subject.outcome(comparison, survey)
-  name = "{subject.field.column} {comparison}"
-  if outcome.is_empty() { @add_all_clear(name) }
-  @add_rows("{name} changes its answer", outcome.crossings, each => {
+  if outcome.is_empty() { @add_all_clear(subject, comparison) }
+  @add_rows(describe_effect(subject, comparison, "changes"), outcome.crossings, each => {
     event = describe_flip(each.flip, stages)
     describe_row(event, subject.rehearsal.journeys[each.row], comparison, each.other_row, survey)
   })
 
-  @add_rows("{name} loses its answer", outcome.lapses, each => {
+  @add_rows(describe_effect(subject, comparison, "loses"), outcome.lapses, each => {
     event = "no answer at {stages[each.stage]}"
     describe_row(event, subject.rehearsal.journeys[each.row], comparison, each.other_row, survey)
   })
 }
 
-fn Report.add_all_clear(edit self, name: Str) { @add_line(1, "{name} never changes its answer") }
+fn Report.add_all_clear(edit self, subject: Findings, comparison: Comparison) {
+  claim Report.add_line(_, 1, describe_effect(subject, comparison, "never changes")) called
+
+  @add_line(1, describe_effect(subject, comparison, "never changes"))
+}
+
+fn describe_effect(subject: Findings, comparison: Comparison, verb: Str) -> Text {
+  "{subject.field.column} {comparison} {verb} its answer"
+}
 
 fn Report.add_rows<T>(edit self, finding: Str, rows: [T], describe: fn(T) -> Text) {
   claim rows.is_empty()
