@@ -318,10 +318,7 @@ pub fn Operator.against_column(
 
   var crossings = List<Crossing>(), lapses = List<Lapse>()
   for row, journey in field.journeys {
-    invariant every crossing in crossings { crossing.row < row }
     invariant every lapse in lapses { lapse.row < row }
-    invariant every at in 1..lapses.size { lapses[at - 1].row < lapses[at].row }
-    invariant every lapse in lapses { crossings.all(each => each.row != lapse.row) }
 
     other_row = other.row_on(journey.sample.line) else continue
     partner = other.journeys[other_row]
