@@ -4,7 +4,8 @@
 None.
 
 ## Rules that must always hold
-With `--only`, rules 1 to 8, 11 and 12 are about the named fields. Without it, every field counts as named.
+With `--only`, rules 1 to 8, 11 and 12 are about the named fields. Without it, every field counts as
+named.
 
 1. A value is called preserved only if its final decimal value equals the original exactly.
 2. Distinct identifiers that become equal are always reported together.

@@ -251,9 +251,9 @@ The rules, each with any gap of its own:
   answer at the end, are only tested.
 
 test/model.py compares the built program's whole report and exit code with those of an independent
-model in exact fractions, on 2,000 generated cases, one with over a thousand findings of each kind, and
-one whose stages inherit each other's errors. In over 400 of them, the program gets `--only` and just the
-columns that it needs, while the model has them all.
+model in exact fractions, on 2,000 generated cases, one with over a thousand rows under each kind of
+finding, and one whose stages inherit each other's errors. In over 400 of them, the program gets
+`--only` and just the columns that it needs, while the model has them all.
 test/large.sh runs it on 200,000 rows, and on a number of a million digits.
 
 These are checked at run time, and stop the run with no verdict if they fail: that C read the whole

@@ -606,9 +606,11 @@ def many_findings():
     fields = [{"column": "id", "formats": ["float", "%.0f"], "identifier": True,
                "comparisons": ["== copy"]},
               {"column": "copy", "formats": ["int32", "exact"], "identifier": True,
-               "comparisons": []}]
-    rows = [[str(2**24 + at), f"0{2**24 + at}"] for at in range(4400)]
-    return {"stages": ["db", "export"], "fields": fields}, ["id", "copy"], rows, 9999
+               "comparisons": []},
+              {"column": "code", "formats": ["int16", "exact"], "identifier": True,
+               "comparisons": ["> 0"]}]
+    rows = [[str(2**24 + at), f"0{2**24 + at}", f"+{10 * at}"] for at in range(4400)]
+    return {"stages": ["db", "export"], "fields": fields}, ["id", "copy", "code"], rows, 9999
 
 
 def inherited_errors():
