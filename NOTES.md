@@ -4,32 +4,30 @@
 None.
 
 ## Rules that must always hold
-With `--only`, rules 1 to 8, 11 and 12 are about the named fields. Without it, every field counts as
-named.
+With `--only`, these are about the named fields. Without it, every field counts as named.
 
-1. A value is called preserved only if its final decimal value equals the original exactly.
-2. Distinct identifiers that become equal are always reported together.
-3. Every recommended format has passed the rehearsal on all of the supplied values. Its whole
-   chain preserves them, merges no identifiers and loses no identifier's leading zeros or fragile
-   spelling. It changes no comparison's answer at an open stage, even a left-out field's, while the
-   other field keeps its original values. Its type has the room that the field asks for.
-4. No format is recommended when a narrower one on offer does all of that, unless that's a sized
-   decimal of over 38 digits.
-5. Every value that isn't preserved is blamed on a stage. That stage did change it, and can't hold
-   the original.
-6. No comparison changes its answer on the planned chain without being reported. A left-out field's
-   comparisons stay out of those findings, even with a named field on the right.
-7. The verdict is `PASSED` just when at least one value was rehearsed, every value is preserved, and
-   no identifier collides, or loses leading zeros or a fragile spelling.
-8. A recommended chain has the planned format at every fixed stage, and just the plan's stages if
-   any is fixed.
-9. Without `--only`, no field is left out, and the option has no effect on the report or exit code.
-10. Every named field gets its section, just as a run of the whole plan would print it. A field
-    that's left out is counted, and is never listed as failed.
-11. No recommendation reverses a comparison against another field's planned chain, at an open stage
-    of the plan, without a warning.
-12. A comparison is said never to change its answer only if each of its rows gives the original answer
-    at every stage.
+1. **Preservation.** A value is called preserved only if its final decimal value equals the original
+   exactly.
+2. **Blame.** Every value that isn't preserved is blamed on a stage. That stage did change it, and
+   can't hold the original.
+3. **Collisions.** Distinct identifiers that become equal are always reported together.
+4. **Comparisons.** No comparison changes its answer on the planned chain without being reported, and
+   one is said never to change its answer only if each of its rows gives the original answer at every
+   stage. A left-out field's comparisons stay out of those findings, even with a named field on the
+   right.
+5. **Recommendations.** Every recommended format has passed the rehearsal on all of the supplied
+   values, and no narrower one on offer passes, unless that's a sized decimal of over 38 digits.
+   - Its chain has the planned format at every fixed stage, and just the plan's stages if any is fixed.
+   - That whole chain preserves the values, merges no identifiers and loses no identifier's leading
+     zeros or fragile spelling.
+   - It changes no comparison's answer at an open stage, even a left-out field's, while the other
+     field keeps its original values. If it reverses one against the other field's planned chain, at
+     an open stage of the plan, it comes with a warning.
+   - Its type has the room that the field asks for.
+6. **Sections.** Every named field gets its section, just as a run of the whole plan would print it.
+   A field that's left out is counted, and is never listed as failed.
+7. **The verdict.** It's `PASSED` just when at least one value was rehearsed, every value is
+   preserved, and no identifier collides, or loses leading zeros or a fragile spelling.
 
 ## Other rules
 - Spaces around a name in the dataset's header are ignored, so a plan names the column without them.
@@ -53,13 +51,10 @@ named.
   a tie. If that stage can hold the original exactly, the same question is asked of the stages before
   it. Trailing zeros aren't significant, so for `25000000000 -> 24999999488 -> rejected` the `int32`
   is blamed, and not the `float` before it.
-- Identifiers are distinct if they're spelled differently, as `007` and `7` are. Spaces around a cell
-  are ignored, even in quotes, so `" 7"` and `7` are one identifier.
+- Spaces around a cell are ignored, even in quotes, so `" 7"` and `7` are one identifier.
 - A rejected value goes no further. From there on it collides with nothing. Infinities of one sign
   do collide.
 - A group of colliding identifiers is listed where it forms, and again at each stage where it grows.
-- On the planned chain, a comparison that changes its answer is reported, even if it changes back,
-  but doesn't itself fail the run.
 - A threshold is exact, and isn't converted to a stage's format. A plan is refused if a threshold is
   spelled just like one of its fields' names, as `2024` could be. `2024.0` is then the number.
 - The narrowest offer is the one with the fewest bytes of storage, and a `decimal(p,s)` is taken to be
