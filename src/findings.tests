@@ -1,4 +1,4 @@
-import ./helpers { chain_of, samples_of }
+import ./helpers { FieldSource, chain_of, field_of, plan_of, samples_of }
 import ./journey { Chain }
 
 // There are few of these, so that they often tie. A float holds 0.1 too high, and 0.7 too low.
@@ -17,31 +17,26 @@ data Question { left: Name, operator: Operator, right: Right }
 // Two fields, a and b, and their comparisons.
 data Case { rows: [(Cell, Cell); 3], questions: [Question; 2] }
 
-fn Case.field_source(self, name: Name, chain: Chain) -> Text {
+fn Case.field_source(self, name: Name, formats: Str) -> FieldSource {
   comparisons = @questions.filter(each => each.left == name).map(each => {
     right = match each.right {
       :number(cell) => if cell is :empty { "0" } else { cell.text }
       :field(other) => other.name
     }
 
-    "\"{each.operator.symbol} {right}\""
+    "{each.operator.symbol} {right}"
   })
 
-  formats = chain.map(format => "\"{format}\"")
-  "\{\"column\": \"{name}\", \"formats\": [{formats.join(", ")}], "
-    + "\"comparisons\": [{comparisons.join(", ")}]}"
+  field_of(name.name, formats, comparisons: comparisons)
 }
 
-// Plans this chain for one field, and the format `rest` at every stage for the other.
-fn Case.survey(self, subject: Name, chain: Chain, rest: Str, fixed: [Int] = []) -> Survey {
-  stages = List.filled_by(chain.size, stage => "\"{stage}\"").join(", ")
-  other_chain = chain_of("{rest} ".repeat(chain.size))
-  fields =
-    Name.all.map(name => @field_source(name, if name == subject { chain } else { other_chain }))
-  offered = `"int8", "float", "double %g", "text"`
-  names = fixed.map(stage => "\"{stage}\"").join(", ")
-  source = "\{\"stages\": [{stages}], \"fixed\": [{names}], "
-    + "\"fields\": [{fields.join(", ")}], \"offered\": [{offered}]}"
+// Plans this chain for one field, and the format `rest` at every stage for the other. The stages
+// are named 0, 1 and so on.
+fn Case.survey(self, subject: Name, chain: Chain, rest: Str, fixed: Str = "") -> Survey {
+  stages = List.filled_by(chain.size, stage => "{stage}").join(" ")
+  (own, other) = (chain.map(format => "{format}").join(" "), "{rest} ".repeat(chain.size))
+  fields = Name.all.map(name => @field_source(name, if name == subject { own } else { other }))
+  source = plan_of(stages, fields, fixed, offered: ["int8", "float", "double %g", "text"])
   columns = [@rows.map(row => row.0.text), @rows.map(row => row.1.text)]
   migration = Plan.parse(source)
   gather(migration, Selection.of(migration, []), columns.map(cells => samples_of(cells.join(" "))))
@@ -73,7 +68,7 @@ test "a fixed stage's changed answer is still reported, for the field on either 
   asked = Question { left: :a, operator: :equal, right: :field(:b) }
   tied = Case { rows: [(cell, cell); 3], questions: [asked; 2] }
   subject = each(Name.all)
-  survey = tied.survey(subject, chain_of("float %g double %g"), "text", [0])
+  survey = tied.survey(subject, chain_of("float %g double %g"), "text", fixed: "0")
   outcome = survey.fields[0].outcome(survey.fields[0].field.comparisons[0], survey)
   expect outcome.crossings.map(each => each.flip.stage) == [0, 0, 0]
   expect survey.fields[Int(subject)].advice.choice is :recommended(chosen) and "{chosen}" == "text"

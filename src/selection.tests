@@ -1,11 +1,10 @@
+import ./helpers { field_of, plan_of }
+
 // In this plan of one stage, a < b, b < c, c < d and d < e, and f is only compared with a number.
-fn ladder(settings: Str = "") -> Plan {
-  fields = [("a", "b"), ("b", "c"), ("c", "d"), ("d", "e"), ("e", "e"), ("f", "0")].map(
-    ((left, right)) => {
-      "\{\"column\": \"{left}\", \"formats\": [\"float\"], \"comparisons\": [\"< {right}\"]}"
-    }
-  )
-  Plan.parse("\{\"stages\": [\"db\"], {settings} \"fields\": [{fields.join(", ")}]}")
+fn ladder(fixed: Str? = none, take offered: List<Text>? = none) -> Plan {
+  pairs = [("a", "b"), ("b", "c"), ("c", "d"), ("d", "e"), ("e", "e"), ("f", "0")]
+  fields = pairs.map(((left, right)) => field_of(left, "float", comparisons: ["< {right}"]))
+  Plan.parse(plan_of("db", fields, fixed, offered))
 }
 
 fn selected(plan: Plan, names: [Text]) -> Text {
@@ -29,7 +28,7 @@ test "a field needs those on the other side of its comparisons, and not theirs i
 }
 
 test "another field's comparison isn't needed if no offer is tried" {
-  plan = ladder(each(`"fixed": ["db"],`, `"offered": [],`))
+  plan = each(ladder(fixed: "db"), ladder(offered: []))
   expect selected(plan, ["c"]) == "c from cd, 5 left out"
 }
 
