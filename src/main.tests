@@ -1,23 +1,16 @@
 // These tests run the real main, and the real C library, on a simulated machine.
 import server/scenarios { CommandResult, run_command, write_file }
+import ./helpers { field_of, plan_of }
 
-// Runs the scene on a machine whose file `plan` has the stages db and export, and these fields.
-fn with_fields(fields: Str, scene: fn()) { with_offers(`"text exact"`, fields, scene) }
-
-// The same, with these formats on offer.
-fn with_offers(offers: Str, fields: Str, scene: fn()) {
-  source = `{"stages": ["db", "export"], "offered": [` + offers + `], "fields": [` + fields + "]}"
-  with_plan(source, scene)
+// Runs the scene on a machine that has this plan in the file `plan`, and nothing in `empty`.
+fn with_plan(plan: Str, scene: fn()) {
+  scenarios.run(main, autostart: false, files: [("plan", plan), ("empty", "")], scene)
 }
 
-fn with_plan(source: Str, scene: fn()) {
-  scenarios.run(main, autostart: false, files: [("plan", source), ("empty", "")], scene)
-}
-
-const price = `{"column": "price", "formats": ["float", "%.2f"]}`
+const price_plan = plan_of("db export", [field_of("price", "float %.2f")], offered: ["text exact"])
 
 test "a migration that preserves everything passes" with scenarios {
-  with_fields(price, () => {
+  with_plan(price_plan, () => {
     stdout = """
       price: float -> %.2f
         2 of 2 values preserved
@@ -31,7 +24,7 @@ test "a migration that preserves everything passes" with scenarios {
 }
 
 test "damaged values are listed under their stage" with scenarios {
-  with_fields(price, () => {
+  with_plan(price_plan, () => {
     stdout = """
       price: float -> %.2f
         1 of 5 values preserved
@@ -53,7 +46,9 @@ test "damaged values are listed under their stage" with scenarios {
 }
 
 test "every collision is listed, and fails even if the values are preserved" with scenarios {
-  with_fields(`{"column": "id", "formats": ["int32", "exact"], "identifier": true}`, () => {
+  fields = [field_of("id", "int32 exact", identifier: true)]
+  plan = plan_of("db export", fields, offered: ["text exact"])
+  with_plan(plan, () => {
     stdout = """
       id: int32 -> exact
         6 of 6 values preserved
@@ -79,9 +74,9 @@ test "every collision is listed, and fails even if the values are preserved" wit
 }
 
 test "an identifier that loses its leading zero fails" with scenarios {
-  source = `{"stages": ["extract", "db", "export"], "offered": ["int8", "int16", "text"], `
-    + `"fields": [{"column": "zip", "formats": ["text", "int32", "exact"], "identifier": true}]}`
-  scenarios.run(main, autostart: false, files: [("plan", source)], () => {
+  fields = [field_of("zip", "text int32 exact", identifier: true)]
+  plan = plan_of("extract db export", fields, offered: ["int8", "int16", "text"])
+  with_plan(plan, () => {
     stdout = """
       zip: text -> int32 -> exact
         2 of 2 values preserved
@@ -101,8 +96,9 @@ test "an identifier that loses its leading zero fails" with scenarios {
 }
 
 test "lost zeros follow the collisions, and only count for preserved values" with scenarios {
-  id = `{"column": "id", "formats": ["int8", "exact"], "identifier": true, "comparisons": ["> 0"]}`
-  with_offers(`"int16", "text"`, id, () => {
+  fields = [field_of("id", "int8 exact", identifier: true, comparisons: ["> 0"])]
+  plan = plan_of("db export", fields, offered: ["int16", "text"])
+  with_plan(plan, () => {
     stdout = """
       id: int8 -> exact
         4 of 5 values preserved
@@ -129,11 +125,14 @@ test "lost zeros follow the collisions, and only count for preserved values" wit
 }
 
 test "zeros that are kept, aren't leading or aren't an identifier's pass" with scenarios {
-  fields = `{"column": "zip", "formats": ["text", "exact"], "identifier": true}, `
-    + `{"column": "id", "formats": ["int16", "exact"], "identifier": true}, `
-    + `{"column": "count", "formats": ["int16", "exact"]}, `
-    + `{"column": "fee", "formats": ["double", "%.2f"]}`
-  with_offers(`"int16", "text"`, fields, () => {
+  fields = [
+    field_of("zip", "text exact", identifier: true),
+    field_of("id", "int16 exact", identifier: true),
+    field_of("count", "int16 exact"),
+    field_of("fee", "double %.2f"),
+  ]
+  plan = plan_of("db export", fields, offered: ["int16", "text"])
+  with_plan(plan, () => {
     stdout = """
       zip: text -> exact
         2 of 2 values preserved
@@ -162,8 +161,9 @@ test "zeros that are kept, aren't leading or aren't an identifier's pass" with s
 }
 
 test "an identifier that loses its plus sign fails" with scenarios {
-  phone = `{"column": "phone", "formats": ["int64", "exact"], "identifier": true}`
-  with_offers(`"int64", "text"`, phone, () => {
+  fields = [field_of("phone", "int64 exact", identifier: true)]
+  plan = plan_of("db export", fields, offered: ["int64", "text"])
+  with_plan(plan, () => {
     stdout = """
       phone: int64 -> exact
         2 of 2 values preserved
@@ -182,10 +182,12 @@ test "an identifier that loses its plus sign fails" with scenarios {
 }
 
 test "lost spellings follow lost zeros, and only count for other preserved values" with scenarios {
-  source = `{"stages": ["feed", "db"], "offered": ["decimal", "text"], "fields": [`
-    + `{"column": "code", "formats": ["text", "decimal(9,2)"], "identifier": true}, `
-    + `{"column": "size", "formats": ["text", "decimal(9,2)"]}]}`
-  with_plan(source, () => {
+  fields = [
+    field_of("code", "text decimal(9,2)", identifier: true),
+    field_of("size", "text decimal(9,2)"),
+  ]
+  plan = plan_of("feed db", fields, offered: ["decimal", "text"])
+  with_plan(plan, () => {
     stdout = """
       code: text -> decimal(9,2)
         8 of 9 values preserved
@@ -217,9 +219,12 @@ test "lost spellings follow lost zeros, and only count for other preserved value
 }
 
 test "a comparison's changed answers are listed" with scenarios {
-  cost =
-    `{"column": "cost", "formats": ["int8", "exact"], "comparisons": ["> 0", ">= 2", "< price"]}`
-  with_fields("{cost}, {price}", () => {
+  fields = [
+    field_of("cost", "int8 exact", comparisons: ["> 0", ">= 2", "< price"]),
+    field_of("price", "float %.2f"),
+  ]
+  plan = plan_of("db export", fields, offered: ["text exact"])
+  with_plan(plan, () => {
     stdout = """
       cost: int8 -> exact
         1 of 2 values preserved
@@ -246,10 +251,9 @@ test "a comparison's changed answers are listed" with scenarios {
 }
 
 test "a row has no answer if the other field's value is rejected" with scenarios {
-  source = `{"stages": ["db"], "fields": [`
-    + `{"column": "balance", "formats": ["int32"], "comparisons": ["<= limit"]}, `
-    + `{"column": "limit", "formats": ["int8"]}]}`
-  with_plan(source, () => {
+  fields = [field_of("balance", "int32", comparisons: ["<= limit"]), field_of("limit", "int8")]
+  plan = plan_of("db", fields)
+  with_plan(plan, () => {
     stdout = """
       balance: int32
         2 of 2 values preserved
@@ -267,9 +271,8 @@ test "a row has no answer if the other field's value is rejected" with scenarios
 }
 
 test "lost answers follow the changed ones, and no row is in both" with scenarios {
-  source = `{"stages": ["cache", "db"], "offered": [], "fields": [`
-    + `{"column": "qty", "formats": ["int32", "int8"], "comparisons": ["> 200"]}]}`
-  with_plan(source, () => {
+  plan = plan_of("cache db", [field_of("qty", "int32 int8", comparisons: ["> 200"])], offered: [])
+  with_plan(plan, () => {
     stdout = """
       qty: int32 -> int8
         1 of 4 values preserved
@@ -294,22 +297,21 @@ test "lost answers follow the changed ones, and no row is in both" with scenario
 }
 
 test "every one of a field's comparisons is reported" with scenarios {
-  comparisons = List.filled_by(40, limit => "\"> {limit}\"").join(", ")
-  with_fields(
-    `{"column": "n", "formats": ["int8", "exact"], "comparisons": [` + comparisons + "]}",
-    () => {
-      stdout = run_command("plan -", input: "n\n39.4\n").stdout
-      for limit in 0..39 {
-        expect stdout.contains("  n > {limit} never changes its answer\n")
-      }
+  fields = [field_of("n", "int8 exact", comparisons: List.filled_by(40, limit => "> {limit}"))]
+  with_plan(plan_of("db export", fields, offered: ["text exact"]), () => {
+    stdout = run_command("plan -", input: "n\n39.4\n").stdout
+    for limit in 0..39 {
+      expect stdout.contains("  n > {limit} never changes its answer\n")
+    }
 
-      expect stdout.contains("  n > 39 changes its answer for 1 row:\n")
-    },
-  )
+    expect stdout.contains("  n > 39 changes its answer for 1 row:\n")
+  })
 }
 
 test "an answer that changes back is listed, but doesn't fail" with scenarios {
-  with_fields(`{"column": "rate", "formats": ["float", "%g"], "comparisons": ["> 0.1"]}`, () => {
+  fields = [field_of("rate", "float %g", comparisons: ["> 0.1"])]
+  plan = plan_of("db export", fields, offered: ["text exact"])
+  with_plan(plan, () => {
     outcome = run_command("plan -", input: "rate\n0.1\n")
     expect outcome.exit_code == 0
       and outcome.stdout.contains("line 2: turns true at db, but ends false")
@@ -317,9 +319,8 @@ test "an answer that changes back is listed, but doesn't fail" with scenarios {
 }
 
 test "a plan with no offers gets the usual ones, and each refusal has its reason" with scenarios {
-  source = `{"stages": ["db"], "fields": [{"column": "a", "formats": ["double"]}, `
-    + `{"column": "b", "formats": ["double"]}]}`
-  scenarios.run(main, autostart: false, files: [("plan", source)], () => {
+  plan = plan_of("db", [field_of("a", "double"), field_of("b", "double")])
+  with_plan(plan, () => {
     stdout = """
       a: double
         2 of 2 values preserved
@@ -338,9 +339,11 @@ test "a plan with no offers gets the usual ones, and each refusal has its reason
 }
 
 test "the last row and the last offer both count toward the advice" with scenarios {
-  source = `{"stages": ["db"], "fields": [{"column": "a", "formats": ["double"]}], `
-    + `"offered": ["text", "double", "int64", "int32", "float", "int8", "uint8", "int16"]}`
-  scenarios.run(main, autostart: false, files: [("plan", source)], () => {
+  fields = [field_of("a", "double")]
+  plan = plan_of("db", fields, offered: [
+    "text", "double", "int64", "int32", "float", "int8", "uint8", "int16",
+  ])
+  with_plan(plan, () => {
     stdout = """
       a: double
         1,101 of 1,101 values preserved
@@ -356,8 +359,9 @@ test "the last row and the last offer both count toward the advice" with scenari
 }
 
 test "an offer is refused if a comparison changes, even if it changes back" with scenarios {
-  field = `{"column": "price", "formats": ["float", "%.6g"], "comparisons": [">= 19.99"]}`
-  with_offers(`"float %.6g", "decimal(9,2)"`, field, () => {
+  fields = [field_of("price", "float %.6g", comparisons: [">= 19.99"])]
+  plan = plan_of("db export", fields, offered: ["float %.6g", "decimal(9,2)"])
+  with_plan(plan, () => {
     stdout = """
       price: float -> %.6g
         2 of 2 values preserved
@@ -374,10 +378,12 @@ test "an offer is refused if a comparison changes, even if it changes back" with
 }
 
 test "a refusal names the first comparison that changes, and its first line" with scenarios {
-  fields = `{"column": "price", "formats": ["decimal(9,2)", "%.2f"], "comparisons": [">= 20"]}, `
-    + `{"column": "rate", "formats": ["decimal(9,2)", "%.2f"], `
-    + `"comparisons": ["> 0", "== 0.1", ">= 0.7"]}`
-  with_offers(`"float %.6g", "double %.15g"`, fields, () => {
+  fields = [
+    field_of("price", "decimal(9,2) %.2f", comparisons: [">= 20"]),
+    field_of("rate", "decimal(9,2) %.2f", comparisons: ["> 0", "== 0.1", ">= 0.7"]),
+  ]
+  plan = plan_of("db export", fields, offered: ["float %.6g", "double %.15g"])
+  with_plan(plan, () => {
     stdout = """
       price: decimal(9,2) -> %.2f
         3 of 3 values preserved
@@ -402,10 +408,12 @@ test "a refusal names the first comparison that changes, and its first line" wit
 }
 
 test "an offer is refused for another field's comparison with it" with scenarios {
-  fields =
-    `{"column": "balance", "formats": ["decimal(9,2)", "%.2f"], "comparisons": ["<= limit"]}, `
-      + `{"column": "limit", "formats": ["decimal(9,2)", "%.2f"]}`
-  with_offers(`"float", "decimal(9,2)"`, fields, () => {
+  fields = [
+    field_of("balance", "decimal(9,2) %.2f", comparisons: ["<= limit"]),
+    field_of("limit", "decimal(9,2) %.2f"),
+  ]
+  plan = plan_of("db export", fields, offered: ["float", "decimal(9,2)"])
+  with_plan(plan, () => {
     stdout = """
       balance: decimal(9,2) -> %.2f
         2 of 2 values preserved
@@ -426,9 +434,8 @@ test "an offer is refused for another field's comparison with it" with scenarios
 }
 
 test "an unknown fixed stage is refused by name" with scenarios {
-  source = `{"stages": ["db", "export"], "fixed": ["warehouse"], `
-    + `"fields": [{"column": "price", "formats": ["double", "%.2f"]}]}`
-  with_plan(source, () => {
+  plan = plan_of("db export", [field_of("price", "double %.2f")], fixed: "warehouse")
+  with_plan(plan, () => {
     expect run_command("plan -", input: "price\n19.99\n") == CommandResult {
       exit_code: 2,
       stderr: "rehearse: plan: \"warehouse\" is fixed, but isn't a stage\n",
@@ -437,14 +444,15 @@ test "an unknown fixed stage is refused by name" with scenarios {
 }
 
 test "plain decimal is sized for each field, up to 38 digits" with scenarios {
-  source = `{"stages": ["db", "export"], "fixed": [], `
-    + `"offered": ["text", "decimal(50,2)", "decimal"], "fields": [`
-    + `{"column": "a", "formats": ["text", "exact"]}, `
-    + `{"column": "b", "formats": ["text", "exact"]}, `
-    + `{"column": "zero", "formats": ["text", "exact"]}, `
-    + `{"column": "fits", "formats": ["text", "exact"]}, `
-    + `{"column": "long", "formats": ["text", "exact"]}]}`
-  with_plan(source, () => {
+  fields = [
+    field_of("a", "text exact"),
+    field_of("b", "text exact"),
+    field_of("zero", "text exact"),
+    field_of("fits", "text exact"),
+    field_of("long", "text exact"),
+  ]
+  plan = plan_of("db export", fields, fixed: "", offered: ["text", "decimal(50,2)", "decimal"])
+  with_plan(plan, () => {
     stdout = """
       a: text -> exact
         3 of 3 values preserved
@@ -476,12 +484,15 @@ test "plain decimal is sized for each field, up to 38 digits" with scenarios {
 }
 
 test "offers are judged on the whole chain, and need an open storage type" with scenarios {
-  source = `{"stages": ["source", "db", "api"], "fixed": ["source", "api"], `
-    + `"offered": ["double %.15g", "decimal", "text exact"], "fields": [`
-    + `{"column": "rate", "formats": ["text", "float", "double"]}, `
-    + `{"column": "fee", "formats": ["decimal(9,2)", "%.2f", "text"]}, `
-    + `{"column": "zip", "formats": ["int32", "text", "exact"], "identifier": true}]}`
-  with_plan(source, () => {
+  fields = [
+    field_of("rate", "text float double"),
+    field_of("fee", "decimal(9,2) %.2f text"),
+    field_of("zip", "int32 text exact", identifier: true),
+  ]
+  plan = plan_of("source db api", fields, fixed: "source api", offered: [
+    "double %.15g", "decimal", "text exact",
+  ])
+  with_plan(plan, () => {
     stdout = """
       rate: text -> float -> double
         1 of 2 values preserved
@@ -515,11 +526,11 @@ test "offers are judged on the whole chain, and need an open storage type" with 
 }
 
 test "an offer's export goes to an open stage, where a changed answer refuses it" with scenarios {
-  source = `{"stages": ["legacy", "extract", "db"], "fixed": ["legacy"], `
-    + `"offered": ["decimal", "decimal exact", "decimal %.2f"], "fields": [`
-    + `{"column": "price", "formats": ["double", "%.1f", "decimal(9,2)"], `
-    + `"comparisons": [">= 19.99"]}]}`
-  with_plan(source, () => {
+  fields = [field_of("price", "double %.1f decimal(9,2)", comparisons: [">= 19.99"])]
+  plan = plan_of("legacy extract db", fields, fixed: "legacy", offered: [
+    "decimal", "decimal exact", "decimal %.2f",
+  ])
+  with_plan(plan, () => {
     stdout = """
       price: double -> %.1f -> decimal(9,2)
         1 of 2 values preserved
@@ -540,10 +551,12 @@ test "an offer's export goes to an open stage, where a changed answer refuses it
 }
 
 test "the default offers have a decimal for prices, and none for whole numbers" with scenarios {
-  source = `{"stages": ["db", "export"], "fields": [`
-    + `{"column": "price", "formats": ["float", "%.2f"], "comparisons": [">= 19.99"]}, `
-    + `{"column": "qty", "formats": ["int32", "exact"]}]}`
-  with_plan(source, () => {
+  fields = [
+    field_of("price", "float %.2f", comparisons: [">= 19.99"]),
+    field_of("qty", "int32 exact"),
+  ]
+  plan = plan_of("db export", fields)
+  with_plan(plan, () => {
     stdout = """
       price: float -> %.2f
         2 of 2 values preserved
@@ -568,7 +581,9 @@ test "the default offers have a decimal for prices, and none for whole numbers" 
 }
 
 test "a headroom of 0 is refused by name" with scenarios {
-  with_fields(`{"column": "price", "formats": ["double", "%.2f"], "headroom": 0}`, () => {
+  fields = [field_of("price", "double %.2f", headroom: 0)]
+  plan = plan_of("db export", fields, offered: ["text exact"])
+  with_plan(plan, () => {
     expect run_command("plan -", input: "price\n19.99\n") == CommandResult {
       exit_code: 2,
       stderr: "rehearse: plan: \"fields[0].headroom\": must be 1 to 18\n",
@@ -577,14 +592,15 @@ test "a headroom of 0 is refused by name" with scenarios {
 }
 
 test "each kind of storage type is judged for room" with scenarios {
-  source = `{"stages": ["db", "cache", "export"], `
-    + `"offered": ["int8", "int16", "float", "double"], "fields": [`
-    + `{"column": "low", "formats": ["int8", "uint8", "exact"], "headroom": 1}, `
-    + `{"column": "high", "formats": ["int8", "uint8", "exact"], "headroom": 1}, `
-    + `{"column": "six", "formats": ["decimal(5,2)", "float", "%.2f"], "headroom": 2}, `
-    + `{"column": "seven", "formats": ["double", "float", "%.2f"], "headroom": 3}, `
-    + `{"column": "none", "formats": ["int8", "int8", "exact"], "headroom": 18}]}`
-  with_plan(source, () => {
+  fields = [
+    field_of("low", "int8 uint8 exact", headroom: 1),
+    field_of("high", "int8 uint8 exact", headroom: 1),
+    field_of("six", "decimal(5,2) float %.2f", headroom: 2),
+    field_of("seven", "double float %.2f", headroom: 3),
+    field_of("none", "int8 int8 exact", headroom: 18),
+  ]
+  plan = plan_of("db cache export", fields, offered: ["int8", "int16", "float", "double"])
+  with_plan(plan, () => {
     stdout = """
       low: int8 -> uint8 -> exact
         1 of 2 values preserved
@@ -626,12 +642,12 @@ test "each kind of storage type is judged for room" with scenarios {
 }
 
 test "a fixed stage is judged for room too, and a sized decimal includes it" with scenarios {
-  source = `{"stages": ["legacy", "extract", "db"], "fixed": ["legacy", "extract"], "fields": [`
-    + `{"column": "id", "formats": ["int32", "exact", "int32"], `
-    + `"identifier": true, "headroom": 1}, `
-    + `{"column": "price", "formats": ["double", "%.2f", "float"], "comparisons": [">= 19.99"], `
-    + `"headroom": 2}]}`
-  with_plan(source, () => {
+  fields = [
+    field_of("id", "int32 exact int32", identifier: true, headroom: 1),
+    field_of("price", "double %.2f float", comparisons: [">= 19.99"], headroom: 2),
+  ]
+  plan = plan_of("legacy extract db", fields, fixed: "legacy extract")
+  with_plan(plan, () => {
     stdout = """
       id: int32 -> exact -> int32
         2 of 2 values preserved
@@ -664,9 +680,9 @@ test "a fixed stage is judged for room too, and a sized decimal includes it" wit
 }
 
 test "every stage without room is listed in order, and the run still passes" with scenarios {
-  source = `{"stages": ["a", "b", "c", "d"], "fixed": ["b"], "offered": [], "fields": [`
-    + `{"column": "n", "formats": ["uint8", "int8", "%.0f", "int8"], "headroom": 2}]}`
-  with_plan(source, () => {
+  fields = [field_of("n", "uint8 int8 %.0f int8", headroom: 2)]
+  plan = plan_of("a b c d", fields, fixed: "b", offered: [])
+  with_plan(plan, () => {
     stdout = """
       n: uint8 -> int8 -> %.0f -> int8
         1 of 1 value preserved
@@ -683,12 +699,13 @@ test "every stage without room is listed in order, and the run still passes" wit
 }
 
 test "an export is judged for room, which refuses no offer" with scenarios {
-  source = `{"stages": ["source", "db", "export"], "fixed": ["source"], "offered": ["int64"], `
-    + `"fields": [`
-    + `{"column": "id", "formats": ["int32", "int64", "%g"], "identifier": true, "headroom": 4}, `
-    + `{"column": "price", "formats": ["%.5e", "%.2f", "%.5g"], "headroom": 2}, `
-    + `{"column": "ref", "formats": ["int64", "%.0f", "exact"], "headroom": 1}]}`
-  with_plan(source, () => {
+  fields = [
+    field_of("id", "int32 int64 %g", identifier: true, headroom: 4),
+    field_of("price", "%.5e %.2f %.5g", headroom: 2),
+    field_of("ref", "int64 %.0f exact", headroom: 1),
+  ]
+  plan = plan_of("source db export", fields, fixed: "source", offered: ["int64"])
+  with_plan(plan, () => {
     stdout = """
       id: int32 -> int64 -> %.6g
         1 of 1 value preserved
@@ -716,7 +733,9 @@ test "an export is judged for room, which refuses no offer" with scenarios {
 }
 
 test "one bad value fails the run, whichever row and field it's in" with scenarios {
-  with_fields(`{"column": "count", "formats": ["int8", "exact"]}, ` + price, () => {
+  fields = [field_of("count", "int8 exact"), field_of("price", "float %.2f")]
+  plan = plan_of("db export", fields, offered: ["text exact"])
+  with_plan(plan, () => {
     (row, verdict) = each(("128,1\n", "FAILED: count\n"), ("1,0.001\n", "FAILED: price\n"))
     good = "1,1\n".repeat(1100)
     outcome = run_command("plan -", input: "count,price\n" + each(row + good, good + row))
@@ -727,7 +746,7 @@ test "one bad value fails the run, whichever row and field it's in" with scenari
 }
 
 test "other columns may have names in another encoding" with scenarios {
-  with_fields(price, () => {
+  with_plan(price_plan, () => {
     // These are the Russian for name and sex, in Windows-1251.
     (name, sex): (List<u8>, List<u8>) = ([0xc8, 0xec, 0xff], [0xcf, 0xee, 0xeb])
     write_file("people", concat(["price,", name, ",", sex, "\n19.99,", name, ",", sex, "\n"]))
@@ -738,7 +757,7 @@ test "other columns may have names in another encoding" with scenarios {
 }
 
 test "input that can't be used gives no verdict" with scenarios {
-  with_fields(price, () => {
+  with_plan(price_plan, () => {
     expect run_command("plan absent")
       == CommandResult { exit_code: 2, stderr: "rehearse: absent: no such file or folder\n" }
     expect run_command("plan empty") == CommandResult {
@@ -752,7 +771,8 @@ test "input that can't be used gives no verdict" with scenarios {
 }
 
 test "a dataset with no values in any field gives no verdict" with scenarios {
-  with_fields(`{"column": "price", "formats": ["double", "%.2f"]}`, () => {
+  plan = plan_of("db export", [field_of("price", "double %.2f")], offered: ["text exact"])
+  with_plan(plan, () => {
     write_file(
       "extract",
       each("name,price\n", "name,price\nbolt,\nnut, \n", "price", "n,price\n1,\n"),
@@ -764,19 +784,14 @@ test "a dataset with no values in any field gives no verdict" with scenarios {
   })
 }
 
-const order_fields = `{"column": "qty", "formats": ["int8", "exact"]}, `
-  + `{"column": "price", "formats": ["double", "%.2f"], "comparisons": [">= 19.99"]}`
-
-const weight = `{"column": "weight", "formats": ["float", "%.1f"]}`
+const qty = field_of("qty", "int8 exact")
+const price = field_of("price", "double %.2f", comparisons: [">= 19.99"])
+const weight = field_of("weight", "float %.1f")
+const order_plan = plan_of("db export", [qty, price, weight])
 const orders = "qty,note,price,weight\n3,a,19.99,1.5\n300,b,5.00,2.25\n12,c,120.50,0.125\n"
 
-// Like `with_fields`, with the usual formats on offer.
-fn with_usual_offers(fields: Str, scene: fn()) {
-  with_plan(`{"stages": ["db", "export"], "fields": [` + fields + "]}", scene)
-}
-
 test "fields that are left out are counted, and don't fail the run" with scenarios {
-  with_usual_offers("{order_fields}, {weight}", () => {
+  with_plan(order_plan, () => {
     stdout = """
       price: double -> %.2f
         3 of 3 values preserved
@@ -795,7 +810,7 @@ test "fields that are left out are counted, and don't fail the run" with scenari
 }
 
 test "named fields are reported in the plan's order, once each" with scenarios {
-  with_usual_offers("{order_fields}, {weight}", () => {
+  with_plan(order_plan, () => {
     stdout = """
       qty: int8 -> exact
         2 of 3 values preserved
@@ -823,7 +838,7 @@ test "named fields are reported in the plan's order, once each" with scenarios {
 }
 
 test "if every field is named, none is said to be left out" with scenarios {
-  with_usual_offers(order_fields, () => {
+  with_plan(plan_of("db export", [qty, price]), () => {
     stdout = """
       qty: int8 -> exact
         1 of 1 value preserved
@@ -843,7 +858,7 @@ test "if every field is named, none is said to be left out" with scenarios {
 }
 
 test "a name that isn't a field is refused, before the dataset is read" with scenarios {
-  with_usual_offers("{order_fields}, {weight}", () => {
+  with_plan(order_plan, () => {
     (name, data) = (each("note", "Price", "price,qty"), each("-", "absent"))
     expect run_command("--only price --only {name} plan {data}", input: orders) == CommandResult {
       exit_code: 2,
@@ -853,12 +868,13 @@ test "a name that isn't a field is refused, before the dataset is read" with sce
 }
 
 test "a column that isn't needed may be missing, or not be numbers" with scenarios {
-  source = `{"stages": ["db", "cache", "export"], "fixed": ["export"], `
-    + `"offered": ["int16", "int32", "int64"], "fields": [`
-    + `{"column": "total", "formats": ["double", "double", "%.2f"]}, `
-    + `{"column": "id", "formats": ["int32", "float", "%.0f"], "identifier": true, "headroom": 2}, `
-    + `{"column": "tax", "formats": ["double", "double", "%.2f"]}]}`
-  with_plan(source, () => {
+  fields = [
+    field_of("total", "double double %.2f"),
+    field_of("id", "int32 float %.0f", identifier: true, headroom: 2),
+    field_of("tax", "double double %.2f"),
+  ]
+  plan = plan_of("db cache export", fields, fixed: "export", offered: ["int16", "int32", "int64"])
+  with_plan(plan, () => {
     stdout = """
       id: int32 -> float -> %.0f
         1 of 2 values preserved
@@ -881,7 +897,7 @@ test "a column that isn't needed may be missing, or not be numbers" with scenari
 }
 
 test "a named field's cells have to be numbers, and one has to have a value" with scenarios {
-  with_usual_offers("{order_fields}, {weight}", () => {
+  with_plan(order_plan, () => {
     (rows, complaint) = each(
       ("3,,1.5\n4,,2.5\n", "the dataset has no values to rehearse"),
       ("NULL,5.00,1.5\n4,n/a,2.5\n", `line 3, column price: "n/a" isn't a decimal number`),
@@ -892,8 +908,8 @@ test "a named field's cells have to be numbers, and one has to have a value" wit
 }
 
 test "a mistake in a field that's left out is still refused" with scenarios {
-  fields = order_fields.replace(`"exact"]`, `"exact"], "headroom": 19`)
-  with_usual_offers("{fields}, {weight}", () => {
+  plan = plan_of("db export", [field_of("qty", "int8 exact", headroom: 19), price, weight])
+  with_plan(plan, () => {
     expect run_command("--only price plan -", input: orders) == CommandResult {
       exit_code: 2,
       stderr: "rehearse: plan: \"fields[0].headroom\": must be 1 to 18\n",
@@ -901,12 +917,13 @@ test "a mistake in a field that's left out is still refused" with scenarios {
   })
 }
 
-const balance_and_limit =
-  `{"column": "balance", "formats": ["decimal(9,2)", "%.2f"], "comparisons": ["<= limit"]}, `
-    + `{"column": "limit", "formats": ["float", "%.2f"]}`
+const balance_and_limit = [
+  field_of("balance", "decimal(9,2) %.2f", comparisons: ["<= limit"]),
+  field_of("limit", "float %.2f"),
+]
 
 test "a named field is compared with one that's left out, on its planned chain" with scenarios {
-  with_fields(balance_and_limit, () => {
+  with_plan(plan_of("db export", balance_and_limit, offered: ["text exact"]), () => {
     stdout = """
       balance: decimal(9,2) -> %.2f
         2 of 2 values preserved
@@ -925,7 +942,7 @@ test "a named field is compared with one that's left out, on its planned chain" 
 }
 
 test "an offer is still refused for a left-out field's comparison" with scenarios {
-  with_offers(`"float", "decimal(9,2)"`, balance_and_limit, () => {
+  with_plan(plan_of("db export", balance_and_limit, offered: ["float", "decimal(9,2)"]), () => {
     stdout = """
       limit: float -> %.2f
         1 of 1 value preserved
@@ -942,7 +959,7 @@ test "an offer is still refused for a left-out field's comparison" with scenario
 }
 
 test "the other side of a comparison is needed, but its values give no verdict" with scenarios {
-  with_fields(balance_and_limit, () => {
+  with_plan(plan_of("db export", balance_and_limit, offered: ["text exact"]), () => {
     (name, other) = each(("balance", "limit"), ("limit", "balance"))
     (input, complaint) = each(
       ("{name}\n1\n", "there's no column named \"{other}\""),
@@ -955,9 +972,12 @@ test "the other side of a comparison is needed, but its values give no verdict" 
 }
 
 test "a recommendation that breaks a comparison has a warning, on either side" with scenarios {
-  fields = `{"column": "paid", "formats": ["double", "%.2f"], "comparisons": ["== due"]}, `
-    + `{"column": "due", "formats": ["double", "%.2f"]}`
-  with_usual_offers(fields, () => {
+  fields = [
+    field_of("paid", "double %.2f", comparisons: ["== due"]),
+    field_of("due", "double %.2f"),
+  ]
+  plan = plan_of("db export", fields)
+  with_plan(plan, () => {
     stdout = """
       paid: double -> %.2f
         3 of 3 values preserved
@@ -983,12 +1003,13 @@ test "a recommendation that breaks a comparison has a warning, on either side" w
 }
 
 test "each of a left-out field's comparisons gets its own warning" with scenarios {
-  source = `{"stages": ["source", "db", "export"], "fixed": ["source"], "offered": ["decimal"], `
-    + `"fields": [{"column": "balance", "formats": ["float", "float", "%.2f"], `
-    + `"comparisons": ["<= limit", "> limit", ">= 0"]}, `
-    + `{"column": "limit", "formats": ["text", "double", "%.2f"]}, `
-    + `{"column": "fee", "formats": ["double", "text", "exact"], "comparisons": ["< limit"]}]}`
-  with_plan(source, () => {
+  fields = [
+    field_of("balance", "float float %.2f", comparisons: ["<= limit", "> limit", ">= 0"]),
+    field_of("limit", "text double %.2f"),
+    field_of("fee", "double text exact", comparisons: ["< limit"]),
+  ]
+  plan = plan_of("source db export", fields, fixed: "source", offered: ["decimal"])
+  with_plan(plan, () => {
     stdout = """
       limit: text -> double -> %.2f
         3 of 3 values preserved
@@ -1007,10 +1028,9 @@ test "each of a left-out field's comparisons gets its own warning" with scenario
 }
 
 test "a warning names the plan's stage, though the offer adds one before it" with scenarios {
-  source = `{"stages": ["feed", "report"], "offered": ["decimal"], "fields": [`
-    + `{"column": "a", "formats": ["exact", "%.2f"], "comparisons": ["== b"]}, `
-    + `{"column": "b", "formats": ["text", "float"]}]}`
-  with_plan(source, () => {
+  fields = [field_of("a", "exact %.2f", comparisons: ["== b"]), field_of("b", "text float")]
+  plan = plan_of("feed report", fields, offered: ["decimal"])
+  with_plan(plan, () => {
     stdout = """
       a: exact -> %.2f
         1 of 1 value preserved
@@ -1028,7 +1048,7 @@ test "a warning names the plan's stage, though the offer adds one before it" wit
 }
 
 test "the help shows --only" with scenarios {
-  with_fields(price, () => {
+  with_plan(price_plan, () => {
     expect run_command("--help").stdout.contains("--only COLUMN")
   })
 }
@@ -1038,14 +1058,10 @@ const example_plan: Str = embed "../example/plan.json"
 const example_data: Str = embed "../example/accounts.csv"
 
 test "the README shows the example's files and its report" with scenarios {
-  scenarios.run(
-    main,
-    autostart: false,
-    files: [("plan", example_plan), ("accounts", example_data)],
-    () => {
-      outcome = run_command("plan accounts")
-      expect outcome.exit_code == 1 and readme.contains("```text\n{outcome.stdout}```")
-      expect readme.contains(example_plan) and readme.contains(example_data)
-    },
-  )
+  with_plan(example_plan, () => {
+    write_file("accounts", example_data)
+    outcome = run_command("plan accounts")
+    expect outcome.exit_code == 1 and readme.contains("```text\n{outcome.stdout}```")
+    expect readme.contains(example_plan) and readme.contains(example_data)
+  })
 }
