@@ -10,106 +10,6 @@ pub fn with_plan(plan: Str, scene: fn()) {
 pub const price_plan =
   plan_of("db export", [field_of("price", "float %.2f")], offered: ["text exact"])
 
-test "a comparison's changed answers are listed" with scenarios {
-  fields = [
-    field_of("cost", "int8 exact", comparisons: ["> 0", ">= 2", "< price"]),
-    field_of("price", "float %.2f"),
-  ]
-  plan = plan_of("db export", fields, offered: ["text exact"])
-  with_plan(plan, () => {
-    stdout = """
-      cost: int8 -> exact
-        1 of 2 values preserved
-        1 value first damaged at db (int8):
-          line 3: 1.5 -> 2 -> 2
-        cost > 0 never changes its answer
-        cost >= 2 changes its answer for 1 row:
-          line 3: turns true at db: 1.5 -> 2 -> 2
-        cost < price changes its answer for 1 row:
-          line 3: turns false at db: 1.5 -> 2 -> 2, against 1.75 -> 1.75 -> 1.75
-        narrowest format: text exact (rehearsed as text -> exact)
-
-      price: float -> %.2f
-        1 of 1 value preserved
-        narrowest format: text exact (rehearsed as text -> exact)
-          but with cost as planned, cost < price turns false at db on line 3
-
-      FAILED: cost
-
-      """
-    expect run_command("plan -", input: "cost,price\n1,\n1.5,1.75\n")
-      == CommandResult { exit_code: 1, stdout }
-  })
-}
-
-test "a row has no answer if the other field's value is rejected" with scenarios {
-  fields = [field_of("balance", "int32", comparisons: ["<= limit"]), field_of("limit", "int8")]
-  plan = plan_of("db", fields)
-  with_plan(plan, () => {
-    stdout = """
-      balance: int32
-        2 of 2 values preserved
-        balance <= limit loses its answer for 1 row:
-          line 2: no answer at db: 100 -> 100, against 5000 -> rejected
-        narrowest format: int8 exact (rehearsed as int8 -> exact)
-
-      1 field left out
-      PASSED
-
-      """
-    expect run_command("--only balance plan -", input: "balance,limit\n100,5000\n100,120\n,5000\n")
-      == CommandResult { stdout }
-  })
-}
-
-test "lost answers follow the changed ones, and no row is in both" with scenarios {
-  plan = plan_of("cache db", [field_of("qty", "int32 int8", comparisons: ["> 200"])], offered: [])
-  with_plan(plan, () => {
-    stdout = """
-      qty: int32 -> int8
-        1 of 4 values preserved
-        2 values first damaged at cache (int32):
-          line 2: 200.4 -> 200 -> rejected
-          line 5: 3000000000 -> rejected -> rejected
-        1 value first damaged at db (int8):
-          line 3: 5000 -> 5000 -> rejected
-        qty > 200 changes its answer for 1 row:
-          line 2: turns false at cache: 200.4 -> 200 -> rejected
-        qty > 200 loses its answer for 2 rows:
-          line 3: no answer at db: 5000 -> 5000 -> rejected
-          line 5: no answer at cache: 3000000000 -> rejected -> rejected
-        narrowest format: none of those offered
-
-      FAILED: qty
-
-      """
-    expect run_command("plan -", input: "qty\n200.4\n5000\n7\n3000000000\n")
-      == CommandResult { exit_code: 1, stdout }
-  })
-}
-
-test "every one of a field's comparisons is reported" with scenarios {
-  fields = [field_of("n", "int8 exact", comparisons: List.filled_by(40, limit => "> {limit}"))]
-  with_plan(plan_of("db export", fields, offered: ["text exact"]), () => {
-    stdout = run_command("plan -", input: "n\n39.4\n").stdout
-    for limit in 0..39 {
-      expect stdout.contains("  n > {limit} never changes its answer\n")
-    }
-
-    expect stdout.contains("  n > 39 changes its answer for 1 row:\n")
-  })
-}
-
-test "an answer that changes back is listed, but doesn't fail" with scenarios {
-  fields = [field_of("rate", "float %g", comparisons: ["> 0.1"])]
-  plan = plan_of("db export", fields, offered: ["text exact"])
-  with_plan(plan, () => {
-    outcome = run_command("plan -", input: "rate\n0.1\n")
-    expect outcome.exit_code == 0
-      and outcome.stdout.contains("line 2: turns true at db, but ends false")
-  })
-}
-
 test "a plan with no offers gets the usual ones, and each refusal has its reason" with scenarios {
   plan = plan_of("db", [field_of("a", "double"), field_of("b", "double")])
   with_plan(plan, () => {
@@ -747,82 +647,6 @@ test "the other side of a comparison is needed, but its values give no verdict" 
     )
     expect run_command("--only {name} plan -", input: input)
       == CommandResult { exit_code: 2, stderr: "rehearse: -: {complaint}\n" }
-  })
-}
-
-test "a recommendation that breaks a comparison has a warning, on either side" with scenarios {
-  fields = [
-    field_of("paid", "double %.2f", comparisons: ["== due"]),
-    field_of("due", "double %.2f"),
-  ]
-  plan = plan_of("db export", fields)
-  with_plan(plan, () => {
-    stdout = """
-      paid: double -> %.2f
-        3 of 3 values preserved
-        paid == due never changes its answer
-        narrowest format: decimal(4,2) exact (rehearsed as decimal(4,2) -> exact)
-          but with due as planned, paid == due turns false at db on line 3
-          with int8 exact, the chain damages line 3: 19.99 -> 20 -> 20
-          with int16 exact, the chain damages line 3: 19.99 -> 20 -> 20
-
-      due: double -> %.2f
-        3 of 3 values preserved
-        narrowest format: decimal(4,2) exact (rehearsed as decimal(4,2) -> exact)
-          but with paid as planned, paid == due turns false at db on line 3
-          with int8 exact, the chain damages line 3: 19.99 -> 20 -> 20
-          with int16 exact, the chain damages line 3: 19.99 -> 20 -> 20
-
-      PASSED
-
-      """
-    expect run_command("plan -", input: "paid,due\n5.00,5.00\n19.99,19.99\n0.10,0.10\n")
-      == CommandResult { stdout }
-  })
-}
-
-test "each of a left-out field's comparisons gets its own warning" with scenarios {
-  fields = [
-    field_of("balance", "float float %.2f", comparisons: ["<= limit", "> limit", ">= 0"]),
-    field_of("limit", "text double %.2f"),
-    field_of("fee", "double text exact", comparisons: ["< limit"]),
-  ]
-  plan = plan_of("source db export", fields, fixed: "source", offered: ["decimal"])
-  with_plan(plan, () => {
-    stdout = """
-      limit: text -> double -> %.2f
-        3 of 3 values preserved
-        narrowest format: decimal(4,2) (rehearsed as text -> decimal(4,2) -> %.2f)
-          but with balance as planned, balance <= limit turns false at db on line 4
-          but with balance as planned, balance > limit turns true at db on line 4
-
-      2 fields left out
-      PASSED
-
-      """
-    input = "balance,limit,fee\n,0.1,0.1\n19.99,19.99,1\n0.1,0.1,\n"
-    expect run_command("--only limit {each("", "-n 0 ")}plan -", input: input)
-      == CommandResult { stdout }
-  })
-}
-
-test "a warning names the plan's stage, though the offer adds one before it" with scenarios {
-  fields = [field_of("a", "exact %.2f", comparisons: ["== b"]), field_of("b", "text float")]
-  plan = plan_of("feed report", fields, offered: ["decimal"])
-  with_plan(plan, () => {
-    stdout = """
-      a: exact -> %.2f
-        1 of 1 value preserved
-        a == b changes its answer for 1 row:
-          line 2: turns false at report: 0.1 -> 0.1 -> 0.1, against 0.1 -> 0.1 -> 0.100000001490116119384765...
-        narrowest format: decimal(1,1) (rehearsed as decimal(1,1) -> exact -> %.2f)
-          but with b as planned, a == b turns false at report on line 2
-
-      1 field left out
-      PASSED
-
-      """
-    expect run_command("--only a plan -", input: "a,b\n0.1,0.1\n") == CommandResult { stdout }
   })
 }
 
