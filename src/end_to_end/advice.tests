@@ -55,6 +55,34 @@ test "the default offers have a decimal for prices, and none for whole numbers" 
   })
 }
 
+test "whole prices can get an integer type, and spaces around a cell don't count" with scenarios {
+  fields = [
+    field_of("id", "int32 %g", identifier: true),
+    field_of("price", "decimal(9,2) exact", headroom: 2),
+  ]
+  plan = plan_of("db export", fields)
+  with_plan(plan, () => {
+    stdout = """
+      id: int32 -> %.6g
+        3 of 3 values preserved
+        no identifiers collide
+        narrowest format: int32 exact (rehearsed as int32 -> exact)
+          with int8 exact, the chain damages line 4: 1000000 -> rejected -> rejected
+          with int16 exact, the chain damages line 4: 1000000 -> rejected -> rejected
+
+      price: decimal(9,2) -> exact
+        2 of 2 values preserved
+        narrowest format: int16 exact (rehearsed as int16 -> exact)
+          with int8 exact, the type has no room for 2 more digits
+
+      PASSED
+
+      """
+    input = "id , price\n\" 7\",20.00\n7,35.00\n1000000, \n"
+    expect run_command("plan -", input: input) == CommandResult { stdout }
+  })
+}
+
 test "plain decimal is sized for each field, up to 38 digits" with scenarios {
   fields = [
     field_of("a", "text exact"),

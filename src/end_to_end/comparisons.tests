@@ -106,3 +106,35 @@ test "lost answers follow the changed ones, and no row is in both" with scenario
       == CommandResult { exit_code: 1, stdout }
   })
 }
+
+// Thresholds
+
+test "a threshold is an exact number, even if the dataset has such a column" with scenarios {
+  fields = [field_of("2024", "float", comparisons: ["> 2023", ">= 16777217"])]
+  plan = plan_of("db", fields, offered: ["float"])
+  with_plan(plan, () => {
+    stdout = """
+      2024: float
+        1 of 1 value preserved
+        2024 > 2023 never changes its answer
+        2024 >= 16777217 never changes its answer
+        narrowest format: float (rehearsed as float)
+
+      PASSED
+
+      """
+    input = "2023,2024\n16777217,16777216\n"
+    expect run_command("plan -", input: input) == CommandResult { stdout }
+  })
+}
+
+test "a threshold that's spelled like one of the plan's fields is refused" with scenarios {
+  fields = [field_of("2023", "int32"), field_of("2024", "int32", comparisons: ["> 2023"])]
+  with_plan(plan_of("db", fields), () => {
+    expect run_command("plan -", input: "2023,2024\n5,6\n") == CommandResult {
+      exit_code: 2,
+      stderr: `rehearse: plan: 2024 is compared with "2023", which is both a number and a field: `
+        + "rename that column, or spell the number another way\n",
+    }
+  })
+}

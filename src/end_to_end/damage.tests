@@ -39,6 +39,33 @@ test "damaged values are listed under their stage" with scenarios {
   })
 }
 
+test "a round value's blame can skip the stage that first changed it" with scenarios {
+  fields = [field_of("total", "float int32"), field_of("price", "float decimal(19,4)")]
+  plan = plan_of("cache db", fields, offered: [])
+  with_plan(plan, () => {
+    stdout = """
+      total: float -> int32
+        0 of 2 values preserved
+        1 value first damaged at cache (float):
+          line 3: 25000000001 -> 24999999488 -> rejected
+        1 value first damaged at db (int32):
+          line 2: 25000000000 -> 24999999488 -> rejected
+        narrowest format: none of those offered
+
+      price: float -> decimal(19,4)
+        1 of 2 values preserved
+        1 value first damaged at cache (float):
+          line 2: 8221.77 -> 8221.76953125 -> 8221.7695
+        narrowest format: none of those offered
+
+      FAILED: total, price
+
+      """
+    input = "total,price\n25000000000,8221.77\n25000000001,0.5\n"
+    expect run_command("plan -", input: input) == CommandResult { exit_code: 1, stdout }
+  })
+}
+
 test "one bad value fails the run, whichever row and field it's in" with scenarios {
   fields = [field_of("count", "int8 exact"), field_of("price", "float %.2f")]
   plan = plan_of("db export", fields, offered: ["text exact"])

@@ -33,6 +33,44 @@ test "every collision is listed, and fails even if the values are preserved" wit
   })
 }
 
+test "a group is listed again where it grows, and infinities collide" with scenarios {
+  fields = [field_of("id", "float %.3g", identifier: true, comparisons: ["> 1e50"])]
+  plan = plan_of("db export", fields, offered: ["int32 exact", "text exact"])
+  with_plan(plan, () => {
+    stdout = """
+      id: float -> %.3g
+        0 of 5 values preserved
+        3 values first damaged at db (float):
+          line 3: 16777217 -> 16777216 -> 16800000
+          line 5: 1e39 -> inf -> inf
+          line 6: 2e39 -> inf -> inf
+        2 values first damaged at export (%.3g):
+          line 2: 16777216 -> 16777216 -> 16800000
+          line 4: 16777218 -> 16777218 -> 16800000
+        2 identifiers become 16777216 at db (float):
+          line 2: 16777216
+          line 3: 16777217
+        2 identifiers become inf at db (float):
+          line 5: 1e39
+          line 6: 2e39
+        3 identifiers become 16800000 at export (%.3g):
+          line 2: 16777216
+          line 3: 16777217
+          line 4: 16777218
+        id > 1e50 changes its answer for 2 rows:
+          line 5: turns true at db: 1e39 -> inf -> inf
+          line 6: turns true at db: 2e39 -> inf -> inf
+        narrowest format: text exact (rehearsed as text -> exact)
+          with int32 exact, the chain damages line 5: 1e39 -> rejected -> rejected
+
+      FAILED: id
+
+      """
+    input = "id\n16777216\n16777217\n16777218\n1e39\n2e39\n"
+    expect run_command("plan -", input: input) == CommandResult { exit_code: 1, stdout }
+  })
+}
+
 // Lost spellings
 
 test "an identifier that loses its leading zero fails" with scenarios {

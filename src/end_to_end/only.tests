@@ -1,5 +1,5 @@
 // Rehearsing just the fields that --only names.
-import server/scenarios { CommandResult, run_command }
+import server/scenarios { CommandResult, run_command, write_file }
 import /src/helpers { field_of, plan_of }
 import /src/main { with_plan }
 
@@ -193,5 +193,27 @@ test "the other side of a comparison is needed, but its values give no verdict" 
     )
     expect run_command("--only {name} plan -", input: input)
       == CommandResult { exit_code: 2, stderr: "rehearse: -: {complaint}\n" }
+  })
+}
+
+test "a field that's compared with a named one is only needed to try offers" with scenarios {
+  fields = [field_of("balance", "int32", comparisons: ["<= limit"]), field_of("limit", "int32")]
+  with_plan(plan_of("db", fields), () => {
+    expect run_command("--only limit plan -", input: "limit\n500\n") == CommandResult {
+      exit_code: 2,
+      stderr: "rehearse: -: there's no column named \"balance\"\n",
+    }
+
+    write_file("plan", plan_of("db", fields, offered: []))
+    stdout = """
+      limit: int32
+        1 of 1 value preserved
+        narrowest format: none of those offered
+
+      1 field left out
+      PASSED
+
+      """
+    expect run_command("--only limit plan -", input: "limit\n500\n") == CommandResult { stdout }
   })
 }

@@ -78,3 +78,33 @@ test "a warning names the plan's stage, though the offer adds one before it" wit
     expect run_command("--only a plan -", input: "a,b\n0.1,0.1\n") == CommandResult { stdout }
   })
 }
+
+test "a comparison that's listed twice warns twice, whatever --examples is" with scenarios {
+  fields = [
+    field_of("paid", "double %.2f", comparisons: ["== due", "== due", ">= paid", "< cap"]),
+    field_of("due", "float %.2f"),
+    field_of("cap", "int8 exact"),
+  ]
+  plan = plan_of("db export", fields, offered: ["decimal"])
+  with_plan(plan, () => {
+    stdout = """
+      paid: double -> %.2f
+        2 of 2 values preserved
+        paid == due changes its answer for 1 row:
+          and 1 more
+        paid == due changes its answer for 1 row:
+          and 1 more
+        paid >= paid never changes its answer
+        paid < cap never changes its answer
+        narrowest format: decimal(3,2) (rehearsed as decimal(3,2) -> %.2f)
+          but with due as planned, paid == due turns false at db on line 3
+          but with due as planned, paid == due turns false at db on line 3
+
+      2 fields left out
+      PASSED
+
+      """
+    input = "paid,due,cap\n2.50,2.50,\n0.10,0.10,\n"
+    expect run_command("--only paid -n 0 plan -", input: input) == CommandResult { stdout }
+  })
+}
