@@ -2,6 +2,7 @@
 // lost.
 import ./journey { Journey, Sample }
 import ./formats { Format }
+import ./number { Number }
 import ./rehearsal { Rehearsal }
 import ./value { Numeral, Value }
 
@@ -73,6 +74,19 @@ pub fn Operator.answer(self, left: Value, right: Value) -> Bool? {
 
   if try is_below(left, right) { return @if_below }
   if try is_below(right, left) { @if_above } else { @if_equal }
+}
+
+// The same for two numbers, which always have an answer.
+pub fn Operator.compare(self, left: Number, right: Number) -> Bool {
+  claim @answer(:finite(left), :finite(right)) == result
+
+  if left.is_below(right) {
+    @if_below
+  } else if right.is_below(left) {
+    @if_above
+  } else {
+    @if_equal
+  }
 }
 
 pub fn Operator.original_answer(self, left: Journey, right: Journey) -> Bool {
@@ -277,8 +291,6 @@ pub fn Operator.against_column(
   other: Rehearsal,
   ignored: [Int] = [],
 ) -> Outcome {
-  require field.is_in_line_order(), other.is_in_line_order()
-
   // There's only nothing to report if every row gives its original answer at every stage.
   claim if result.is_empty() and ignored.is_empty() {
     every journey in field.journeys {

@@ -2,6 +2,7 @@
 import ./journey { Chain, Journey, Sample }
 
 pub type Rehearsal { pub readonly chain: Chain, pub readonly journeys: List<Journey> }
+  where every at in 1..journeys.size { journeys[at - 1].sample.line < journeys[at].sample.line }
   claim every journey in @journeys { journey.held.size == @chain.size }
   claim every journey in @journeys { journey.is_verbatim_until_read(@chain) }
 
@@ -88,13 +89,8 @@ pub fn Rehearsal.damaged_by_stage(self) -> List<List<Int>> {
   damaged_at
 }
 
-pub fn Rehearsal.is_in_line_order(self) -> Bool {
-  every at in 1..@journeys.size { @journeys[at - 1].sample.line < @journeys[at].sample.line }
-}
-
 // The position of the value that's on this line of the dataset, unless that cell was empty.
 pub fn Rehearsal.row_on(self, line: Size) -> Int? {
-  proved require @is_in_line_order()
   claim if result is some(row) { 0 <= row < @journeys.size }
   claim every row, journey in @journeys { (journey.sample.line == line) == (result == row) }
 
@@ -103,8 +99,14 @@ pub fn Rehearsal.row_on(self, line: Size) -> Int? {
   if @journeys.get(row)?.sample.line == line { row } else { none }
 }
 
-proof fn Rehearsal.lines_rise(self) {
-  require @is_in_line_order()
+// The value that's on this line of the dataset, unless that cell was empty.
+pub fn Rehearsal.on_line(self, line: Size) -> read Journey? {
+  claim result == @journeys.first_where(each => each.sample.line == line)
+
+  @journeys[try @row_on(line)]
+}
+
+pub proof fn Rehearsal.lines_rise(self) {
   claim every later in 0..@journeys.size {
     every at in 0..later { @journeys[at].sample.line < @journeys[later].sample.line }
   }

@@ -303,8 +303,8 @@ fn Report.add_warnings(edit self, findings: Findings) {
 }
 
 fn Report.add_warning(edit self, column: Str, warning: Warning) {
-  Warning { link, turn } = warning
-  outcome = "turns {turn.answer} at {@stages[turn.stage]} on line {turn.line}"
+  Warning { link, reversal } = warning
+  outcome = "turns {not reversal.was} at {@stages[reversal.stage]} on line {reversal.line}"
   @add_line(2, "but with {link.other_than(column)} as planned, {link} {outcome}")
 }
 

@@ -1,9 +1,9 @@
 // Finds the comparisons that a recommended chain reverses while the other field stays as planned.
 import ./comparisons { Operator }
 import ./findings { Findings, Survey }
-import ./journey { Journey }
 import ./plan { Field }
 import ./rehearsal { Rehearsal }
+import ./reversals { Reversal, Track, Trial }
 
 // A comparison between two different fields.
 pub data Link { left: Text, operator: Operator, right: Text }
@@ -16,51 +16,23 @@ pub fn Link.other_than(self, column: Str) -> Text {
   if @left == column { @right } else { @left }
 }
 
-// A line whose comparison gives `answer` at this stage of the plan, though its originals don't.
-pub data Turn { line: Size, stage: Int, answer: Bool }
+// The reversal's stage is one of the plan's, even if the offer adds a stage before those.
+pub data Warning { link: Link, reversal: Reversal }
 
-pub data Warning { link: Link, turn: Turn }
-
-// One side of a comparison. `start` is the position in its chain of the plan's first stage.
-data Side { rehearsal: read Rehearsal, start: Size }
-
-// Whether two values from one line give the opposite answer to their originals', at these positions
-// in their chains.
-spec fn is_opposite(operator: Operator, a: Journey, a_at: Int, b: Journey, b_at: Int) -> Bool {
-  a.sample.line == b.sample.line
-    and 0 <= a_at < a.held.size
-    and 0 <= b_at < b.held.size
-    and operator.answer(a.held[a_at], b.held[b_at]) is some(now)
-    and now != operator.answer(:verbatim(a.sample.original), :verbatim(b.sample.original))
-}
-
-// Whether any line does that at an open stage of the plan.
-spec fn is_reversed(
-  operator: Operator,
-  left: Side,
-  right: Side,
-  stages: Int,
-  fixed: [Int],
-) -> Bool {
-  any a in left.rehearsal.journeys {
-    any b in right.rehearsal.journeys {
-      any stage in 0..stages {
-        not fixed.has(stage)
-          and is_opposite(operator, a, left.start + stage, b, right.start + stage)
-      }
-    }
-  }
-}
-
-// The same, with the subject on one side of the link and the other field as it's planned.
-spec fn Link.is_reversed_by(self, subject: Findings, revised: Side, survey: Survey) -> Bool {
+// Whether any row is reversed at an open stage of the plan, with the subject's revised values on
+// its side of the link and the other field as it's planned.
+spec fn Link.is_reversed_by(self, subject: Findings, revised: Track, survey: Survey) -> Bool {
   stages = subject.field.formats.size
   if @left == subject.field.column {
-    planned = Side { rehearsal: survey.rehearsal_of(@right), start: 0 }
-    is_reversed(@operator, revised, planned, stages, survey.fixed)
+    planned = Track { rehearsal: survey.rehearsal_of(@right) }
+    Trial { left: revised, operator: @operator, right: :field(planned), stages }.is_reversed(
+      survey.fixed
+    )
   } else {
-    planned = Side { rehearsal: survey.rehearsal_of(@left), start: 0 }
-    is_reversed(@operator, planned, revised, stages, survey.fixed)
+    planned = Track { rehearsal: survey.rehearsal_of(@left) }
+    Trial { left: planned, operator: @operator, right: :field(revised), stages }.is_reversed(
+      survey.fixed
+    )
   }
 }
 
@@ -75,7 +47,7 @@ pub fn find(subject: Findings, survey: Survey) -> List<Warning> {
       or any Rehearsal.rerun(given, chain) returned tried {
         given == subject.rehearsal and chain == offer.chain and every link in all_links {
           result.any(warning => warning.link == link)
-            == link.is_reversed_by(subject, Side { rehearsal: tried, start: offer.start }, survey)
+            == link.is_reversed_by(subject, Track { rehearsal: tried, start: offer.start }, survey)
         }
       }
   } else {
@@ -87,7 +59,7 @@ pub fn find(subject: Findings, survey: Survey) -> List<Warning> {
   if links.is_empty() { return [] }
 
   rerun = subject.rehearsal.rerun(chosen.chain)
-  revised = Side { rehearsal: rerun, start: chosen.start }
+  revised = Track { rehearsal: rerun, start: chosen.start }
   var warnings = List<Warning>()
   for done, link in links {
     invariant every warning in warnings { warning.link.is_reversed_by(subject, revised, survey) }
@@ -95,21 +67,22 @@ pub fn find(subject: Findings, survey: Survey) -> List<Warning> {
       if each.is_reversed_by(subject, revised, survey) { warnings.any(found => found.link == each) }
     }
 
-    if link.turn_by(subject, revised, survey) is some(turn) {
-      warnings.push(Warning { link, turn })
+    if link.reversal_by(subject, revised, survey) is some(reversal) {
+      warnings.push(Warning { link, reversal })
     }
   }
 
   warnings
 }
 
-fn Link.turn_by(self, subject: Findings, revised: Side, survey: Survey) -> Turn? {
+fn Link.reversal_by(self, subject: Findings, revised: Track, survey: Survey) -> Reversal? {
   claim (result is not none) == @is_reversed_by(subject, revised, survey)
 
   column = subject.field.column
-  planned = Side { rehearsal: survey.rehearsal_of(@other_than(column)), start: 0 }
+  planned = Track { rehearsal: survey.rehearsal_of(@other_than(column)) }
   (left, right) = if @left == column { (revised, planned) } else { (planned, revised) }
-  first_turn(@operator, left, right, subject.field.formats.size, survey.fixed)
+  stages = subject.field.formats.size
+  Trial { left, operator: @operator, right: :field(right), stages }.first_reversal(survey.fixed)
 }
 
 // The comparisons between this column and another, with it on either side.
@@ -137,25 +110,4 @@ fn links_of(column: Str, fields: [Field]) -> List<Link> {
   }
 
   links
-}
-
-// The first line that gets the opposite answer at one of the plan's stages that isn't fixed, and
-// the first such stage.
-fn first_turn(operator: Operator, left: Side, right: Side, stages: Size, fixed: [Int]) -> Turn? {
-  require left.rehearsal.is_in_line_order(), right.rehearsal.is_in_line_order()
-  claim (result is not none) == is_reversed(operator, left, right, stages, fixed)
-
-  for journey in left.rehearsal.journeys {
-    row = right.rehearsal.row_on(journey.sample.line) else continue
-    partner = right.rehearsal.journeys[row]
-    answer = not operator.original_answer(journey, partner)
-    for stage in 0..stages {
-      now = operator.answer(journey.held[left.start + stage], partner.held[right.start + stage])
-      if now == answer and not fixed.has(stage) {
-        return Turn { line: journey.sample.line, stage, answer }
-      }
-    }
-  }
-
-  none
 }

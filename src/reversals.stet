@@ -1,0 +1,168 @@
+// Tries a comparison on every row, at every stage.
+//
+// A row is a line of the dataset on which both sides have a value. At each stage it gives the same
+// answer as its originals, or the opposite one, which is a reversal, or none, which is a lapse.
+import ./comparisons { Operator }
+import ./journey { Journey }
+import ./number { Number }
+import ./rehearsal { Rehearsal }
+import ./value { Numeral, Value }
+
+// A comparison, the values on its two sides, and how many stages it's tried at.
+pub data Trial { left: Track, operator: Operator, right: Side, stages: Size }
+
+// A field's values. `start` is the position in their chain of the first stage that's tried.
+pub data Track { rehearsal: read Rehearsal, start: Size = 0 }
+
+// A threshold is the same on every line, and at every stage.
+pub type Side = threshold(Value) | field(Track)
+
+// A row whose answer `was` one thing for its originals, and first becomes the opposite at `stage`.
+// It's restored if the last stage gives the original answer again.
+pub data Reversal { line: Size, stage: Int, was: Bool, is_restored: Bool }
+
+// A row that's never reversed, but has no answer from `stage` on, because a side is rejected.
+pub data Lapse { line: Size, stage: Int }
+
+// The first row that's reversed at an open stage, and the first such stage.
+pub fn Trial.first_reversal(self, fixed: [Int]) -> Reversal? {
+  claim (result is not none) == @is_reversed(fixed)
+  claim if result is some(found) { @has_reversal(found) and not fixed.has(found.stage) }
+  claim if result is some(found) {
+    every journey in @left.rehearsal.journeys {
+      every stage in 0..@stages {
+        if @is_reversed_at(journey, stage) and not fixed.has(stage) {
+          found.line < journey.sample.line
+            or (found.line == journey.sample.line and found.stage <= stage)
+        }
+      }
+    }
+  }
+
+  proof @left.rehearsal.lines_rise()
+  for journey in @left.rehearsal.journeys {
+    if @follow(journey, fixed) is some(:reversal(reversal)) { return reversal }
+  }
+
+  none
+}
+
+type Event = reversal(Reversal) | lapse(Lapse)
+
+// Follows the row of one of the left side's values, until it's reversed at an open stage or lapses.
+fn Trial.follow(self, journey: Journey, fixed: [Int]) -> Event? {
+  spec line = journey.sample.line
+  claim every stage in 0..@stages {
+    if @is_reversed_at(journey, stage) and not fixed.has(stage) {
+      result is some(:reversal(found)) and found.stage <= stage
+    }
+  }
+
+  claim if result is some(:reversal(found)) {
+    found.line == line and @is_reversed_as(journey, found) and not fixed.has(found.stage)
+  }
+
+  claim if result is some(:lapse(found)) { found.line == line }
+  claim every stage in 0..@stages {
+    result is some(:reversal(_))
+      or @is_rejected_at(journey, stage) == (result is some(:lapse(found)) and found.stage <= stage)
+  }
+
+  left = Term.value(journey, @left.start)
+  right = try @right.on_line(journey.sample.line)
+  was = @operator.compare(left.original(), right.original())
+  for stage in 0..@stages {
+    now = @operator.answer(left.at(stage), right.at(stage))
+      else return :lapse(Lapse { line: journey.sample.line, stage })
+    if now != was and not fixed.has(stage) {
+      is_restored = @operator.answer(left.at(@stages - 1), right.at(@stages - 1)) == was
+      return :reversal(Reversal { line: journey.sample.line, stage, was, is_restored })
+    }
+  }
+
+  none
+}
+
+// One side of one row.
+type Term = threshold(read Value) | value(journey: read Journey, start: Size)
+
+fn Side.on_line(self, line: Size) -> Term? {
+  match self {
+    :threshold(value) => :threshold(value)
+    :field(track) => :value(try track.rehearsal.on_line(line), track.start)
+  }
+}
+
+fn Term.original(self) -> read Number {
+  match self {
+    :threshold(value) => value.number() else panic("a threshold is a number")
+    :value(journey, _) => journey.sample.original.number
+  }
+}
+
+fn Term.at(self, stage: Int) -> read Value {
+  match self {
+    :threshold(value) => value
+    :value(journey, start) => journey.held[start + stage]
+  }
+}
+
+// The rest of this file is the claims' own account of a trial, which the code above doesn't use.
+
+// One side of a row as it was supplied, and as one stage holds it.
+pub spec data Reading { original: Value, held: Value }
+
+pub spec fn reading_at(journey: Journey, position: Int) -> Reading? {
+  Reading { original: :verbatim(journey.sample.original), held: try journey.held.get(position) }
+}
+
+// Whether the stage gives the opposite of the originals' answer.
+pub spec fn is_reversal(left: Reading, operator: Operator, right: Reading) -> Bool {
+  operator.answer(left.held, right.held) is some(now)
+    and now != operator.answer(left.original, right.original)
+}
+
+// Both sides of this journey's row, if it has one.
+spec fn Trial.readings(self, journey: Journey, stage: Int) -> (Reading, Reading)? {
+  if not 0 <= stage < @stages { return none }
+  right = match @right {
+    :threshold(value) => Reading { original: value, held: value }
+    :field(track) => {
+      other = try track.rehearsal.journeys.first_where(each => {
+        each.sample.line == journey.sample.line
+      })
+
+      try reading_at(other, track.start + stage)
+    }
+  }
+
+  (try reading_at(journey, @left.start + stage), right)
+}
+
+spec fn Trial.is_reversed_at(self, journey: Journey, stage: Int) -> Bool {
+  @readings(journey, stage) is some((left, right)) and is_reversal(left, @operator, right)
+}
+
+spec fn Trial.is_rejected_at(self, journey: Journey, stage: Int) -> Bool {
+  @readings(journey, stage) is some((left, right))
+    and (left.held is :rejected or right.held is :rejected)
+}
+
+spec fn Trial.is_reversed_as(self, journey: Journey, reversal: Reversal) -> Bool {
+  @readings(journey, reversal.stage) is some((left, right))
+    and is_reversal(left, @operator, right)
+    and @operator.answer(left.original, right.original) == reversal.was
+}
+
+pub spec fn Trial.has_reversal(self, reversal: Reversal) -> Bool {
+  any journey in @left.rehearsal.journeys {
+    journey.sample.line == reversal.line and @is_reversed_as(journey, reversal)
+  }
+}
+
+// Whether any row is reversed at an open stage.
+pub spec fn Trial.is_reversed(self, fixed: [Int]) -> Bool {
+  any journey in @left.rehearsal.journeys {
+    any stage in 0..@stages { @is_reversed_at(journey, stage) and not fixed.has(stage) }
+  }
+}
