@@ -1,5 +1,5 @@
 // Finds the narrowest offered format that preserves a field.
-import ./answers { Change, Originals }
+import ./answers { Culprit, Originals }
 import ./collisions
 import ./journey { Journey, Sample }
 import ./offer { Candidate, Offer }
@@ -14,7 +14,7 @@ pub type Obstacle =
   | collision
   | lost_zeros(Journey)
   | respelled(Journey)
-  | changed_answer(Change)
+  | changed_answer(Culprit)
   | no_room(Headroom)
 
 pub data Refusal { candidate: Candidate, obstacle: Obstacle }
@@ -142,8 +142,8 @@ fn obstacle_to(
     return :respelled(rehearsed.journeys[loss.rows[0]])
   }
 
-  if originals.first_change(field.column, rehearsed, fixed) is some(change) {
-    return :changed_answer(change)
+  if originals.first_culprit(field.column, rehearsed, fixed) is some(culprit) {
+    return :changed_answer(culprit)
   }
 
   if field.headroom is some(headroom) and not has_room(candidate.storage, samples, headroom) {

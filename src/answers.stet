@@ -4,12 +4,15 @@ import ./formats { Format }
 import ./journey { Journey, Sample }
 import ./plan { Field }
 import ./rehearsal { Rehearsal }
+import ./reversals { Reading, Reversal, Side, Track, Trial, is_reversal, reading_at }
+import ./value { Numeral }
 
 // The fields that a run has read, and the samples of each.
 pub data Originals { fields: [Field], columns: [List<Sample>] } where fields.size == columns.size
 
-// A comparison of the field `left`, and a value on either side of it that changes its answer.
-pub data Change { left: Text, comparison: Comparison, journey: Journey }
+// A value of the field that's being tried, and a comparison of the field `left` that it reverses.
+// The value may be on either side.
+pub data Culprit { journey: Journey, left: Text, comparison: Comparison }
 
 fn Originals.samples(self, column: Str) -> [Sample]? {
   from self
@@ -26,25 +29,29 @@ fn Originals.untouched(self, column: Str, stages: Size) -> Rehearsal {
   Rehearsal.run(samples, List.filled(stages, Format.storage(:text)))
 }
 
-// Whether a value of `column` changes the comparison's answer at any open stage of its journey.
-spec fn Originals.changes(
+spec fn exactly(numeral: Numeral) -> Reading {
+  Reading { original: :verbatim(numeral), held: :verbatim(numeral) }
+}
+
+// Whether a value of `column` reverses the comparison at any open stage of its journey.
+spec fn Originals.is_culprit(
   self,
+  journey: Journey,
+  column: Str,
   left: Str,
   comparison: Comparison,
-  column: Str,
-  journey: Journey,
   fixed: [Int],
 ) -> Bool {
   operator = comparison.operator
   any stage in 0..journey.held.size {
-    not fixed.has(stage) and match comparison.operand {
-      :threshold(numeral) if left == column => operator.crosses(journey, numeral, stage)
+    not fixed.has(stage) and reading_at(journey, stage) is some(own) and match comparison.operand {
+      :threshold(numeral) if left == column => is_reversal(own, operator, exactly(numeral))
       :column(right) if left == right => false
       :column(right) if left == column => @samples(right) is some(others) and any other in others {
-        other.line == journey.sample.line and operator.crosses(journey, other.original, stage)
+        other.line == journey.sample.line and is_reversal(own, operator, exactly(other.original))
       }
       :column(right) if right == column => @samples(left) is some(others) and any other in others {
-        other.line == journey.sample.line and operator.is_crossed(other.original, journey, stage)
+        other.line == journey.sample.line and is_reversal(exactly(other.original), operator, own)
       }
       else => false
     }
@@ -55,58 +62,60 @@ pub spec fn Originals.keep_answers(self, column: Str, rehearsal: Rehearsal, fixe
   every field in @fields {
     every comparison in field.comparisons {
       every journey in rehearsal.journeys {
-        not @changes(field.column, comparison, column, journey, fixed)
+        not @is_culprit(journey, column, field.column, comparison, fixed)
       }
     }
   }
 }
 
-// Returns the plan's first comparison that this rehearsal of `column` changes at an open stage, and
-// the first row for which it does.
-pub fn Originals.first_change(self, column: Str, rehearsal: Rehearsal, fixed: [Int]) -> Change? {
+// Returns the plan's first comparison that this rehearsal of `column` reverses at an open stage,
+// and the first value for which it does.
+pub fn Originals.first_culprit(self, column: Str, rehearsal: Rehearsal, fixed: [Int]) -> Culprit? {
   claim (result is none) == @keep_answers(column, rehearsal, fixed)
   claim if result is some(found) {
     rehearsal.journeys.has(found.journey)
-      and @changes(found.left, found.comparison, column, found.journey, fixed)
+      and @is_culprit(found.journey, column, found.left, found.comparison, fixed)
   }
 
   for field in @fields {
     for comparison in field.comparisons {
-      if @first_changed_row(field.column, comparison, column, rehearsal, fixed) is some(row) {
-        return Change { left: field.column, comparison, journey: rehearsal.journeys[row] }
-      }
+      reversal = @first_reversal(column, rehearsal, field.column, comparison, fixed) else continue
+      journey = rehearsal.on_line(reversal.line) else panic("a row has a value on both sides")
+      return Culprit { journey, left: field.column, comparison }
     }
   }
 
   none
 }
 
-fn Originals.first_changed_row(
+fn Originals.first_reversal(
   self,
-  left: Str,
-  comparison: Comparison,
   column: Str,
   rehearsal: Rehearsal,
+  left: Str,
+  comparison: Comparison,
   fixed: [Int],
-) -> Int? {
-  claim if result is some(row) {
-    0 <= row < rehearsal.journeys.size
-      and @changes(left, comparison, column, rehearsal.journeys[row], fixed)
-  } else {
-    every journey in rehearsal.journeys { not @changes(left, comparison, column, journey, fixed) }
+) -> Reversal? {
+  claim every journey in rehearsal.journeys {
+    if result is some(found) {
+      journey.sample.line != found.line or @is_culprit(journey, column, left, comparison, fixed)
+    } else {
+      not @is_culprit(journey, column, left, comparison, fixed)
+    }
   }
 
-  (operator, stages) = (comparison.operator, rehearsal.chain.size)
+  operator = comparison.operator
   match comparison.operand {
     :threshold(numeral) if left == column =>
-      operator.against_threshold(rehearsal, numeral, fixed).crossings.first()?.row
-    :column(right) if left == column and right != column =>
-      operator.against_column(rehearsal, @untouched(right, stages), fixed).crossings.first()?.row
-    :column(right) if left != column and right == column => operator.against_column(
-      @untouched(left, stages),
-      rehearsal,
-      fixed,
-    ).crossings.first()?.other_row
+      Trial.of(rehearsal, operator, :threshold(:verbatim(numeral))).first_reversal(fixed)
+    :column(right) if left == column and right != column => {
+      other = @untouched(right, rehearsal.chain.size)
+      Trial.of(rehearsal, operator, :field(Track { rehearsal: other })).first_reversal(fixed)
+    }
+    :column(right) if left != column and right == column => {
+      other = @untouched(left, rehearsal.chain.size)
+      Trial.of(other, operator, :field(Track { rehearsal })).first_reversal(fixed)
+    }
     else => none
   }
 }

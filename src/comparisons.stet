@@ -168,13 +168,6 @@ pub spec fn Operator.crosses(self, journey: Journey, threshold: Numeral, stage: 
     and now != @answer(:verbatim(journey.sample.original), :verbatim(threshold))
 }
 
-// The same, with the number that stays exact on the left.
-pub spec fn Operator.is_crossed(self, threshold: Numeral, journey: Journey, stage: Int) -> Bool {
-  0 <= stage < journey.held.size
-    and @answer(:verbatim(threshold), journey.held[stage]) is some(now)
-    and now != @answer(:verbatim(threshold), :verbatim(journey.sample.original))
-}
-
 // The same, for two values from one line of the dataset.
 spec fn Operator.reverses(self, left: Journey, right: Journey, stage: Int) -> Bool {
   left.sample.line == right.sample.line

@@ -1,7 +1,7 @@
 // Words the findings for a person to read.
 import printf
 import ./advice { Choice }
-import ./answers { Change }
+import ./answers { Culprit }
 import ./collisions { Collision }
 import ./comparisons { Comparison, Crossing, Flip, Lapse }
 import ./findings { Findings, Survey }
@@ -275,7 +275,7 @@ fn Report.add_advice(edit self, findings: Findings) {
       :collision => "the chain makes identifiers collide"
       :lost_zeros(journey) => "the chain drops leading zeros on {located_trail(journey)}"
       :respelled(journey) => "the chain respells {located_trail(journey)}"
-      :changed_answer(Change { left, comparison, journey }) =>
+      :changed_answer(Culprit { journey, left, comparison }) =>
         "the chain changes {left} {comparison} on {located_trail(journey)}"
       :no_room(headroom) => "the type has {no_room_for(headroom)}"
     }

@@ -6,7 +6,7 @@ import ./comparisons { Operator }
 import ./journey { Journey }
 import ./number { Number }
 import ./rehearsal { Rehearsal }
-import ./value { Numeral, Value }
+import ./value { Value }
 
 // A comparison, the values on its two sides, and how many stages it's tried at.
 pub data Trial { left: Track, operator: Operator, right: Side, stages: Size }
@@ -23,6 +23,11 @@ pub data Reversal { line: Size, stage: Int, was: Bool, is_restored: Bool }
 
 // A row that's never reversed, but has no answer from `stage` on, because a side is rejected.
 pub data Lapse { line: Size, stage: Int }
+
+// Tries every stage of the left side's chain.
+pub fn Trial.of(left: Rehearsal, operator: Operator, take right: Side) -> Trial {
+  Trial { left: Track { rehearsal: left }, operator, right, stages: left.chain.size }
+}
 
 // The first row that's reversed at an open stage, and the first such stage.
 pub fn Trial.first_reversal(self, fixed: [Int]) -> Reversal? {
