@@ -2,10 +2,11 @@
 import ./advice { Advice }
 import ./answers { Originals }
 import ./collisions { Collision }
-import ./comparisons { Comparison, Operator, Outcome }
+import ./comparisons { Comparison }
 import ./journey { Sample }
 import ./plan { Field, Plan }
 import ./rehearsal { Rehearsal }
+import ./reversals { Outcome, Side, Track, Trial }
 import ./room
 import ./selection { Selection, tries_offers }
 import ./spelling { Loss, Quirk }
@@ -167,19 +168,21 @@ pub fn Survey.rehearsal_of(self, column: Str) -> read Rehearsal {
 
 // Returns the rows of this field for which a comparison changes or loses its answer.
 pub fn Findings.outcome(self, comparison: Comparison, survey: Survey) -> Outcome {
-  claim match comparison.operand {
-    :threshold(numeral) =>
-      Operator.against_threshold(comparison.operator, @rehearsal, numeral, []) returned result
-    :column(name) => Operator.against_column(
-      comparison.operator,
-      @rehearsal,
-      survey.rehearsal_of(name),
-      [],
-    ) returned result
+  claim any Trial.outcome(trial) returned found {
+    found == result
+      and trial.left == Track { rehearsal: @rehearsal }
+      and trial.operator == comparison.operator
+      and trial.stages == @rehearsal.chain.size
+      and trial.right == match comparison.operand {
+        :threshold(numeral) => :threshold(:verbatim(numeral))
+        :column(name) => :field(Track { rehearsal: survey.rehearsal_of(name) })
+      }
   }
 
-  match comparison.operand {
-    :threshold(numeral) => comparison.operator.against_threshold(@rehearsal, numeral)
-    :column(name) => comparison.operator.against_column(@rehearsal, survey.rehearsal_of(name))
+  right: Side = match comparison.operand {
+    :threshold(numeral) => :threshold(:verbatim(numeral))
+    :column(name) => :field(Track { rehearsal: survey.rehearsal_of(name) })
   }
+
+  Trial.of(@rehearsal, comparison.operator, right).outcome()
 }

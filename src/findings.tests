@@ -1,3 +1,4 @@
+import ./comparisons { Operator }
 import ./helpers { FieldSource, chain_of, field_of, plan_of, samples_of }
 import ./journey { Chain }
 
@@ -70,6 +71,6 @@ test "a fixed stage's changed answer is still reported, for the field on either 
   subject = each(Name.all)
   survey = tied.survey(subject, chain_of("float %g double %g"), "text", fixed: "0")
   outcome = survey.fields[0].outcome(survey.fields[0].field.comparisons[0], survey)
-  expect outcome.crossings.map(each => each.flip.stage) == [0, 0, 0]
+  expect outcome.reversals.map(each => each.stage) == [0, 0, 0]
   expect survey.fields[Int(subject)].advice.choice is :recommended(chosen) and "{chosen}" == "text"
 }

@@ -3,11 +3,12 @@ import printf
 import ./advice { Choice }
 import ./answers { Culprit }
 import ./collisions { Collision }
-import ./comparisons { Comparison, Crossing, Flip, Lapse }
+import ./comparisons { Comparison }
 import ./findings { Findings, Survey }
 import ./journey { Chain, Journey, Sample }
 import ./offer
 import ./rehearsal { Rehearsal }
+import ./reversals { Lapse, Reversal }
 import ./spelling { Quirk }
 import ./warnings { Warning }
 
@@ -177,10 +178,10 @@ fn Report.add_comparison(edit self, subject: Findings, comparison: Comparison) {
       and asked == comparison
       and survey == old @survey
       and (Report.add_all_clear called) == found.is_empty()
-      and Report.add_rows<Crossing>(
+      and Report.add_rows<Reversal>(
         _,
         describe_effect(subject, comparison, "changes"),
-        found.crossings,
+        found.reversals,
       ) called
       and Report.add_rows<Lapse>(
         _,
@@ -192,14 +193,14 @@ fn Report.add_comparison(edit self, subject: Findings, comparison: Comparison) {
   (stages, survey) = (@stages, @survey)
   outcome = subject.outcome(comparison, survey)
   if outcome.is_empty() { @add_all_clear(subject, comparison) }
-  @add_rows(describe_effect(subject, comparison, "changes"), outcome.crossings, each => {
-    event = describe_flip(each.flip, stages)
-    describe_row(event, subject.rehearsal.journeys[each.row], comparison, each.other_row, survey)
+  @add_rows(describe_effect(subject, comparison, "changes"), outcome.reversals, each => {
+    event = describe_reversal(each, stages)
+    describe_row(each.line, event, subject, comparison, survey)
   })
 
   @add_rows(describe_effect(subject, comparison, "loses"), outcome.lapses, each => {
     event = "no answer at {stages[each.stage]}"
-    describe_row(event, subject.rehearsal.journeys[each.row], comparison, each.other_row, survey)
+    describe_row(each.line, event, subject, comparison, survey)
   })
 }
 
@@ -228,23 +229,27 @@ fn describe_rows(finding: Str, count: Int) -> Text {
 }
 
 fn describe_row(
+  line: Size,
   event: Str,
-  journey: Journey,
+  subject: Findings,
   comparison: Comparison,
-  other_row: Int?,
   survey: Survey,
 ) -> Text {
-  var line = "line {journey.sample.line}: {event}: {trail(journey)}"
-  if comparison.operand is :column(name) and other_row is some(row) {
-    line += ", against {trail(survey.rehearsal_of(name).journeys[row])}"
+  var text = "line {line}: {event}: {trail_on(line, subject.rehearsal)}"
+  if comparison.operand is :column(name) {
+    text += ", against {trail_on(line, survey.rehearsal_of(name))}"
   }
 
-  line
+  text
 }
 
-fn describe_flip(flip: Flip, stages: [Text]) -> Text {
-  ending = if flip.is_restored { ", but ends {flip.was}" } else { "" }
-  "turns {not flip.was} at {stages[flip.stage]}{ending}"
+fn trail_on(line: Size, rehearsal: Rehearsal) -> Text {
+  trail(rehearsal.on_line(line) else panic("a row has a value on both sides"))
+}
+
+fn describe_reversal(reversal: Reversal, stages: [Text]) -> Text {
+  ending = if reversal.is_restored { ", but ends {reversal.was}" } else { "" }
+  "turns {not reversal.was} at {stages[reversal.stage]}{ending}"
 }
 
 fn Report.add_room(edit self, findings: Findings) {

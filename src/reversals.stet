@@ -24,9 +24,57 @@ pub data Reversal { line: Size, stage: Int, was: Bool, is_restored: Bool }
 // A row that's never reversed, but has no answer from `stage` on, because a side is rejected.
 pub data Lapse { line: Size, stage: Int }
 
+// The rows that don't give their original answer at every stage.
+pub data Outcome { reversals: List<Reversal>, lapses: List<Lapse> }
+
+pub fn Outcome.is_empty(self) -> Bool { @reversals.is_empty() and @lapses.is_empty() }
+
 // Tries every stage of the left side's chain.
 pub fn Trial.of(left: Rehearsal, operator: Operator, take right: Side) -> Trial {
   Trial { left: Track { rehearsal: left }, operator, right, stages: left.chain.size }
+}
+
+// Fixed stages count like any other here.
+pub fn Trial.outcome(self) -> Outcome {
+  spec journeys = @left.rehearsal.journeys
+
+  // There's only nothing to report if every row gives its original answer at every stage.
+  claim if result.is_empty() {
+    every journey in journeys {
+      every stage in 0..@stages { @keeps_answer_at(journey, stage) }
+    }
+  }
+
+  // Every row that's reversed is listed, at the first stage that reverses it, and no other is.
+  claim every journey in journeys {
+    every stage in 0..@stages {
+      if @is_reversed_at(journey, stage) {
+        result.reversals.any(each => each.line == journey.sample.line and each.stage <= stage)
+      }
+    }
+  }
+
+  claim every reversal in result.reversals { @has_reversal(reversal) }
+
+  // Every other row with a rejected side is listed as a lapse, at the first stage that rejects one.
+  claim every journey in journeys {
+    if @is_rejected_at(journey, @stages - 1) { result.has_row(journey.sample.line) }
+  }
+
+  claim every lapse in result.lapses { @has_lapse(lapse) }
+  claim result.has_each_row_once()
+
+  proof @left.rehearsal.lines_rise()
+  var reversals = List<Reversal>(), lapses = List<Lapse>()
+  for journey in @left.rehearsal.journeys {
+    match @follow(journey, []) {
+      some(:reversal(reversal)) => reversals.push(reversal)
+      some(:lapse(lapse)) => lapses.push(lapse)
+      none => {}
+    }
+  }
+
+  Outcome { reversals, lapses }
 }
 
 // The first row that's reversed at an open stage, and the first such stage.
@@ -148,6 +196,14 @@ spec fn Trial.is_reversed_at(self, journey: Journey, stage: Int) -> Bool {
   @readings(journey, stage) is some((left, right)) and is_reversal(left, @operator, right)
 }
 
+spec fn Trial.keeps_answer_at(self, journey: Journey, stage: Int) -> Bool {
+  if @readings(journey, stage) is some((left, right)) {
+    @operator.answer(left.held, right.held) == @operator.answer(left.original, right.original)
+  } else {
+    true
+  }
+}
+
 spec fn Trial.is_rejected_at(self, journey: Journey, stage: Int) -> Bool {
   @readings(journey, stage) is some((left, right))
     and (left.held is :rejected or right.held is :rejected)
@@ -165,9 +221,28 @@ pub spec fn Trial.has_reversal(self, reversal: Reversal) -> Bool {
   }
 }
 
+spec fn Trial.has_lapse(self, lapse: Lapse) -> Bool {
+  any journey in @left.rehearsal.journeys {
+    journey.sample.line == lapse.line
+      and @is_rejected_at(journey, lapse.stage)
+      and every earlier in 0..lapse.stage { not @is_rejected_at(journey, earlier) }
+  }
+}
+
 // Whether any row is reversed at an open stage.
 pub spec fn Trial.is_reversed(self, fixed: [Int]) -> Bool {
   any journey in @left.rehearsal.journeys {
     any stage in 0..@stages { @is_reversed_at(journey, stage) and not fixed.has(stage) }
   }
+}
+
+spec fn Outcome.has_row(self, line: Int) -> Bool {
+  @reversals.any(each => each.line == line) or @lapses.any(each => each.line == line)
+}
+
+// Whether each list is in order of its lines, and no row is in both.
+spec fn Outcome.has_each_row_once(self) -> Bool {
+  (every at in 1..@reversals.size { @reversals[at - 1].line < @reversals[at].line })
+    and (every at in 1..@lapses.size { @lapses[at - 1].line < @lapses[at].line })
+    and every lapse in @lapses { @reversals.all(each => each.line != lapse.line) }
 }
