@@ -25,8 +25,16 @@ fn Originals.samples(self, column: Str) -> [Sample]? {
 
 // A rehearsal in which every stage holds the column's originals.
 fn Originals.untouched(self, column: Str, stages: Size) -> Rehearsal {
-  samples = @samples(column) else panic("both sides of a comparison have been read")
-  Rehearsal.run(samples, List.filled(stages, Format.storage(:text)))
+  claim result.chain.size == stages
+  claim @samples(column) is some(samples)
+    and result.journeys.size == samples.size
+    and every at, journey in result.journeys { journey.sample == samples[at] }
+  claim every journey in result.journeys {
+    every held in journey.held { held == :verbatim(journey.sample.original) }
+  }
+
+  supplied = @samples(column) else panic("both sides of a comparison have been read")
+  Rehearsal.run(supplied, List.filled(stages, Format.storage(:text)))
 }
 
 spec fn exactly(numeral: Numeral) -> Reading {
@@ -104,12 +112,14 @@ fn Originals.first_reversal(
     }
   }
 
+  proof rehearsal.lines_rise()
   operator = comparison.operator
   match comparison.operand {
     :threshold(numeral) if left == column =>
       Trial.of(rehearsal, operator, :threshold(:verbatim(numeral))).first_reversal(fixed)
     :column(right) if left == column and right != column => {
       other = @untouched(right, rehearsal.chain.size)
+      proof other.lines_rise()
       Trial.of(rehearsal, operator, :field(Track { rehearsal: other })).first_reversal(fixed)
     }
     :column(right) if left != column and right == column => {

@@ -54,19 +54,26 @@ pub fn Trial.outcome(self) -> Outcome {
     }
   }
 
-  claim every reversal in result.reversals { @has_reversal(reversal) }
+  claim every reversal in result.reversals { journeys.any(each => @reverses_as(each, reversal)) }
 
   // Every other row with a rejected side is listed as a lapse, at the first stage that rejects one.
   claim every journey in journeys {
     if @is_rejected_at(journey, @stages - 1) { result.has_row(journey.sample.line) }
   }
 
-  claim every lapse in result.lapses { @has_lapse(lapse) }
+  claim every lapse in result.lapses { journeys.any(each => @lapses_as(each, lapse)) }
   claim result.has_each_row_once()
 
   proof @left.rehearsal.lines_rise()
   var reversals = List<Reversal>(), lapses = List<Lapse>()
-  for journey in @left.rehearsal.journeys {
+  for done, journey in @left.rehearsal.journeys {
+    invariant every later in done..journeys.size {
+      reversals.all(each => each.line < journeys[later].sample.line)
+        and lapses.all(each => each.line < journeys[later].sample.line)
+    }
+
+    invariant Outcome { reversals, lapses }.has_each_row_once()
+
     match @follow(journey, []) {
       some(:reversal(reversal)) => reversals.push(reversal)
       some(:lapse(lapse)) => lapses.push(lapse)
@@ -80,7 +87,10 @@ pub fn Trial.outcome(self) -> Outcome {
 // The first row that's reversed at an open stage, and the first such stage.
 pub fn Trial.first_reversal(self, fixed: [Int]) -> Reversal? {
   claim (result is not none) == @is_reversed(fixed)
-  claim if result is some(found) { @has_reversal(found) and not fixed.has(found.stage) }
+  claim if result is some(found) {
+    @left.rehearsal.journeys.any(each => @reverses_as(each, found)) and not fixed.has(found.stage)
+  }
+
   claim if result is some(found) {
     every journey in @left.rehearsal.journeys {
       every stage in 0..@stages {
@@ -104,7 +114,6 @@ type Event = reversal(Reversal) | lapse(Lapse)
 
 // Follows the row of one of the left side's values, until it's reversed at an open stage or lapses.
 fn Trial.follow(self, journey: Journey, fixed: [Int]) -> Event? {
-  spec line = journey.sample.line
   claim every stage in 0..@stages {
     if @is_reversed_at(journey, stage) and not fixed.has(stage) {
       result is some(:reversal(found)) and found.stage <= stage
@@ -112,13 +121,12 @@ fn Trial.follow(self, journey: Journey, fixed: [Int]) -> Event? {
   }
 
   claim if result is some(:reversal(found)) {
-    found.line == line and @is_reversed_as(journey, found) and not fixed.has(found.stage)
+    @reverses_as(journey, found) and not fixed.has(found.stage)
   }
 
-  claim if result is some(:lapse(found)) { found.line == line }
-  claim every stage in 0..@stages {
-    result is some(:reversal(_))
-      or @is_rejected_at(journey, stage) == (result is some(:lapse(found)) and found.stage <= stage)
+  claim if result is some(:lapse(found)) { @lapses_as(journey, found) }
+  claim if result is none {
+    every stage in 0..@stages { not @is_rejected_at(journey, stage) }
   }
 
   left = Term.value(journey, @left.start)
@@ -209,24 +217,17 @@ spec fn Trial.is_rejected_at(self, journey: Journey, stage: Int) -> Bool {
     and (left.held is :rejected or right.held is :rejected)
 }
 
-spec fn Trial.is_reversed_as(self, journey: Journey, reversal: Reversal) -> Bool {
-  @readings(journey, reversal.stage) is some((left, right))
+spec fn Trial.reverses_as(self, journey: Journey, reversal: Reversal) -> Bool {
+  journey.sample.line == reversal.line
+    and @readings(journey, reversal.stage) is some((left, right))
     and is_reversal(left, @operator, right)
     and @operator.answer(left.original, right.original) == reversal.was
 }
 
-pub spec fn Trial.has_reversal(self, reversal: Reversal) -> Bool {
-  any journey in @left.rehearsal.journeys {
-    journey.sample.line == reversal.line and @is_reversed_as(journey, reversal)
-  }
-}
-
-spec fn Trial.has_lapse(self, lapse: Lapse) -> Bool {
-  any journey in @left.rehearsal.journeys {
-    journey.sample.line == lapse.line
-      and @is_rejected_at(journey, lapse.stage)
-      and every earlier in 0..lapse.stage { not @is_rejected_at(journey, earlier) }
-  }
+spec fn Trial.lapses_as(self, journey: Journey, lapse: Lapse) -> Bool {
+  journey.sample.line == lapse.line
+    and @is_rejected_at(journey, lapse.stage)
+    and every earlier in 0..lapse.stage { not @is_rejected_at(journey, earlier) }
 }
 
 // Whether any row is reversed at an open stage.
