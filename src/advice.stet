@@ -6,14 +6,13 @@ import ./offer { Candidate, Offer }
 import ./plan { Field }
 import ./rehearsal { Rehearsal }
 import ./room { Headroom, has_room, sized_decimal }
-import ./spelling
+import ./spelling { Quirk, keeps_spelling }
 
 pub type Obstacle =
   | too_many_digits
   | damaged(Journey)
   | collision
-  | lost_zeros(Journey)
-  | respelled(Journey)
+  | lost_spelling(Quirk, Journey)
   | changed_answer(Culprit)
   | no_room(Headroom)
 
@@ -96,7 +95,7 @@ fn obstacle_to(
       given == samples
         and chain == candidate.chain
         and (not field.identifier or collisions.find(passed).is_empty())
-        and (not field.identifier or passed.journeys.all(each => each.keeps_spelling()))
+        and (not field.identifier or passed.journeys.all(each => keeps_spelling(each)))
         and originals.keep_answers(field.column, passed, fixed)
     }
   }
@@ -115,14 +114,12 @@ fn obstacle_to(
       and not journey.is_preserved()
   }
 
-  claim if result is some(:collision | :lost_zeros(_) | :respelled(_) | :changed_answer(_)) {
+  claim if result is some(:collision | :lost_spelling(_, _) | :changed_answer(_)) {
     any Rehearsal.run_unless_damaged(given, chain) returned passed {
       given == samples and chain == candidate.chain and match result {
         some(:collision) => field.identifier and not collisions.find(passed).is_empty()
-        some(:lost_zeros(journey)) =>
-          field.identifier and passed.journeys.has(journey) and not journey.keeps_leading_zeros()
-        some(:respelled(journey)) =>
-          field.identifier and passed.journeys.has(journey) and not journey.keeps_spelling()
+        some(:lost_spelling(quirk, journey)) =>
+          field.identifier and passed.journeys.has(journey) and spelling.loses(journey, quirk)
         else => not originals.keep_answers(field.column, passed, fixed)
       }
     }
@@ -133,13 +130,12 @@ fn obstacle_to(
     return :damaged(e.journey)
   }
 
-  if field.identifier and not collisions.find(rehearsed).is_empty() { return :collision }
-  if field.identifier and spelling.find_loss(rehearsed, :leading_zeros) is some(loss) {
-    return :lost_zeros(rehearsed.journeys[loss.rows[0]])
-  }
-
-  if field.identifier and spelling.find_loss(rehearsed, :fragile) is some(loss) {
-    return :respelled(rehearsed.journeys[loss.rows[0]])
+  if field.identifier {
+    if not collisions.find(rehearsed).is_empty() { return :collision }
+    for quirk in Quirk.all {
+      loss = spelling.find_loss(rehearsed, quirk) else continue
+      return :lost_spelling(quirk, rehearsed.journeys[loss.rows[0]])
+    }
   }
 
   if originals.first_culprit(field.column, rehearsed, fixed) is some(culprit) {

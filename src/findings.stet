@@ -22,7 +22,7 @@ pub type Findings {
 pub fn Findings.has_passed(self) -> Bool {
   claim result
     == (@collisions.is_empty() and every journey in @rehearsal.journeys {
-      journey.is_preserved() and (not @field.identifier or journey.keeps_spelling())
+      journey.is_preserved() and (not @field.identifier or spelling.keeps_spelling(journey))
     })
 
   @rehearsal.preserves_all()

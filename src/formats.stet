@@ -32,8 +32,8 @@ pub fn Storage.width(self) -> Int {
   }
 }
 
-// Whether it passes a value on as it's written, and doesn't read it as a number.
-pub fn Format.keeps_spelling(self) -> Bool { self is :storage(:text) | :export(:exact) }
+// Whether it reads a value as a number. The others pass it on as it's written.
+pub fn Format.reads_number(self) -> Bool { self is not (:storage(:text) | :export(:exact)) }
 
 table letter(notation: Notation) -> Str {
   :fixed      => "f"

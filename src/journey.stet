@@ -1,6 +1,5 @@
 // Passes one value through a chain of formats, and judges what comes out.
 import ./formats { Format }
-import ./number { has_leading_zeros, is_fragile }
 import ./value { Numeral, Value }
 
 // The format at each stage.
@@ -45,7 +44,7 @@ pub spec fn Journey.received_by(self, stage: Int) -> Value {
 
 // Whether the value stays as it was written just until a stage reads it as a number.
 pub spec fn Journey.is_verbatim_until_read(self, chain: Chain) -> Bool {
-  read_at = chain.find_where(format => not format.keeps_spelling()) else chain.size
+  read_at = chain.find_where(format => format.reads_number()) else chain.size
   every stage, held in @held { (held == :verbatim(@sample.original)) == (stage < read_at) }
 }
 
@@ -64,17 +63,6 @@ pub fn Journey.is_preserved(self) -> Bool {
   }
 
   @final().equals(@sample.original.number)
-}
-
-// Whether the original has no leading zeros, or else arrives just as it was spelled.
-pub spec fn Journey.keeps_leading_zeros(self) -> Bool {
-  not has_leading_zeros(@sample.original.text) or @final() == :verbatim(@sample.original)
-}
-
-// Whether the original has no leading zeros and isn't fragile, or else arrives as it was spelled.
-pub spec fn Journey.keeps_spelling(self) -> Bool {
-  @keeps_leading_zeros()
-    and (not is_fragile(@sample.original.text) or @final() == :verbatim(@sample.original))
 }
 
 // Whether rounding would still bring the original back, as it does 19.99 from 19.98999977.

@@ -28,23 +28,12 @@ fn Number.normalized(is_negative: Bool, digits: [u8], point: Int) -> Number {
   Number { is_negative, digits: copy digits[first..last + 1], point: point - first }
 }
 
-fn split_sign(text: Str) -> (Bool, Str) {
+// Whether the number is negative, and its text after any sign.
+pub fn split_sign(text: Str) -> (Bool, Str) {
   if text.strip_prefix("-") is some(rest) { (true, rest) } else { (false, text.trim_prefix("+")) }
 }
 
 fn is_digits(text: [u8]) -> Bool { not text.is_empty() and text.all(byte => byte.is_digit()) }
-
-// Whether, after any sign, it begins with 0 and another digit, as 007 does and 0.7 doesn't.
-pub fn has_leading_zeros(text: Str) -> Bool { split_sign(text).1.bytes is ['0', '0'..='9', ..] }
-
-// Whether it has a plus sign, an exponent, a point without a digit on each side or places that end
-// in 0, or is -0.
-pub fn is_fragile(text: Str) -> Bool {
-  (mantissa, exponent) = split_exponent(split_sign(text).1)
-  if text.starts_with("+") or exponent is not none or text == "-0" { return true }
-  (whole, some(places)) = mantissa.cut('.') else return false
-  whole.is_empty() or places.is_empty() or places.ends_with("0")
-}
 
 fn parse_exponent(text: Str) -> Exponent {
   if not is_digits(split_sign(text).1) { fail Unreadable.not_decimal }
@@ -52,7 +41,7 @@ fn parse_exponent(text: Str) -> Exponent {
   Exponent.of(exponent) else fail Unreadable.huge_exponent
 }
 
-fn split_exponent(text: Str) -> (Str, Str?) {
+pub fn split_exponent(text: Str) -> (Str, Str?) {
   text.cut(if text.has('E') { 'E' } else { 'e' })
 }
 

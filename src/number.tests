@@ -70,21 +70,6 @@ test "an abbreviation shows that digits were left out" {
   expect Number.parse("12300").abbreviated(3) == "12300"
 }
 
-test "a leading zero is one that has another digit after it" {
-  expect has_leading_zeros(each("", "-", "+") + each("00", "007", "09", "00.5", "01e3"))
-  expect not has_leading_zeros(
-    each("", "-", "+") + each("0", "0.", "0.05", ".05", "0e1", "100", "1e05")
-  )
-}
-
-test "a spelling is fragile or has leading zeros just when its number is written another way" {
-  mantissa =
-    each("", "0", "00", "07", "7", "70") + each("", ".", ".0", ".05", ".5", ".50", ".00", ".505")
-  if mantissa is "" | "." { return }
-  text = each("", "-", "+") + mantissa + each("", "e0", "E1", "e+1", "e-01")
-  expect (is_fragile(text) or has_leading_zeros(text)) == ("{Number.parse(text)}" != text)
-}
-
 test written_places {
   "20.00"    => 2
   "1.50e1"   => 1

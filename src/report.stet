@@ -170,6 +170,11 @@ table describe_quirk(quirk: Quirk) -> Str {
   :fragile       => "spelling"
 }
 
+table describe_respelling(quirk: Quirk) -> Str {
+  :leading_zeros => "drops leading zeros on"
+  :fragile       => "respells"
+}
+
 fn Report.add_comparison(edit self, subject: Findings, comparison: Comparison) {
   // Every row that was found is counted, and is there to be listed. The all-clear needs there to be
   // none of either kind.
@@ -278,8 +283,8 @@ fn Report.add_advice(edit self, findings: Findings) {
       :too_many_digits => "the type needs more than {offer.max_sized_digits} digits"
       :damaged(journey) => "the chain damages {located_trail(journey)}"
       :collision => "the chain makes identifiers collide"
-      :lost_zeros(journey) => "the chain drops leading zeros on {located_trail(journey)}"
-      :respelled(journey) => "the chain respells {located_trail(journey)}"
+      :lost_spelling(quirk, journey) =>
+        "the chain {describe_respelling(quirk)} {located_trail(journey)}"
       :changed_answer(Culprit { journey, left, comparison }) =>
         "the chain changes {left} {comparison} on {located_trail(journey)}"
       :no_room(headroom) => "the type has {no_room_for(headroom)}"

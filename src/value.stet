@@ -51,7 +51,7 @@ pub Value is Shown {
 // A binary float is carried as its exact decimal value, which C reads back to the same bits.
 pub fn Value.converted(self, format: Format) -> Value {
   claim if self == :rejected { result == :rejected }
-  claim if format.keeps_spelling() { result == self } else { result is not :verbatim(_) }
+  claim if format.reads_number() { result is not :verbatim(_) } else { result == self }
 
   if self is :rejected { return :rejected }
   match format {
