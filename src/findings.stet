@@ -5,6 +5,7 @@ import ./collisions { Collision }
 import ./comparisons { Comparison }
 import ./journey { Sample }
 import ./plan { Field, Plan }
+import ./planned { Planned }
 import ./rehearsal { Rehearsal }
 import ./reversals { Outcome, Side, Track, Trial }
 import ./room
@@ -13,7 +14,7 @@ import ./spelling { Loss, Quirk }
 
 pub type Findings {
   pub readonly field: Field,
-  pub readonly rehearsal: Rehearsal,
+  pub readonly rehearsal: Frozen<Rehearsal>,
   pub readonly collisions: List<Collision>,
   pub readonly cramped_stages: List<Int>,
   pub readonly advice: Advice,
@@ -34,18 +35,14 @@ pub fn Findings.loss_of(self, quirk: Quirk) -> Loss? {
   if @field.identifier { spelling.find_loss(@rehearsal, quirk) } else { none }
 }
 
-// The findings for the named fields, and what the report needs to know of the others. `needed` has
-// all the fields that were read, in the plan's order, and `fixed` has the fixed stages' positions.
+// The findings for the named fields, and what the report needs to know of the others. `fixed` has
+// the fixed stages' positions.
 pub type Survey {
   pub readonly fields: List<Findings>,
-  pub readonly partners: List<Partner>,
-  pub readonly needed: List<Field>,
+  pub readonly planned: Planned,
   pub readonly fixed: List<Int>,
   pub readonly left_out: Size,
 }
-
-// A field that's left out, but is rehearsed because a comparison links it to a named one.
-pub data Partner { column: Text, rehearsal: Rehearsal }
 
 // `columns` has the samples of each of the fields that the selection needs.
 pub fn gather(plan: Plan, selection: Selection, columns: [List<Sample>]) -> Survey {
@@ -61,9 +58,9 @@ pub fn gather(plan: Plan, selection: Selection, columns: [List<Sample>]) -> Surv
       and every row, journey in found.rehearsal.journeys { journey.sample == columns[at][row] }
   }
 
+  claim Planned.rehearse(selection.needed, columns) returned result.planned
   claim every index, found in result.fields {
-    rehearsed = found.rehearsal
-    Rehearsal.run(columns[selection.named[index]], found.field.formats) returned rehearsed
+    found.rehearsal == result.planned.rehearsals[selection.named[index]]
   }
 
   // Its advice is about those same values, and all of the plan's offers and fixed stages.
@@ -102,15 +99,15 @@ pub fn gather(plan: Plan, selection: Selection, columns: [List<Sample>]) -> Surv
     }
   }
 
-  claim rehearse_partners(selection, columns) returned result.partners
-  claim result.needed == selection.needed and result.fixed == plan.fixed_stages()
+  claim result.fixed == plan.fixed_stages()
 
+  planned = Planned.rehearse(selection.needed, columns)
   originals = Originals { fields: selection.needed, columns }
   fixed = plan.fixed_stages()
   var gathered = List<Findings>()
   for at in selection.named {
     field = selection.needed[at]
-    rehearsed = Rehearsal.run(columns[at], field.formats)
+    rehearsed = planned.rehearsals[at]
     merged = if field.identifier { collisions.find(rehearsed) } else { List<Collision>() }
     gathered.push(Findings {
       field,
@@ -121,67 +118,25 @@ pub fn gather(plan: Plan, selection: Selection, columns: [List<Sample>]) -> Surv
     })
   }
 
-  partners = rehearse_partners(selection, columns)
-  Survey {
-    fields: gathered,
-    partners,
-    needed: selection.needed,
-    fixed,
-    left_out: selection.left_out,
-  }
-}
-
-fn rehearse_partners(selection: Selection, columns: [List<Sample>]) -> List<Partner> {
-  require columns.size == selection.needed.size
-
-  // Each is rehearsed with its own formats, on its own values.
-  claim every partner in result {
-    rehearsed = partner.rehearsal
-    any at, field in selection.needed {
-      field.column == partner.column
-        and Rehearsal.run(columns[at], field.formats) returned rehearsed
-    }
-  }
-
-  var partners = List<Partner>()
-  for at, field in selection.needed {
-    if selection.named.has(at) { continue }
-    rehearsal = Rehearsal.run(columns[at], field.formats)
-    partners.push(Partner { column: field.column, rehearsal })
-  }
-
-  partners
-}
-
-pub fn Survey.rehearsal_of(self, column: Str) -> read Rehearsal {
-  claim @fields.any(each => each.field.column == column and each.rehearsal == result)
-    or @partners.any(each => each.column == column and each.rehearsal == result)
-
-  if @fields.first_where(each => each.field.column == column) is some(found) {
-    return found.rehearsal
-  }
-
-  partner = @partners.first_where(each => each.column == column)
-    else panic("a field is rehearsed if a comparison links it to a named one")
-  partner.rehearsal
+  Survey { fields: gathered, planned, fixed, left_out: selection.left_out }
 }
 
 // Returns the rows of this field for which a comparison changes or loses its answer.
 pub fn Findings.outcome(self, comparison: Comparison, survey: Survey) -> Outcome {
   claim any Trial.outcome(trial) returned found {
     found == result
-      and trial.left == Track { rehearsal: @rehearsal }
+      and trial.left == Track { rehearsal: @rehearsal.value }
       and trial.operator == comparison.operator
       and trial.stages == @rehearsal.chain.size
       and trial.right == match comparison.operand {
         :threshold(numeral) => :threshold(:verbatim(numeral))
-        :column(name) => :field(Track { rehearsal: survey.rehearsal_of(name) })
+        :column(name) => :field(Track { rehearsal: survey.planned.rehearsal_of(name).value })
       }
   }
 
   right: Side = match comparison.operand {
     :threshold(numeral) => :threshold(:verbatim(numeral))
-    :column(name) => :field(Track { rehearsal: survey.rehearsal_of(name) })
+    :column(name) => :field(Track { rehearsal: survey.planned.rehearsal_of(name).value })
   }
 
   Trial.of(@rehearsal, comparison.operator, right).outcome()

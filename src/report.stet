@@ -242,7 +242,7 @@ fn describe_row(
 ) -> Text {
   var text = "line {line}: {event}: {trail_on(line, subject.rehearsal)}"
   if comparison.operand is :column(name) {
-    text += ", against {trail_on(line, survey.rehearsal_of(name))}"
+    text += ", against {trail_on(line, survey.planned.rehearsal_of(name))}"
   }
 
   text

@@ -24,12 +24,12 @@ pub data Warning { link: Link, reversal: Reversal }
 spec fn Link.is_reversed_by(self, subject: Findings, revised: Track, survey: Survey) -> Bool {
   stages = subject.field.formats.size
   if @left == subject.field.column {
-    planned = Track { rehearsal: survey.rehearsal_of(@right) }
+    planned = Track { rehearsal: survey.planned.rehearsal_of(@right) }
     Trial { left: revised, operator: @operator, right: :field(planned), stages }.is_reversed(
       survey.fixed
     )
   } else {
-    planned = Track { rehearsal: survey.rehearsal_of(@left) }
+    planned = Track { rehearsal: survey.planned.rehearsal_of(@left) }
     Trial { left: planned, operator: @operator, right: :field(revised), stages }.is_reversed(
       survey.fixed
     )
@@ -38,7 +38,7 @@ spec fn Link.is_reversed_by(self, subject: Findings, revised: Track, survey: Sur
 
 // Returns one warning for each such comparison, in the plan's order.
 pub fn find(subject: Findings, survey: Survey) -> List<Warning> {
-  spec all_links = links_of(subject.field.column, survey.needed)
+  spec all_links = links_of(subject.field.column, survey.planned.fields)
   claim every warning in result { all_links.has(warning.link) }
 
   // A comparison has a warning just when the recommended chain reverses it.
@@ -55,7 +55,7 @@ pub fn find(subject: Findings, survey: Survey) -> List<Warning> {
   }
 
   :recommended(chosen) = subject.advice.choice else return []
-  links = links_of(subject.field.column, survey.needed)
+  links = links_of(subject.field.column, survey.planned.fields)
   if links.is_empty() { return [] }
 
   rerun = subject.rehearsal.rerun(chosen.chain)
@@ -79,7 +79,7 @@ fn Link.reversal_by(self, subject: Findings, revised: Track, survey: Survey) -> 
   claim (result is not none) == @is_reversed_by(subject, revised, survey)
 
   column = subject.field.column
-  planned = Track { rehearsal: survey.rehearsal_of(@other_than(column)) }
+  planned = Track { rehearsal: survey.planned.rehearsal_of(@other_than(column)) }
   (left, right) = if @left == column { (revised, planned) } else { (planned, revised) }
   stages = subject.field.formats.size
   Trial { left, operator: @operator, right: :field(right), stages }.first_reversal(survey.fixed)
