@@ -1,4 +1,4 @@
-// Rehearses a plan's named fields, and gathers what there is to report about each.
+// Gathers all that there is to report about a plan's named fields.
 import ./advice { Advice }
 import ./answers { Originals }
 import ./collisions { Collision }
@@ -7,41 +7,40 @@ import ./journey { Sample }
 import ./plan { Field, Plan }
 import ./planned { Planned }
 import ./rehearsal { Rehearsal }
-import ./reversals { Outcome, Side, Track, Trial }
+import ./reversals { Outcome, Track, Trial }
 import ./room
 import ./selection { Selection, tries_offers }
-import ./spelling { Loss, Quirk }
+import ./spelling { Loss, keeps_spelling }
+import ./warnings { Warning }
+
+// The findings for each named field, and how many fields were left out.
+pub type Survey { pub readonly fields: List<Findings>, pub readonly left_out: Size }
 
 pub type Findings {
   pub readonly field: Field,
   pub readonly rehearsal: Frozen<Rehearsal>,
   pub readonly collisions: List<Collision>,
+  pub readonly losses: List<Loss>,
+  pub readonly comparisons: List<Compared>,
   pub readonly cramped_stages: List<Int>,
   pub readonly advice: Advice,
+  pub readonly warnings: List<Warning>,
 }
+  // The verdict can go by the losses that were gathered.
+  claim @losses.is_empty() == every journey in @rehearsal.journeys {
+    not @field.identifier or not journey.is_preserved() or keeps_spelling(journey)
+  }
+
+// How a comparison fares on the planned chains. `other` is the field on its right, if there is one.
+pub data Compared { comparison: Comparison, other: Frozen<Rehearsal>?, outcome: Outcome }
 
 pub fn Findings.has_passed(self) -> Bool {
   claim result
     == (@collisions.is_empty() and every journey in @rehearsal.journeys {
-      journey.is_preserved() and (not @field.identifier or spelling.keeps_spelling(journey))
+      journey.is_preserved() and (not @field.identifier or keeps_spelling(journey))
     })
 
-  @rehearsal.preserves_all()
-    and @collisions.is_empty()
-    and Quirk.all.all(quirk => @loss_of(quirk) is none)
-}
-
-pub fn Findings.loss_of(self, quirk: Quirk) -> Loss? {
-  if @field.identifier { spelling.find_loss(@rehearsal, quirk) } else { none }
-}
-
-// The findings for the named fields, and what the report needs to know of the others. `fixed` has
-// the fixed stages' positions.
-pub type Survey {
-  pub readonly fields: List<Findings>,
-  pub readonly planned: Planned,
-  pub readonly fixed: List<Int>,
-  pub readonly left_out: Size,
+  @rehearsal.preserves_all() and @collisions.is_empty() and @losses.is_empty()
 }
 
 // `columns` has the samples of each of the fields that the selection needs.
@@ -58,22 +57,10 @@ pub fn gather(plan: Plan, selection: Selection, columns: [List<Sample>]) -> Surv
       and every row, journey in found.rehearsal.journeys { journey.sample == columns[at][row] }
   }
 
-  claim Planned.rehearse(selection.needed, columns) returned result.planned
-  claim every index, found in result.fields {
-    found.rehearsal == result.planned.rehearsals[selection.named[index]]
-  }
-
-  // Its advice is about those same values, and all of the plan's offers and fixed stages.
-  claim every index, found in result.fields {
-    at = selection.named[index]
-    any Advice.find(samples, field, offers, fixed, others) returned given {
-      given == found.advice
-        and samples == columns[at]
-        and field == found.field
-        and offers == plan.offers_for(columns[at])
-        and fixed == plan.fixed_stages()
-        and others.fields == selection.needed
-        and others.columns == columns
+  // Its findings are about those same values, and those of every other field that was read.
+  claim any Planned.rehearse(fields, samples) returned rehearsed {
+    fields == selection.needed and samples == columns and every index, found in result.fields {
+      Findings.of(selection.named[index], plan, rehearsed, columns) returned found
     }
   }
 
@@ -81,63 +68,103 @@ pub fn gather(plan: Plan, selection: Selection, columns: [List<Sample>]) -> Surv
     if found.advice.choice is :recommended(_) { tries_offers(plan, found.field) }
   }
 
-  // And so is the room at its planned stages.
-  claim every index, found in result.fields {
-    found.cramped_stages == room.cramped_stages(
-      found.field.formats,
-      columns[selection.named[index]],
-      found.field.headroom,
-    )
-  }
-
-  // Each identifier is searched for collisions, and no other field has any.
-  claim every found in result.fields {
-    if found.field.identifier {
-      found.collisions == collisions.find(found.rehearsal)
-    } else {
-      found.collisions.is_empty()
-    }
-  }
-
-  claim result.fixed == plan.fixed_stages()
-
   planned = Planned.rehearse(selection.needed, columns)
-  originals = Originals { fields: selection.needed, columns }
-  fixed = plan.fixed_stages()
   var gathered = List<Findings>()
-  for at in selection.named {
-    field = selection.needed[at]
-    rehearsed = planned.rehearsals[at]
-    merged = if field.identifier { collisions.find(rehearsed) } else { List<Collision>() }
-    gathered.push(Findings {
-      field,
-      rehearsal: rehearsed,
-      collisions: merged,
-      cramped_stages: room.cramped_stages(field.formats, columns[at], field.headroom),
-      advice: Advice.find(columns[at], field, plan.offers_for(columns[at]), fixed, originals),
-    })
-  }
-
-  Survey { fields: gathered, planned, fixed, left_out: selection.left_out }
+  for at in selection.named { gathered.push(Findings.of(at, plan, planned, columns)) }
+  Survey { fields: gathered, left_out: selection.left_out }
 }
 
-// Returns the rows of this field for which a comparison changes or loses its answer.
-pub fn Findings.outcome(self, comparison: Comparison, survey: Survey) -> Outcome {
+// `at` is the field's position among those that were read, whose samples are in `columns`.
+fn Findings.of(at: Int, plan: Plan, planned: Planned, columns: [List<Sample>]) -> Findings {
+  require 0 <= at < planned.fields.size, columns.size == planned.fields.size
+  claim result.field == planned.fields[at] and result.rehearsal == planned.rehearsals[at]
+
+  // An identifier is searched for collisions and lost spellings, and no other field has any.
+  claim if result.field.identifier {
+    result.collisions == collisions.find(result.rehearsal)
+      and result.losses == spelling.find_losses(result.rehearsal)
+  } else {
+    result.collisions.is_empty() and result.losses.is_empty()
+  }
+
+  // Each of its comparisons is tried.
+  claim result.comparisons.size == result.field.comparisons.size
+  claim every index, compared in result.comparisons {
+    Compared.of(result.rehearsal, result.field.comparisons[index], planned) returned compared
+  }
+
+  claim result.cramped_stages
+    == room.cramped_stages(result.field.formats, columns[at], result.field.headroom)
+
+  // Its advice is about its own values, and all of the plan's offers and fixed stages.
+  claim any Advice.find(values, subject, offers, fixed_stages, others) returned given {
+    given == result.advice
+      and values == columns[at]
+      and subject == result.field
+      and offers == plan.offers_for(columns[at])
+      and fixed_stages == plan.fixed_stages()
+      and others.fields == planned.fields
+      and others.columns == columns
+  }
+
+  claim if result.advice.choice is :recommended(_) { tries_offers(plan, result.field) }
+
+  // Its warnings are about that advice.
+  claim any warnings.find(subject, values, choice, others, fixed_stages) returned given {
+    given == result.warnings
+      and subject == result.field
+      and values == result.rehearsal.value
+      and choice == result.advice.choice
+      and others == planned
+      and fixed_stages == plan.fixed_stages()
+  }
+
+  field = planned.fields[at]
+  samples = columns[at]
+  rehearsal = planned.rehearsals[at]
+  fixed = plan.fixed_stages()
+  originals = Originals { fields: planned.fields, columns }
+  advice = Advice.find(samples, field, plan.offers_for(samples), fixed, originals)
+  Findings {
+    field,
+    rehearsal,
+    collisions: if field.identifier { collisions.find(rehearsal) } else { [] },
+    losses: if field.identifier { spelling.find_losses(rehearsal) } else { [] },
+    comparisons: field.comparisons.map(each => Compared.of(rehearsal, each, planned)),
+    cramped_stages: room.cramped_stages(field.formats, samples, field.headroom),
+    warnings: warnings.find(field, rehearsal, advice.choice, planned, fixed),
+    advice,
+  }
+}
+
+fn Compared.of(left: Rehearsal, comparison: Comparison, planned: Planned) -> Compared {
+  claim result.comparison == comparison
+  claim result.other == match comparison.operand {
+    :threshold(_) => none
+    :column(name) => some(planned.rehearsal_of(name))
+  }
+
+  // It's tried at every stage, against its threshold or the other field's planned chain.
   claim any Trial.outcome(trial) returned found {
-    found == result
-      and trial.left == Track { rehearsal: @rehearsal.value }
+    found == result.outcome
+      and trial.left == Track { rehearsal: left }
       and trial.operator == comparison.operator
-      and trial.stages == @rehearsal.chain.size
+      and trial.stages == left.chain.size
       and trial.right == match comparison.operand {
         :threshold(numeral) => :threshold(:verbatim(numeral))
-        :column(name) => :field(Track { rehearsal: survey.planned.rehearsal_of(name).value })
+        :column(name) => :field(Track { rehearsal: planned.rehearsal_of(name) })
       }
   }
 
-  right: Side = match comparison.operand {
-    :threshold(numeral) => :threshold(:verbatim(numeral))
-    :column(name) => :field(Track { rehearsal: survey.planned.rehearsal_of(name).value })
+  match comparison.operand {
+    :threshold(numeral) => {
+      trial = Trial.of(left, comparison.operator, :threshold(:verbatim(numeral)))
+      Compared { comparison, other: none, outcome: trial.outcome() }
+    }
+    :column(name) => {
+      other = planned.rehearsal_of(name)
+      trial = Trial.of(left, comparison.operator, :field(Track { rehearsal: other }))
+      Compared { comparison, other, outcome: trial.outcome() }
+    }
   }
-
-  Trial.of(@rehearsal, comparison.operator, right).outcome()
 }

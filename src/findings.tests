@@ -47,8 +47,7 @@ fn Case.survey(self, subject: Name, chain: Chain, rest: Str, fixed: Str = "") ->
 fn Case.works_with(self, subject: Name, chain: Chain) -> Bool {
   survey = @survey(subject, chain, "text")
   survey.fields.all(found => {
-    found.has_passed()
-      and found.field.comparisons.all(each => found.outcome(each, survey).is_empty())
+    found.has_passed() and found.comparisons.all(each => each.outcome.is_empty())
   })
 }
 
@@ -70,7 +69,7 @@ test "a fixed stage's changed answer is still reported, for the field on either 
   tied = Case { rows: [(cell, cell); 3], questions: [asked; 2] }
   subject = each(Name.all)
   survey = tied.survey(subject, chain_of("float %g double %g"), "text", fixed: "0")
-  outcome = survey.fields[0].outcome(survey.fields[0].field.comparisons[0], survey)
+  outcome = survey.fields[0].comparisons[0].outcome
   expect outcome.reversals.map(each => each.stage) == [0, 0, 0]
   expect survey.fields[Int(subject)].advice.choice is :recommended(chosen) and "{chosen}" == "text"
 }

@@ -3,25 +3,21 @@ import printf
 import ./advice { Choice }
 import ./answers { Culprit }
 import ./collisions { Collision }
-import ./comparisons { Comparison }
-import ./findings { Findings, Survey }
+import ./findings { Compared, Findings, Survey }
 import ./journey { Chain, Journey, Sample }
 import ./offer
 import ./rehearsal { Rehearsal }
 import ./reversals { Lapse, Reversal }
-import ./spelling { Quirk }
+import ./spelling { Loss, Quirk }
 import ./warnings { Warning }
 
 // A double's exact value can run to hundreds of digits, of which this many show its error.
 const shown_digits = 24
 
-type Report { stages: [Text], survey: read Survey, max_examples: Size, text: Text = "" }
+type Report { stages: [Text], max_examples: Size, text: Text = "" }
   // A line that has been added stays, so the claims below only have to say which ones are added.
   claim every method {
-    @text.starts_with(old @text)
-      and @stages == old @stages
-      and @survey == old @survey
-      and @max_examples == old @max_examples
+    @text.starts_with(old @text) and @stages == old @stages and @max_examples == old @max_examples
   }
 
 // Lists up to `max_examples` values under each finding.
@@ -39,7 +35,7 @@ pub fn render(stages: [Text], survey: Survey, max_examples: Size) -> Text {
     result == report.text and (line == "PASSED") == survey.fields.all(each => each.has_passed())
   }
 
-  var report = Report { stages, survey, max_examples }
+  var report = Report { stages, max_examples }
   for findings in survey.fields { report.add_field(findings) }
 
   if survey.left_out > 0 { report.add_line(0, describe_left_out(survey.left_out)) }
@@ -71,12 +67,11 @@ fn Report.add_field(edit self, findings: Findings) {
     Report.add_damage(_, findings.rehearsal) called
       and (not findings.field.identifier
         or Report.add_collisions(_, findings.rehearsal, findings.collisions) called)
-      and Report.add_loss(_, findings, :leading_zeros) called
-      and Report.add_loss(_, findings, :fragile) called
       and Report.add_room(_, findings) called
       and Report.add_advice(_, findings) called
-      and every comparison in findings.field.comparisons {
-        Report.add_comparison(_, findings, comparison) called
+      and (every loss in findings.losses { Report.add_loss(_, findings.rehearsal, loss) called })
+      and every compared in findings.comparisons {
+        Report.add_comparison(_, findings, compared) called
       }
   }
 
@@ -87,9 +82,8 @@ fn Report.add_field(edit self, findings: Findings) {
   } else {
     @add_damage(rehearsal)
     if findings.field.identifier { @add_collisions(rehearsal, findings.collisions) }
-    @add_loss(findings, :leading_zeros)
-    @add_loss(findings, :fragile)
-    for comparison in findings.field.comparisons { @add_comparison(findings, comparison) }
+    for loss in findings.losses { @add_loss(rehearsal, loss) }
+    for compared in findings.comparisons { @add_comparison(findings, compared) }
     @add_room(findings)
     @add_advice(findings)
   }
@@ -155,14 +149,13 @@ fn Report.add_identifier(edit self, text: Str, rows: [Sample]) {
   @add_line(2, "line {rows[0].line}: {text}{repeats}")
 }
 
-fn Report.add_loss(edit self, findings: Findings, quirk: Quirk) {
-  claim if findings.loss_of(quirk) is some(found) { Report.add_examples<Int>(_, found.rows) called }
+fn Report.add_loss(edit self, rehearsal: Rehearsal, loss: Loss) {
+  claim Report.add_examples<Int>(_, loss.rows) called
 
-  loss = findings.loss_of(quirk) else return
-  place = @stage_label(findings.rehearsal, loss.stage)
+  place = @stage_label(rehearsal, loss.stage)
   rows = loss.rows.size.with_noun("row", "rows")
-  @add_line(1, "{describe_quirk(quirk)} lost at {place} in {rows}:")
-  @add_examples(loss.rows, at => located_trail(findings.rehearsal.journeys[at]))
+  @add_line(1, "{describe_quirk(loss.quirk)} lost at {place} in {rows}:")
+  @add_examples(loss.rows, at => located_trail(rehearsal.journeys[at]))
 }
 
 table describe_quirk(quirk: Quirk) -> Str {
@@ -175,48 +168,42 @@ table describe_respelling(quirk: Quirk) -> Str {
   :fragile       => "respells"
 }
 
-fn Report.add_comparison(edit self, subject: Findings, comparison: Comparison) {
-  // Every row that was found is counted, and is there to be listed. The all-clear needs there to be
-  // none of either kind.
-  claim any Findings.outcome(given, asked, survey) returned found {
-    given == subject
-      and asked == comparison
-      and survey == old @survey
-      and (Report.add_all_clear called) == found.is_empty()
-      and Report.add_rows<Reversal>(
-        _,
-        describe_effect(subject, comparison, "changes"),
-        found.reversals,
-      ) called
-      and Report.add_rows<Lapse>(
-        _,
-        describe_effect(subject, comparison, "loses"),
-        found.lapses,
-      ) called
-  }
+fn Report.add_comparison(edit self, subject: Findings, compared: Compared) {
+  // The all-clear needs there to be no rows of either kind.
+  claim (Report.add_all_clear called) == compared.outcome.is_empty()
 
-  (stages, survey) = (@stages, @survey)
-  outcome = subject.outcome(comparison, survey)
-  if outcome.is_empty() { @add_all_clear(subject, comparison) }
-  @add_rows(describe_effect(subject, comparison, "changes"), outcome.reversals, each => {
-    event = describe_reversal(each, stages)
-    describe_row(each.line, event, subject, comparison, survey)
+  // Every row that was found is counted, and is there to be listed.
+  claim Report.add_rows<Reversal>(
+    _,
+    describe_effect(subject, compared, "changes"),
+    compared.outcome.reversals,
+  ) called
+  claim Report.add_rows<Lapse>(
+    _,
+    describe_effect(subject, compared, "loses"),
+    compared.outcome.lapses,
+  ) called
+
+  stages = @stages
+  outcome = compared.outcome
+  if outcome.is_empty() { @add_all_clear(subject, compared) }
+  @add_rows(describe_effect(subject, compared, "changes"), outcome.reversals, each => {
+    describe_row(each.line, describe_reversal(each, stages), subject, compared)
   })
 
-  @add_rows(describe_effect(subject, comparison, "loses"), outcome.lapses, each => {
-    event = "no answer at {stages[each.stage]}"
-    describe_row(each.line, event, subject, comparison, survey)
+  @add_rows(describe_effect(subject, compared, "loses"), outcome.lapses, each => {
+    describe_row(each.line, "no answer at {stages[each.stage]}", subject, compared)
   })
 }
 
-fn Report.add_all_clear(edit self, subject: Findings, comparison: Comparison) {
-  claim Report.add_line(_, 1, describe_effect(subject, comparison, "never changes")) called
+fn Report.add_all_clear(edit self, subject: Findings, compared: Compared) {
+  claim Report.add_line(_, 1, describe_effect(subject, compared, "never changes")) called
 
-  @add_line(1, describe_effect(subject, comparison, "never changes"))
+  @add_line(1, describe_effect(subject, compared, "never changes"))
 }
 
-fn describe_effect(subject: Findings, comparison: Comparison, verb: Str) -> Text {
-  "{subject.field.column} {comparison} {verb} its answer"
+fn describe_effect(subject: Findings, compared: Compared, verb: Str) -> Text {
+  "{subject.field.column} {compared.comparison} {verb} its answer"
 }
 
 fn Report.add_rows<T>(edit self, finding: Str, rows: [T], describe: fn(T) -> Text) {
@@ -233,18 +220,9 @@ fn describe_rows(finding: Str, count: Int) -> Text {
   "{finding} for {count.with_noun("row", "rows")}:"
 }
 
-fn describe_row(
-  line: Size,
-  event: Str,
-  subject: Findings,
-  comparison: Comparison,
-  survey: Survey,
-) -> Text {
+fn describe_row(line: Size, event: Str, subject: Findings, compared: Compared) -> Text {
   var text = "line {line}: {event}: {trail_on(line, subject.rehearsal)}"
-  if comparison.operand is :column(name) {
-    text += ", against {trail_on(line, survey.planned.rehearsal_of(name))}"
-  }
-
+  if compared.other is some(other) { text += ", against {trail_on(line, other)}" }
   text
 }
 
@@ -296,20 +274,11 @@ fn Report.add_advice(edit self, findings: Findings) {
 
 // Warnings are never cut short either.
 fn Report.add_warnings(edit self, findings: Findings) {
-  claim any warnings.find(given, survey) returned found {
-    given == findings
-      and survey == old @survey
-      and every warning in found { Report.add_warning(_, findings.field.column, warning) called }
+  claim every warning in findings.warnings {
+    Report.add_warning(_, findings.field.column, warning) called
   }
 
-  reversed = warnings.find(findings, @survey)
-  for done, warning in reversed {
-    invariant every at in 0..done {
-      Report.add_warning(_, findings.field.column, reversed[at]) called
-    }
-
-    @add_warning(findings.field.column, warning)
-  }
+  for warning in findings.warnings { @add_warning(findings.field.column, warning) }
 }
 
 fn Report.add_warning(edit self, column: Str, warning: Warning) {

@@ -38,6 +38,19 @@ pub spec fn keeps_spelling(journey: Journey) -> Bool {
 // The stage that drops the quirk, and the identifiers' positions in the rehearsal.
 pub data Loss { quirk: Quirk, stage: Int, rows: List<Int> } where not rows.is_empty()
 
+// One loss for each quirk that's lost, with the leading zeros first.
+pub fn find_losses(rehearsal: Rehearsal) -> List<Loss> {
+  claim every quirk: Quirk {
+    if find_loss(rehearsal, quirk) is some(loss) { result.has(loss) }
+  }
+
+  claim every loss in result { find_loss(rehearsal, loss.quirk) == loss }
+  claim result.is_empty()
+    == every journey in rehearsal.journeys { not journey.is_preserved() or keeps_spelling(journey) }
+
+  Quirk.all.filter_map(quirk => find_loss(rehearsal, quirk))
+}
+
 // A value that isn't preserved is left out, since it's reported as damaged.
 pub fn find_loss(rehearsal: Rehearsal, quirk: Quirk) -> Loss? {
   claim every at, journey in rehearsal.journeys {

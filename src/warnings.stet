@@ -1,7 +1,8 @@
 // Finds the comparisons that a recommended chain reverses while the other field stays as planned.
+import ./advice { Choice }
 import ./comparisons { Operator }
-import ./findings { Findings, Survey }
 import ./plan { Field }
+import ./planned { Planned }
 import ./rehearsal { Rehearsal }
 import ./reversals { Reversal, Track, Trial }
 
@@ -21,53 +22,71 @@ pub data Warning { link: Link, reversal: Reversal }
 
 // Whether any row is reversed at an open stage of the plan, with the subject's revised values on
 // its side of the link and the other field as it's planned.
-spec fn Link.is_reversed_by(self, subject: Findings, revised: Track, survey: Survey) -> Bool {
-  stages = subject.field.formats.size
-  if @left == subject.field.column {
-    planned = Track { rehearsal: survey.planned.rehearsal_of(@right) }
-    Trial { left: revised, operator: @operator, right: :field(planned), stages }.is_reversed(
-      survey.fixed
-    )
+spec fn Link.is_reversed_by(
+  self,
+  subject: Field,
+  revised: Track,
+  planned: Planned,
+  fixed: [Int],
+) -> Bool {
+  stages = subject.formats.size
+  if @left == subject.column {
+    other = Track { rehearsal: planned.rehearsal_of(@right) }
+    Trial { left: revised, operator: @operator, right: :field(other), stages }.is_reversed(fixed)
   } else {
-    planned = Track { rehearsal: survey.planned.rehearsal_of(@left) }
-    Trial { left: planned, operator: @operator, right: :field(revised), stages }.is_reversed(
-      survey.fixed
-    )
+    other = Track { rehearsal: planned.rehearsal_of(@left) }
+    Trial { left: other, operator: @operator, right: :field(revised), stages }.is_reversed(fixed)
   }
 }
 
-// Returns one warning for each such comparison, in the plan's order.
-pub fn find(subject: Findings, survey: Survey) -> List<Warning> {
-  spec all_links = links_of(subject.field.column, survey.planned.fields)
+// Returns one warning for each such comparison, in the plan's order. `rehearsal` has the subject's
+// values, and `choice` is the advice about them.
+pub fn find(
+  subject: Field,
+  rehearsal: Rehearsal,
+  choice: Choice,
+  planned: Planned,
+  fixed: [Int],
+) -> List<Warning> {
+  spec all_links = links_of(subject.column, planned.fields)
   claim every warning in result { all_links.has(warning.link) }
 
   // A comparison has a warning just when the recommended chain reverses it.
-  claim if subject.advice.choice is :recommended(offer) {
+  claim if choice is :recommended(offer) {
     all_links.is_empty()
       or any Rehearsal.rerun(given, chain) returned tried {
-        given == subject.rehearsal and chain == offer.chain and every link in all_links {
-          result.any(warning => warning.link == link)
-            == link.is_reversed_by(subject, Track { rehearsal: tried, start: offer.start }, survey)
+        given == rehearsal and chain == offer.chain and every link in all_links {
+          result.any(warning => warning.link == link) == link.is_reversed_by(
+            subject,
+            Track { rehearsal: tried, start: offer.start },
+            planned,
+            fixed,
+          )
         }
       }
   } else {
     result.is_empty()
   }
 
-  :recommended(chosen) = subject.advice.choice else return []
-  links = links_of(subject.field.column, survey.planned.fields)
+  :recommended(chosen) = choice else return []
+  links = links_of(subject.column, planned.fields)
   if links.is_empty() { return [] }
 
-  rerun = subject.rehearsal.rerun(chosen.chain)
+  rerun = rehearsal.rerun(chosen.chain)
   revised = Track { rehearsal: rerun, start: chosen.start }
   var warnings = List<Warning>()
   for done, link in links {
-    invariant every warning in warnings { warning.link.is_reversed_by(subject, revised, survey) }
-    invariant every each in links[..done] {
-      if each.is_reversed_by(subject, revised, survey) { warnings.any(found => found.link == each) }
+    invariant every warning in warnings {
+      warning.link.is_reversed_by(subject, revised, planned, fixed)
     }
 
-    if link.reversal_by(subject, revised, survey) is some(reversal) {
+    invariant every each in links[..done] {
+      if each.is_reversed_by(subject, revised, planned, fixed) {
+        warnings.any(found => found.link == each)
+      }
+    }
+
+    if link.reversal_by(subject, revised, planned, fixed) is some(reversal) {
       warnings.push(Warning { link, reversal })
     }
   }
@@ -75,14 +94,20 @@ pub fn find(subject: Findings, survey: Survey) -> List<Warning> {
   warnings
 }
 
-fn Link.reversal_by(self, subject: Findings, revised: Track, survey: Survey) -> Reversal? {
-  claim (result is not none) == @is_reversed_by(subject, revised, survey)
+fn Link.reversal_by(
+  self,
+  subject: Field,
+  revised: Track,
+  planned: Planned,
+  fixed: [Int],
+) -> Reversal? {
+  claim (result is not none) == @is_reversed_by(subject, revised, planned, fixed)
 
-  column = subject.field.column
-  planned = Track { rehearsal: survey.planned.rehearsal_of(@other_than(column)) }
-  (left, right) = if @left == column { (revised, planned) } else { (planned, revised) }
-  stages = subject.field.formats.size
-  Trial { left, operator: @operator, right: :field(right), stages }.first_reversal(survey.fixed)
+  column = subject.column
+  other = Track { rehearsal: planned.rehearsal_of(@other_than(column)) }
+  (left, right) = if @left == column { (revised, other) } else { (other, revised) }
+  stages = subject.formats.size
+  Trial { left, operator: @operator, right: :field(right), stages }.first_reversal(fixed)
 }
 
 // The comparisons between this column and another, with it on either side.
