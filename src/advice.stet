@@ -100,11 +100,13 @@ fn obstacle_to(
     }
   }
 
-  claim if result is none { has_room(candidate.storage, samples, field.headroom) }
+  claim if result is none {
+    has_room(:storage(candidate.storage), samples, field.headroom)
+  }
 
   // No offer is refused needlessly.
   claim if result is some(:no_room(headroom)) {
-    field.headroom == headroom and not has_room(candidate.storage, samples, headroom)
+    field.headroom == headroom and not has_room(:storage(candidate.storage), samples, headroom)
   }
 
   claim (result is some(:too_many_digits)) == candidate.is_oversized
@@ -142,7 +144,8 @@ fn obstacle_to(
     return :changed_answer(culprit)
   }
 
-  if field.headroom is some(headroom) and not has_room(candidate.storage, samples, headroom) {
+  if field.headroom is some(headroom)
+      and not has_room(:storage(candidate.storage), samples, headroom) {
     return :no_room(headroom)
   }
 

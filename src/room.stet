@@ -1,7 +1,8 @@
 // Judges whether a format has room for a field's values to grow.
 import ./digits { Digits }
-import ./formats { Export, FixedPoint, Storage }
+import ./formats { FixedPoint, Format }
 import ./journey { Chain, Sample }
+import ./libc { Notation }
 import ./value { is_in_range }
 
 // How many digits a field's values may grow by.
@@ -28,75 +29,63 @@ pub fn sized_decimal(samples: [Sample], headroom: Headroom?) -> FixedPoint {
 }
 
 // A field without headroom is never short of room.
-pub fn has_room(storage: Storage, samples: [Sample], headroom: Headroom?) -> Bool {
-  // No value outgrows the type, even with as many places as any other value has.
+pub fn has_room(format: Format, samples: [Sample], headroom: Headroom?) -> Bool {
+  claim if headroom is none or format is :storage(:text) | :export(:exact) { result }
+
+  // No value outgrows the format, even with as many places as any other value has.
   claim if headroom is some(growth) and not samples.is_empty() {
     result == every sample in samples {
       number = sample.original.number
       grown = number.whole_digits() + growth
-      match storage {
-        :integer(integer) => is_in_range(number.times_ten_to(growth), integer)
-        :decimal(fixed) => grown + fixed.scale <= fixed.precision
-        :float => every other in samples { grown + other.original.places() <= 6 }
-        :double => every other in samples { grown + other.original.places() <= 15 }
-        :text => true
-      }
-    }
-  }
-
-  claim if headroom is none { result }
-
-  more = headroom else return true
-  needed = Digits.of(samples).grown_by(more)
-  match storage {
-    :integer(integer) =>
-      samples.all(sample => is_in_range(sample.original.number.times_ten_to(more), integer))
-    :decimal(fixed) => needed.whole <= fixed.precision - fixed.scale
-    :float => needed.total() <= float_digits
-    :double => needed.total() <= double_digits
-    :text => true
-  }
-}
-
-// `snprintf` takes a double, so it keeps no more digits than one does.
-fn export_has_room(export: Export, samples: [Sample], headroom: Headroom?) -> Bool {
-  claim if headroom is some(growth) and export is :printf(notation, precision) {
-    samples.is_empty()
-      or result == every sample in samples {
-        every other in samples {
-          digits = sample.original.number.whole_digits() + growth + other.original.places()
+      match format {
+        :storage(:integer(integer)) => is_in_range(number.times_ten_to(growth), integer)
+        :storage(:decimal(size)) => grown + size.scale <= size.precision
+        :storage(:float) => every other in samples { grown + other.original.places() <= 6 }
+        :storage(:double) => every other in samples { grown + other.original.places() <= 15 }
+        :export(:printf(notation, precision)) => every other in samples {
+          digits = grown + other.original.places()
           digits <= 15
             and (notation is not :general or digits <= precision)
             and (notation is not :scientific or digits <= precision + 1)
         }
+        :storage(:text) | :export(:exact) => true
       }
-  } else {
-    result
+    }
   }
 
   more = headroom else return true
-  :printf(notation, precision) = export else return true
-  needed = Digits.of(samples).grown_by(more).total()
-  needed <= double_digits and match notation {
-    :fixed => true
-    :general => needed <= precision
-    :scientific => needed <= precision + 1
+  match format {
+    :storage(:integer(integer)) =>
+      samples.all(sample => is_in_range(sample.original.number.times_ten_to(more), integer))
+    :storage(:decimal(size)) => Digits.of(samples).whole + more <= size.precision - size.scale
+    :storage(:float) => grown_digits(samples, more) <= float_digits
+    :storage(:double) => grown_digits(samples, more) <= double_digits
+    :export(:printf(notation, precision)) =>
+      grown_digits(samples, more) <= printed_digits(notation, precision)
+    :storage(:text) | :export(:exact) => true
+  }
+}
+
+fn grown_digits(samples: [Sample], more: Headroom) -> Int {
+  Digits.of(samples).grown_by(more).total()
+}
+
+// `snprintf` takes a double, so it keeps no more digits than one does.
+fn printed_digits(notation: Notation, precision: Size) -> Int {
+  match notation {
+    :fixed => double_digits
+    :general => min(precision, double_digits)
+    :scientific => min(precision + 1, double_digits)
   }
 }
 
 // The stages whose formats have no room, in order.
 pub fn cramped_stages(chain: Chain, samples: [Sample], headroom: Headroom?) -> List<Int> {
   claim every stage, format in chain {
-    result.has(stage) == match format {
-      :storage(storage) => not has_room(storage, samples, headroom)
-      :export(export) => not export_has_room(export, samples, headroom)
-    }
+    result.has(stage) == not has_room(format, samples, headroom)
   }
 
-  List.filled_by(chain.size, stage => stage).filter(stage => {
-    match chain[stage] {
-      :storage(storage) => not has_room(storage, samples, headroom)
-      :export(export) => not export_has_room(export, samples, headroom)
-    }
-  })
+  List
+    .filled_by(chain.size, stage => stage)
+    .filter(stage => not has_room(chain[stage], samples, headroom))
 }
