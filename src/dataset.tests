@@ -1,5 +1,5 @@
-fn cells(text: Str, names: [Text]) -> Text {
-  read_columns(text, names, List.filled_by(names.size, at => at))
+fn cells(text: Str, needed: [Text]) -> Text {
+  read_columns(text, needed, List.filled_by(needed.size, at => at))
     .map(column => column.map(sample => "{sample.line}:{sample.original.text}").join(" "))
     .join(" | ")
 }

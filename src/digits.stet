@@ -1,5 +1,5 @@
 // Counts the digits that a field's values need.
-import ./formats { FixedPoint }
+import ./formats { DecimalSize }
 import ./journey { Sample }
 
 // The most digits before the point, and the most places as written, which may be different values'.
@@ -29,6 +29,6 @@ pub fn Digits.grown_by(self, more: Size) -> Digits { Digits { ..self, whole: @wh
 pub fn Digits.total(self) -> Int { @whole + @places }
 
 // The smallest decimal type that has these digits.
-pub fn Digits.decimal(self) -> FixedPoint {
-  FixedPoint { precision: max(@total(), 1), scale: @places }
+pub fn Digits.decimal(self) -> DecimalSize {
+  DecimalSize { precision: max(@total(), 1), scale: @places }
 }

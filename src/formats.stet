@@ -2,7 +2,7 @@
 import ./libc { Notation }
 
 pub type Format = storage(Storage) | export(Export)
-pub type Storage = float | double | integer(Integer) | decimal(FixedPoint) | text
+pub type Storage = float | double | integer(Integer) | decimal(DecimalSize) | text
 pub type Export = exact | printf(notation: Notation, precision: Size)
 
 pub table Integer | bytes: Int | lowest: Str            | highest: Str {
@@ -17,7 +17,7 @@ pub table Integer | bytes: Int | lowest: Str            | highest: Str {
 }
 
 // SQL's DECIMAL: `precision` digits in all, of which `scale` come after the point.
-pub data FixedPoint { precision: Int, scale: Int } where 1 <= precision and 0 <= scale <= precision
+pub data DecimalSize { precision: Int, scale: Int } where 1 <= precision and 0 <= scale <= precision
 
 const printf_default_precision = 6
 
@@ -27,7 +27,7 @@ pub fn Storage.width(self) -> Int {
     :float => 4
     :double => 8
     :integer(integer) => integer.bytes
-    :decimal(fixed) => fixed.precision / 2 + 1
+    :decimal(size) => size.precision / 2 + 1
     :text => Int.max_value()
   }
 }
@@ -41,12 +41,12 @@ table letter(notation: Notation) -> Str {
   :general    => "g"
 }
 
-fn FixedPoint.read(text: Str) -> FixedPoint? {
+fn DecimalSize.read(text: Str) -> DecimalSize? {
   arguments = try (try text.strip_prefix("decimal(")).strip_suffix(")")
   (first, second) = arguments.cut(',')
   precision = try first.trim().parse_digits(10)
   scale = try (try second).trim().parse_digits(10)
-  if 1 <= precision and scale <= precision { FixedPoint { precision, scale } } else { none }
+  if 1 <= precision and scale <= precision { DecimalSize { precision, scale } } else { none }
 }
 
 pub fn Storage.read(text: Str) -> Storage? {
@@ -56,7 +56,7 @@ pub fn Storage.read(text: Str) -> Storage? {
     "text" => :text
     else => {
       if Integer.from_name(text) is some(integer) { return :integer(integer) }
-      :decimal(try FixedPoint.read(text))
+      :decimal(try DecimalSize.read(text))
     }
   }
 }
@@ -88,7 +88,7 @@ pub Format is Shown {
       :storage(:float) => "float"
       :storage(:double) => "double"
       :storage(:integer(integer)) => integer.name
-      :storage(:decimal(fixed)) => "decimal({fixed.precision},{fixed.scale})"
+      :storage(:decimal(size)) => "decimal({size.precision},{size.scale})"
       :storage(:text) => "text"
       :export(:exact) => "exact"
       :export(:printf(notation, precision)) => "%.{precision}{letter(notation)}"

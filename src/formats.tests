@@ -4,7 +4,7 @@ test "a format reads back from its name" (format: Format) {
 
 test "the usual variations are read" {
   expect Format.read("%g") == :export(:printf(:general, 6))
-  expect Format.read("decimal(9, 2)") == :storage(:decimal(FixedPoint { precision: 9, scale: 2 }))
+  expect Format.read("decimal(9, 2)") == :storage(:decimal(DecimalSize { precision: 9, scale: 2 }))
 }
 
 fn width_of(name: Str) -> Int {

@@ -1,5 +1,5 @@
 // A format that could take the place of the planned ones.
-import ./formats { Export, FixedPoint, Format, Storage }
+import ./formats { Export, DecimalSize, Format, Storage }
 import ./journey { Chain }
 
 // The most digits that a decimal is sized to.
@@ -82,7 +82,7 @@ fn adds_storage(planned: Chain, fixed: [Int]) -> Bool {
 }
 
 // `sized` is what plain `decimal` becomes for this field.
-pub fn Offer.fitted_to(self, planned: Chain, fixed: [Int], sized: FixedPoint) -> Candidate {
+pub fn Offer.fitted_to(self, planned: Chain, fixed: [Int], sized: DecimalSize) -> Candidate {
   claim match @storage {
     :given(storage) => result.storage == storage and not result.is_oversized
     :decimal => result.storage == :decimal(sized) and result.is_oversized == (sized.precision > 38)

@@ -1,7 +1,7 @@
 import ./helpers { chain_of }
 
 fn fitted(offer: Str, planned: Str, fixed: [Int] = []) -> Candidate {
-  sized = FixedPoint { precision: 4, scale: 2 }
+  sized = DecimalSize { precision: 4, scale: 2 }
   (Offer.read(offer) else panic("it's an offer")).fitted_to(chain_of(planned), fixed, sized)
 }
 

@@ -1,6 +1,6 @@
 // Judges whether a format has room for a field's values to grow.
 import ./digits { Digits }
-import ./formats { FixedPoint, Format }
+import ./formats { DecimalSize, Format }
 import ./journey { Chain, Sample }
 import ./libc { Notation }
 import ./value { is_in_range }
@@ -13,7 +13,7 @@ const float_digits = 6
 const double_digits = 15
 
 // What a plain `decimal` offer becomes for a field.
-pub fn sized_decimal(samples: [Sample], headroom: Headroom?) -> FixedPoint {
+pub fn sized_decimal(samples: [Sample], headroom: Headroom?) -> DecimalSize {
   spec needed = Digits.of(samples)
   spec growth = headroom else 0
   claim result.scale == needed.places

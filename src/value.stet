@@ -1,5 +1,5 @@
 // What a stage holds, and what each format does to it.
-import ./formats { FixedPoint, Format, Integer }
+import ./formats { DecimalSize, Format, Integer }
 import ./libc { Libc }
 import ./number { Number, written_places }
 
@@ -59,7 +59,7 @@ pub fn Value.converted(self, format: Format) -> Value {
     :storage(:float) => from_libc(Libc.through_float("{self}"))
     :storage(:double) => from_libc(Libc.through_double("{self}"))
     :storage(:integer(integer)) => @in_integer(integer)
-    :storage(:decimal(fixed)) => @in_decimal(fixed)
+    :storage(:decimal(size)) => @in_decimal(size)
     :export(:printf(notation, precision)) => {
       // Any more precision would only print more zeros.
       from_libc(Libc.through_printf("{self}", notation, min(precision, libc.exact_precision)))
@@ -89,8 +89,8 @@ fn bound(text: Str) -> Number {
   Number.parse(text) catch _ { panic("an integer type's bounds are numbers") }
 }
 
-fn Value.in_decimal(self, fixed: FixedPoint) -> Value {
+fn Value.in_decimal(self, size: DecimalSize) -> Value {
   held = @number() else return :rejected
-  rounded = held.rounded(fixed.scale)
-  if rounded.whole_digits() > fixed.precision - fixed.scale { :rejected } else { :finite(rounded) }
+  rounded = held.rounded(size.scale)
+  if rounded.whole_digits() > size.precision - size.scale { :rejected } else { :finite(rounded) }
 }
