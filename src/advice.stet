@@ -7,6 +7,7 @@ import ./plan { Field }
 import ./rehearsal { Rehearsal }
 import ./room { Headroom, has_room, sized_decimal }
 import ./spelling { Quirk, keeps_spelling }
+import ./stages { FixedStages }
 
 pub type Obstacle =
   | too_many_digits
@@ -28,7 +29,7 @@ pub fn Advice.find(
   samples: [Sample],
   field: Field,
   offers: [Offer],
-  fixed: [Int],
+  fixed: FixedStages,
   originals: Originals,
 ) -> Advice {
   spec decimal = sized_decimal(samples, field.headroom)
@@ -87,7 +88,7 @@ fn obstacle_to(
   candidate: Candidate,
   samples: [Sample],
   field: Field,
-  fixed: [Int],
+  fixed: FixedStages,
   originals: Originals,
 ) -> Obstacle? {
   claim if result is none {

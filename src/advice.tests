@@ -14,7 +14,8 @@ fn best(
   field = Field { column: "x", formats: chain_of(planned), identifier, comparisons, headroom }
   offers = offered.map(name => Offer.read(name) else panic("it's an offer"))
   (fields, columns) = ([field], [samples_of(numbers)])
-  advice = Advice.find(columns[0], field, offers, fixed, Originals { fields, columns })
+  fixed_stages = FixedStages { positions: fixed }
+  advice = Advice.find(columns[0], field, offers, fixed_stages, Originals { fields, columns })
   match advice.choice {
     :recommended(chosen) => "{chosen}"
     :none_offered => "none"

@@ -5,6 +5,7 @@ import ./journey { Journey, Sample }
 import ./plan { Field }
 import ./rehearsal { Rehearsal }
 import ./reversals { Reading, Reversal, Side, Track, Trial, is_reversal, reading_at }
+import ./stages { FixedStages }
 import ./value { Numeral }
 
 // The fields that a run has read, and the samples of each.
@@ -48,7 +49,7 @@ spec fn Originals.is_culprit(
   column: Str,
   left: Str,
   comparison: Comparison,
-  fixed: [Int],
+  fixed: FixedStages,
 ) -> Bool {
   operator = comparison.operator
   any stage in 0..journey.held.size {
@@ -66,7 +67,12 @@ spec fn Originals.is_culprit(
   }
 }
 
-pub spec fn Originals.keep_answers(self, column: Str, rehearsal: Rehearsal, fixed: [Int]) -> Bool {
+pub spec fn Originals.keep_answers(
+  self,
+  column: Str,
+  rehearsal: Rehearsal,
+  fixed: FixedStages,
+) -> Bool {
   every field in @fields {
     every comparison in field.comparisons {
       every journey in rehearsal.journeys {
@@ -78,7 +84,12 @@ pub spec fn Originals.keep_answers(self, column: Str, rehearsal: Rehearsal, fixe
 
 // Returns the plan's first comparison that this rehearsal of `column` reverses at an open stage,
 // and the first value for which it does.
-pub fn Originals.first_culprit(self, column: Str, rehearsal: Rehearsal, fixed: [Int]) -> Culprit? {
+pub fn Originals.first_culprit(
+  self,
+  column: Str,
+  rehearsal: Rehearsal,
+  fixed: FixedStages,
+) -> Culprit? {
   claim (result is none) == @keep_answers(column, rehearsal, fixed)
   claim if result is some(found) {
     rehearsal.journeys.has(found.journey)
@@ -102,7 +113,7 @@ fn Originals.first_reversal(
   rehearsal: Rehearsal,
   left: Str,
   comparison: Comparison,
-  fixed: [Int],
+  fixed: FixedStages,
 ) -> Reversal? {
   claim every journey in rehearsal.journeys {
     if result is some(found) {

@@ -1,6 +1,7 @@
 // A format that could take the place of the planned ones.
 import ./formats { Export, DecimalSize, Format, Storage }
 import ./journey { Chain }
+import ./stages { FixedStages }
 
 // The most digits that a decimal is sized to.
 pub const max_sized_digits = 38
@@ -66,23 +67,23 @@ fn with_export(name: Str, export: Export?) -> Text {
   if export is some(chosen) { "{name} {Format.export(chosen)}" } else { name }
 }
 
-// Whether an offer's storage type has anywhere to go. `fixed` has the fixed stages' positions.
-pub fn takes_storage(planned: Chain, fixed: [Int]) -> Bool {
+// Whether an offer's storage type has anywhere to go.
+pub fn takes_storage(planned: Chain, fixed: FixedStages) -> Bool {
   fixed.is_empty()
     or any stage, format in planned { format is :storage(_) and not fixed.has(stage) }
 }
 
-fn takes_export(planned: Chain, fixed: [Int]) -> Bool {
+fn takes_export(planned: Chain, fixed: FixedStages) -> Bool {
   fixed.is_empty() or any stage, format in planned { format is :export(_) and not fixed.has(stage) }
 }
 
 // Whether an offer's storage type gets a stage of its own, before the planned ones.
-fn adds_storage(planned: Chain, fixed: [Int]) -> Bool {
+fn adds_storage(planned: Chain, fixed: FixedStages) -> Bool {
   fixed.is_empty() and planned.all(format => format is :export(_))
 }
 
 // `sized` is what plain `decimal` becomes for this field.
-pub fn Offer.fitted_to(self, planned: Chain, fixed: [Int], sized: DecimalSize) -> Candidate {
+pub fn Offer.fitted_to(self, planned: Chain, fixed: FixedStages, sized: DecimalSize) -> Candidate {
   claim match @storage {
     :given(storage) => result.storage == storage and not result.is_oversized
     :decimal => result.storage == :decimal(sized) and result.is_oversized == (sized.precision > 38)
@@ -112,7 +113,7 @@ pub fn Offer.fitted_to(self, planned: Chain, fixed: [Int], sized: DecimalSize) -
 
 // Replaces each open stage's format of the same kind. If there's none to replace and no stage is
 // fixed, the offered one is added, since it would otherwise pass without being tried.
-fn revised(planned: Chain, fixed: [Int], storage: Storage, export: Export?) -> Chain {
+fn revised(planned: Chain, fixed: FixedStages, storage: Storage, export: Export?) -> Chain {
   claim if takes_storage(planned, fixed) {
     any stage, format in result { format == :storage(storage) and not fixed.has(stage) }
   }
@@ -150,7 +151,7 @@ fn revised(planned: Chain, fixed: [Int], storage: Storage, export: Export?) -> C
 }
 
 // Whether, if any stage is fixed, the chain has just the planned stages and their fixed formats.
-pub spec fn keeps_fixed(chain: [Format], planned: [Format], fixed: [Int]) -> Bool {
+pub spec fn keeps_fixed(chain: [Format], planned: [Format], fixed: FixedStages) -> Bool {
   fixed.is_empty()
     or (chain.size == planned.size and every stage, format in planned {
       if fixed.has(stage) { chain[stage] == format }

@@ -2,7 +2,11 @@ import ./helpers { chain_of }
 
 fn fitted(offer: Str, planned: Str, fixed: [Int] = []) -> Candidate {
   sized = DecimalSize { precision: 4, scale: 2 }
-  (Offer.read(offer) else panic("it's an offer")).fitted_to(chain_of(planned), fixed, sized)
+  (Offer.read(offer) else panic("it's an offer")).fitted_to(
+    chain_of(planned),
+    FixedStages { positions: fixed },
+    sized,
+  )
 }
 
 fn applied(offer: Str, planned: Str, fixed: [Int] = []) -> Chain {

@@ -5,6 +5,7 @@ import ./digits { Digits }
 import ./journey { Chain, Sample }
 import ./offer { Offer }
 import ./room { Headroom }
+import ./stages { FixedStages }
 
 // Every field has one format for each stage.
 pub type Plan {
@@ -100,12 +101,12 @@ pub fn Plan.offers_for(self, samples: [Sample]) -> List<Offer> {
   offers
 }
 
-// The positions of the stages that the user can't change. The others are open.
-pub fn Plan.fixed_stages(self) -> List<Int> {
+pub fn Plan.fixed_stages(self) -> FixedStages {
   claim every stage, name in @stages { result.has(stage) == @fixed.has(name) }
-  claim every stage in result { 0 <= stage < @stages.size }
+  claim every stage in result.positions { 0 <= stage < @stages.size }
 
-  List.filled_by(@stages.size, stage => stage).filter(stage => @fixed.has(@stages[stage]))
+  positions = List.filled_by(@stages.size, stage => stage)
+  FixedStages { positions: positions.filter(stage => @fixed.has(@stages[stage])) }
 }
 
 fn check_distinct(kind: Str, names: [Text]) {

@@ -45,7 +45,7 @@ test "a comparison with a field whose name is a number is refused" {
 
 test "fixed stages are found by name, in any order" {
   fields = [field_of("x", "text text text")]
-  expect Plan.parse(plan_of("a b c", fields, fixed: "c a c")).fixed_stages() == [0, 2]
+  expect Plan.parse(plan_of("a b c", fields, fixed: "c a c")).fixed_stages().positions == [0, 2]
   expect Plan.parse(plan_of("a b c", fields, fixed: each(none, some("")))).fixed_stages().is_empty()
 }
 

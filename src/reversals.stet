@@ -6,6 +6,7 @@ import ./comparisons { Operator }
 import ./journey { Journey }
 import ./number { Number }
 import ./rehearsal { Rehearsal }
+import ./stages { FixedStages }
 import ./value { Value }
 
 // A comparison, the values on its two sides, and how many stages it's tried at.
@@ -65,6 +66,7 @@ pub fn Trial.outcome(self) -> Outcome {
   claim result.has_each_row_once()
 
   proof @left.rehearsal.lines_rise()
+  none_fixed = FixedStages {}
   var reversals = List<Reversal>(), lapses = List<Lapse>()
   for done, journey in @left.rehearsal.journeys {
     invariant every later in done..journeys.size {
@@ -74,7 +76,7 @@ pub fn Trial.outcome(self) -> Outcome {
 
     invariant Outcome { reversals, lapses }.has_each_row_once()
 
-    match @follow(journey, []) {
+    match @follow(journey, none_fixed) {
       some(:reversal(reversal)) => reversals.push(reversal)
       some(:lapse(lapse)) => lapses.push(lapse)
       none => {}
@@ -85,7 +87,7 @@ pub fn Trial.outcome(self) -> Outcome {
 }
 
 // The first row that's reversed at an open stage, and the first such stage.
-pub fn Trial.first_reversal(self, fixed: [Int]) -> Reversal? {
+pub fn Trial.first_reversal(self, fixed: FixedStages) -> Reversal? {
   claim (result is not none) == @is_reversed(fixed)
   claim if result is some(found) {
     @left.rehearsal.journeys.any(each => @reverses_as(each, found)) and not fixed.has(found.stage)
@@ -113,7 +115,7 @@ pub fn Trial.first_reversal(self, fixed: [Int]) -> Reversal? {
 type Event = reversal(Reversal) | lapse(Lapse)
 
 // Follows the row of one of the left side's values, until it's reversed at an open stage or lapses.
-fn Trial.follow(self, journey: Journey, fixed: [Int]) -> Event? {
+fn Trial.follow(self, journey: Journey, fixed: FixedStages) -> Event? {
   claim every stage in 0..@stages {
     if @is_reversed_at(journey, stage) and not fixed.has(stage) {
       result is some(:reversal(found)) and found.stage <= stage
@@ -231,7 +233,7 @@ spec fn Trial.lapses_as(self, journey: Journey, lapse: Lapse) -> Bool {
 }
 
 // Whether any row is reversed at an open stage.
-pub spec fn Trial.is_reversed(self, fixed: [Int]) -> Bool {
+pub spec fn Trial.is_reversed(self, fixed: FixedStages) -> Bool {
   any journey in @left.rehearsal.journeys {
     any stage in 0..@stages { @is_reversed_at(journey, stage) and not fixed.has(stage) }
   }

@@ -5,6 +5,7 @@ import ./plan { Field }
 import ./planned { Planned }
 import ./rehearsal { Rehearsal }
 import ./reversals { Reversal, Track, Trial }
+import ./stages { FixedStages }
 
 // A comparison between two different fields.
 pub data Link { left: Text, operator: Operator, right: Text }
@@ -27,7 +28,7 @@ spec fn Link.is_reversed_by(
   subject: Field,
   revised: Track,
   planned: Planned,
-  fixed: [Int],
+  fixed: FixedStages,
 ) -> Bool {
   stages = subject.formats.size
   if @left == subject.column {
@@ -46,7 +47,7 @@ pub fn find(
   rehearsal: Rehearsal,
   choice: Choice,
   planned: Planned,
-  fixed: [Int],
+  fixed: FixedStages,
 ) -> List<Warning> {
   spec all_links = links_of(subject.column, planned.fields)
   claim every warning in result { all_links.has(warning.link) }
@@ -99,7 +100,7 @@ fn Link.reversal_by(
   subject: Field,
   revised: Track,
   planned: Planned,
-  fixed: [Int],
+  fixed: FixedStages,
 ) -> Reversal? {
   claim (result is not none) == @is_reversed_by(subject, revised, planned, fixed)
 
