@@ -21,22 +21,23 @@ pub fn Link.other_than(self, column: Str) -> Text {
 // The reversal's stage is one of the plan's, even if the offer adds a stage before those.
 pub data Warning { link: Link, reversal: Reversal }
 
-// Whether any row is reversed at an open stage of the plan, with the subject's revised values on
-// its side of the link and the other field as it's planned.
-spec fn Link.is_reversed_by(
-  self,
-  subject: Field,
+// The subject's values on its recommended chain, while the other fields stay as they're planned.
+data Revision {
+  subject: read Field,
   revised: Track,
-  planned: Planned,
-  fixed: FixedStages,
-) -> Bool {
-  stages = subject.formats.size
-  if @left == subject.column {
-    other = Track { rehearsal: planned.rehearsal_of(@right) }
-    Trial { left: revised, operator: @operator, right: :field(other), stages }.is_reversed(fixed)
+  planned: read Planned,
+  fixed: read FixedStages,
+}
+
+// Whether any of the link's rows is reversed at an open stage of the plan.
+spec fn Revision.reverses(self, link: Link) -> Bool {
+  (operator, stages) = (link.operator, @subject.formats.size)
+  if link.left == @subject.column {
+    other = Track { rehearsal: @planned.rehearsal_of(link.right) }
+    Trial { left: @revised, operator, right: :field(other), stages }.is_reversed(@fixed)
   } else {
-    other = Track { rehearsal: planned.rehearsal_of(@left) }
-    Trial { left: other, operator: @operator, right: :field(revised), stages }.is_reversed(fixed)
+    other = Track { rehearsal: @planned.rehearsal_of(link.left) }
+    Trial { left: other, operator, right: :field(@revised), stages }.is_reversed(@fixed)
   }
 }
 
@@ -56,13 +57,10 @@ pub fn find(
   claim if choice is :recommended(offer) {
     all_links.is_empty()
       or any Rehearsal.rerun(given, chain) returned tried {
+        track = Track { rehearsal: tried, start: offer.start }
+        expected = Revision { subject, revised: track, planned, fixed }
         given == rehearsal and chain == offer.chain and every link in all_links {
-          result.any(warning => warning.link == link) == link.is_reversed_by(
-            subject,
-            Track { rehearsal: tried, start: offer.start },
-            planned,
-            fixed,
-          )
+          result.any(warning => warning.link == link) == expected.reverses(link)
         }
       }
   } else {
@@ -75,40 +73,27 @@ pub fn find(
 
   rerun = rehearsal.rerun(chosen.chain)
   revised = Track { rehearsal: rerun, start: chosen.start }
+  revision = Revision { subject, revised, planned, fixed }
   var warnings = List<Warning>()
   for done, link in links {
-    invariant every warning in warnings {
-      warning.link.is_reversed_by(subject, revised, planned, fixed)
-    }
-
+    invariant every warning in warnings { revision.reverses(warning.link) }
     invariant every each in links[..done] {
-      if each.is_reversed_by(subject, revised, planned, fixed) {
-        warnings.any(found => found.link == each)
-      }
+      if revision.reverses(each) { warnings.any(found => found.link == each) }
     }
 
-    if link.reversal_by(subject, revised, planned, fixed) is some(reversal) {
-      warnings.push(Warning { link, reversal })
-    }
+    if revision.first_reversal(link) is some(reversal) { warnings.push(Warning { link, reversal }) }
   }
 
   warnings
 }
 
-fn Link.reversal_by(
-  self,
-  subject: Field,
-  revised: Track,
-  planned: Planned,
-  fixed: FixedStages,
-) -> Reversal? {
-  claim (result is not none) == @is_reversed_by(subject, revised, planned, fixed)
+fn Revision.first_reversal(self, link: Link) -> Reversal? {
+  claim (result is not none) == @reverses(link)
 
-  column = subject.column
-  other = Track { rehearsal: planned.rehearsal_of(@other_than(column)) }
-  (left, right) = if @left == column { (revised, other) } else { (other, revised) }
-  stages = subject.formats.size
-  Trial { left, operator: @operator, right: :field(right), stages }.first_reversal(fixed)
+  other = Track { rehearsal: @planned.rehearsal_of(link.other_than(@subject.column)) }
+  (left, right) = if link.left == @subject.column { (@revised, other) } else { (other, @revised) }
+  stages = @subject.formats.size
+  Trial { left, operator: link.operator, right: :field(right), stages }.first_reversal(@fixed)
 }
 
 // The comparisons between this column and another, with it on either side.
