@@ -62,17 +62,15 @@ fn Report.add_examples<T>(edit self, items: [T], describe: fn(T) -> Text) {
 }
 
 fn Report.add_field(edit self, findings: Findings) {
-  // If the field has any values, no kind of finding is left out, and nor is any comparison.
+  // If the field has any values, no kind of finding is left out.
   claim if not findings.rehearsal.journeys.is_empty() {
     Report.add_damage(_, findings.rehearsal) called
       and (not findings.field.identifier
         or Report.add_collisions(_, findings.rehearsal, findings.collisions) called)
       and Report.add_room(_, findings) called
       and Report.add_advice(_, findings) called
-      and (every loss in findings.losses { Report.add_loss(_, findings.rehearsal, loss) called })
-      and every compared in findings.comparisons {
-        Report.add_comparison(_, findings, compared) called
-      }
+      and Report.add_losses(_, findings) called
+      and Report.add_comparisons(_, findings) called
   }
 
   rehearsal = findings.rehearsal
@@ -82,8 +80,8 @@ fn Report.add_field(edit self, findings: Findings) {
   } else {
     @add_damage(rehearsal)
     if findings.field.identifier { @add_collisions(rehearsal, findings.collisions) }
-    for loss in findings.losses { @add_loss(rehearsal, loss) }
-    for compared in findings.comparisons { @add_comparison(findings, compared) }
+    @add_losses(findings)
+    @add_comparisons(findings)
     @add_room(findings)
     @add_advice(findings)
   }
@@ -149,6 +147,12 @@ fn Report.add_identifier(edit self, text: Str, rows: [Sample]) {
   @add_line(2, "line {rows[0].line}: {text}{repeats}")
 }
 
+fn Report.add_losses(edit self, findings: Findings) {
+  claim every loss in findings.losses { Report.add_loss(_, findings.rehearsal, loss) called }
+
+  for loss in findings.losses { @add_loss(findings.rehearsal, loss) }
+}
+
 fn Report.add_loss(edit self, rehearsal: Rehearsal, loss: Loss) {
   claim Report.add_examples<Int>(_, loss.rows) called
 
@@ -166,6 +170,14 @@ table describe_quirk(quirk: Quirk) -> Str {
 table describe_respelling(quirk: Quirk) -> Str {
   :leading_zeros => "drops leading zeros on"
   :fragile       => "respells"
+}
+
+fn Report.add_comparisons(edit self, findings: Findings) {
+  claim every compared in findings.comparisons {
+    Report.add_comparison(_, findings, compared) called
+  }
+
+  for compared in findings.comparisons { @add_comparison(findings, compared) }
 }
 
 fn Report.add_comparison(edit self, subject: Findings, compared: Compared) {

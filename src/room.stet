@@ -54,20 +54,17 @@ pub fn has_room(format: Format, samples: [Sample], headroom: Headroom?) -> Bool 
   }
 
   more = headroom else return true
+  if not format.reads_number() { return true }  // There's no need to count its digits.
+  needed = Digits.of(samples).grown_by(more)
   match format {
     :storage(:integer(integer)) =>
       samples.all(sample => is_in_range(sample.original.number.times_ten_to(more), integer))
-    :storage(:decimal(size)) => Digits.of(samples).whole + more <= size.precision - size.scale
-    :storage(:float) => grown_digits(samples, more) <= float_digits
-    :storage(:double) => grown_digits(samples, more) <= double_digits
-    :export(:printf(notation, precision)) =>
-      grown_digits(samples, more) <= printed_digits(notation, precision)
+    :storage(:decimal(size)) => needed.whole <= size.precision - size.scale
+    :export(:printf(notation, precision)) => needed.total() <= printed_digits(notation, precision)
+    :storage(:float) => needed.total() <= float_digits
+    :storage(:double) => needed.total() <= double_digits
     :storage(:text) | :export(:exact) => true
   }
-}
-
-fn grown_digits(samples: [Sample], more: Headroom) -> Int {
-  Digits.of(samples).grown_by(more).total()
 }
 
 // `snprintf` takes a double, so it keeps no more digits than one does.
