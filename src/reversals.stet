@@ -65,7 +65,6 @@ pub fn Trial.outcome(self) -> Outcome {
   claim every lapse in result.lapses { journeys.any(each => @lapses_as(each, lapse)) }
   claim result.has_each_row_once()
 
-  proof @left.rehearsal.lines_rise()
   none_fixed = FixedStages {}
   var reversals = List<Reversal>(), lapses = List<Lapse>()
   for done, journey in @left.rehearsal.journeys {
@@ -73,8 +72,6 @@ pub fn Trial.outcome(self) -> Outcome {
       reversals.all(each => each.line < journeys[later].sample.line)
         and lapses.all(each => each.line < journeys[later].sample.line)
     }
-
-    invariant Outcome { reversals, lapses }.has_each_row_once()
 
     match @follow(journey, none_fixed) {
       some(:reversal(reversal)) => reversals.push(reversal)
