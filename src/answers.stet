@@ -4,7 +4,7 @@ import ./formats { Format }
 import ./journey { Journey, Sample }
 import ./plan { Field }
 import ./rehearsal { Rehearsal }
-import ./reversals { Reading, Reversal, Side, Track, Trial, is_reversal, reading_at }
+import ./reversals { Reading, Track, Trial, is_reversal, reading_at }
 import ./stages { FixedStages }
 import ./value { Numeral }
 
@@ -98,27 +98,28 @@ pub fn Originals.first_culprit(
 
   for field in @fields {
     for comparison in field.comparisons {
-      reversal = @first_reversal(column, rehearsal, field.column, comparison, fixed) else continue
-      journey = rehearsal.on_line(reversal.line) else panic("a row has a value on both sides")
-      return Culprit { journey, left: field.column, comparison }
+      at = @find_culprit(column, rehearsal, field.column, comparison, fixed) else continue
+      return Culprit { journey: rehearsal.journeys[at], left: field.column, comparison }
     }
   }
 
   none
 }
 
-fn Originals.first_reversal(
+// The position of the first value that reverses this one comparison.
+fn Originals.find_culprit(
   self,
   column: Str,
   rehearsal: Rehearsal,
   left: Str,
   comparison: Comparison,
   fixed: FixedStages,
-) -> Reversal? {
-  claim every journey in rehearsal.journeys {
-    if result is some(found) {
-      journey.sample.line != found.line or @is_culprit(journey, column, left, comparison, fixed)
-    } else {
+) -> Int? {
+  claim if result is some(at) {
+    0 <= at < rehearsal.journeys.size
+      and @is_culprit(rehearsal.journeys[at], column, left, comparison, fixed)
+  } else {
+    every journey in rehearsal.journeys {
       not @is_culprit(journey, column, left, comparison, fixed)
     }
   }
@@ -127,15 +128,16 @@ fn Originals.first_reversal(
   operator = comparison.operator
   match comparison.operand {
     :threshold(numeral) if left == column =>
-      Trial.of(rehearsal, operator, :threshold(:verbatim(numeral))).first_reversal(fixed)
+      Trial.of(rehearsal, operator, :threshold(:verbatim(numeral))).first_reversal(fixed)?.row.left
     :column(right) if left == column and right != column => {
       other = @untouched(right, rehearsal.chain.size)
       proof other.lines_rise()
-      Trial.of(rehearsal, operator, :field(Track { rehearsal: other })).first_reversal(fixed)
+      Trial.of(rehearsal, operator, :field(Track { rehearsal: other }))
+        .first_reversal(fixed)?.row.left
     }
     :column(right) if left != column and right == column => {
       other = @untouched(left, rehearsal.chain.size)
-      Trial.of(other, operator, :field(Track { rehearsal })).first_reversal(fixed)
+      Trial.of(other, operator, :field(Track { rehearsal })).first_reversal(fixed)?.row.right
     }
     else => none
   }

@@ -89,14 +89,14 @@ pub fn Rehearsal.damaged_by_stage(self) -> List<List<Int>> {
   damaged_at
 }
 
-// The value that's on this line of the dataset, unless that cell was empty.
-pub fn Rehearsal.on_line(self, line: Size) -> read Journey? {
-  claim every journey in @journeys { (journey.sample.line == line) == (result == journey) }
-  claim result == @journeys.first_where(each => each.sample.line == line)
+// The position of the value that's on this line of the dataset, unless that cell was empty.
+pub fn Rehearsal.row_on(self, line: Size) -> Int? {
+  claim if result is some(row) { 0 <= row < @journeys.size }
+  claim every row, journey in @journeys { (journey.sample.line == line) == (result == row) }
 
   proof @lines_rise()
-  found = try @journeys.get(@journeys.partition_point(each => each.sample.line < line))
-  if found.sample.line == line { found } else { none }
+  row = @journeys.partition_point(each => each.sample.line < line)
+  if @journeys.get(row)?.sample.line == line { row } else { none }
 }
 
 pub proof fn Rehearsal.lines_rise(self) {

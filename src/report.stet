@@ -7,7 +7,7 @@ import ./findings { Compared, Findings, Survey }
 import ./journey { Chain, Journey, Sample }
 import ./offer
 import ./rehearsal { Rehearsal }
-import ./reversals { Lapse, Reversal }
+import ./reversals { Lapse, Reversal, Row }
 import ./spelling { Loss, Quirk }
 import ./warnings { Warning }
 
@@ -200,11 +200,11 @@ fn Report.add_comparison(edit self, subject: Findings, compared: Compared) {
   outcome = compared.outcome
   if outcome.is_empty() { @add_all_clear(subject, compared) }
   @add_rows(describe_effect(subject, compared, "changes"), outcome.reversals, each => {
-    describe_row(each.line, describe_reversal(each, stages), subject, compared)
+    describe_row(each.row, describe_reversal(each, stages), subject, compared)
   })
 
   @add_rows(describe_effect(subject, compared, "loses"), outcome.lapses, each => {
-    describe_row(each.line, "no answer at {stages[each.stage]}", subject, compared)
+    describe_row(each.row, "no answer at {stages[each.stage]}", subject, compared)
   })
 }
 
@@ -232,14 +232,13 @@ fn describe_rows(finding: Str, count: Int) -> Text {
   "{finding} for {count.with_noun("row", "rows")}:"
 }
 
-fn describe_row(line: Size, event: Str, subject: Findings, compared: Compared) -> Text {
-  var text = "line {line}: {event}: {trail_on(line, subject.rehearsal)}"
-  if compared.other is some(other) { text += ", against {trail_on(line, other)}" }
-  text
-}
+fn describe_row(row: Row, event: Str, subject: Findings, compared: Compared) -> Text {
+  var line = "line {row.line}: {event}: {trail(subject.rehearsal.journeys[row.left])}"
+  if compared.other is some(other) and row.right is some(at) {
+    line += ", against {trail(other.journeys[at])}"
+  }
 
-fn trail_on(line: Size, rehearsal: Rehearsal) -> Text {
-  trail(rehearsal.on_line(line) else panic("a row has a value on both sides"))
+  line
 }
 
 fn describe_reversal(reversal: Reversal, stages: [Text]) -> Text {
@@ -295,7 +294,7 @@ fn Report.add_warnings(edit self, findings: Findings) {
 
 fn Report.add_warning(edit self, column: Str, warning: Warning) {
   Warning { link, reversal } = warning
-  outcome = "turns {not reversal.was} at {@stages[reversal.stage]} on line {reversal.line}"
+  outcome = "turns {not reversal.was} at {@stages[reversal.stage]} on line {reversal.row.line}"
   @add_line(2, "but with {link.other_than(column)} as planned, {link} {outcome}")
 }
 

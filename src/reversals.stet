@@ -18,12 +18,15 @@ pub data Track { rehearsal: read Rehearsal, start: Size = 0 }
 // A threshold is the same on every line, and at every stage.
 pub type Side = threshold(Value) | field(Track)
 
+// A row's line, and the position of each side's value in its rehearsal. A threshold has none.
+pub data Row { line: Size, left: Int, right: Int? }
+
 // A row whose answer `was` one thing for its originals, and first becomes the opposite at `stage`.
 // It's restored if the last stage gives the original answer again.
-pub data Reversal { line: Size, stage: Int, was: Bool, is_restored: Bool }
+pub data Reversal { row: Row, stage: Int, was: Bool, is_restored: Bool }
 
 // A row that's never reversed, but has no answer from `stage` on, because a side is rejected.
-pub data Lapse { line: Size, stage: Int }
+pub data Lapse { row: Row, stage: Int }
 
 // The rows that don't give their original answer at every stage.
 pub data Outcome { reversals: List<Reversal>, lapses: List<Lapse> }
@@ -50,30 +53,30 @@ pub fn Trial.outcome(self) -> Outcome {
   claim every journey in journeys {
     every stage in 0..@stages {
       if @is_reversed_at(journey, stage) {
-        result.reversals.any(each => each.line == journey.sample.line and each.stage <= stage)
+        result.reversals.any(each => each.row.line == journey.sample.line and each.stage <= stage)
       }
     }
   }
 
-  claim every reversal in result.reversals { journeys.any(each => @reverses_as(each, reversal)) }
+  claim every reversal in result.reversals { @has_reversal(reversal) }
 
   // Every other row with a rejected side is listed as a lapse, at the first stage that rejects one.
   claim every journey in journeys {
     if @is_rejected_at(journey, @stages - 1) { result.has_row(journey.sample.line) }
   }
 
-  claim every lapse in result.lapses { journeys.any(each => @lapses_as(each, lapse)) }
+  claim every lapse in result.lapses { @has_lapse(lapse) }
   claim result.has_each_row_once()
 
   none_fixed = FixedStages {}
   var reversals = List<Reversal>(), lapses = List<Lapse>()
-  for done, journey in @left.rehearsal.journeys {
-    invariant every later in done..journeys.size {
-      reversals.all(each => each.line < journeys[later].sample.line)
-        and lapses.all(each => each.line < journeys[later].sample.line)
+  for at in 0..@left.rehearsal.journeys.size {
+    invariant every later in at..journeys.size {
+      reversals.all(each => each.row.line < journeys[later].sample.line)
+        and lapses.all(each => each.row.line < journeys[later].sample.line)
     }
 
-    match @follow(journey, none_fixed) {
+    match @follow(at, none_fixed) {
       some(:reversal(reversal)) => reversals.push(reversal)
       some(:lapse(lapse)) => lapses.push(lapse)
       none => {}
@@ -86,24 +89,21 @@ pub fn Trial.outcome(self) -> Outcome {
 // The first row that's reversed at an open stage, and the first such stage.
 pub fn Trial.first_reversal(self, fixed: FixedStages) -> Reversal? {
   claim (result is not none) == @is_reversed(fixed)
-  claim if result is some(found) {
-    @left.rehearsal.journeys.any(each => @reverses_as(each, found)) and not fixed.has(found.stage)
-  }
-
+  claim if result is some(found) { @has_reversal(found) and not fixed.has(found.stage) }
   claim if result is some(found) {
     every journey in @left.rehearsal.journeys {
       every stage in 0..@stages {
         if @is_reversed_at(journey, stage) and not fixed.has(stage) {
-          found.line < journey.sample.line
-            or (found.line == journey.sample.line and found.stage <= stage)
+          found.row.line < journey.sample.line
+            or (found.row.line == journey.sample.line and found.stage <= stage)
         }
       }
     }
   }
 
   proof @left.rehearsal.lines_rise()
-  for journey in @left.rehearsal.journeys {
-    if @follow(journey, fixed) is some(:reversal(reversal)) { return reversal }
+  for at in 0..@left.rehearsal.journeys.size {
+    if @follow(at, fixed) is some(:reversal(reversal)) { return reversal }
   }
 
   none
@@ -112,31 +112,32 @@ pub fn Trial.first_reversal(self, fixed: FixedStages) -> Reversal? {
 type Event = reversal(Reversal) | lapse(Lapse)
 
 // Follows the row of one of the left side's values, until it's reversed at an open stage or lapses.
-fn Trial.follow(self, journey: Journey, fixed: FixedStages) -> Event? {
+fn Trial.follow(self, at: Int, fixed: FixedStages) -> Event? {
+  require 0 <= at < @left.rehearsal.journeys.size
+  spec followed = @left.rehearsal.journeys[at]
   claim every stage in 0..@stages {
-    if @is_reversed_at(journey, stage) and not fixed.has(stage) {
+    if @is_reversed_at(followed, stage) and not fixed.has(stage) {
       result is some(:reversal(found)) and found.stage <= stage
     }
   }
 
-  claim if result is some(:reversal(found)) {
-    @reverses_as(journey, found) and not fixed.has(found.stage)
+  claim match result {
+    some(:reversal(found)) =>
+      found.row.left == at and @has_reversal(found) and not fixed.has(found.stage)
+    some(:lapse(found)) => found.row.left == at and @has_lapse(found)
+    none => every stage in 0..@stages { not @is_rejected_at(followed, stage) }
   }
 
-  claim if result is some(:lapse(found)) { @lapses_as(journey, found) }
-  claim if result is none {
-    every stage in 0..@stages { not @is_rejected_at(journey, stage) }
-  }
-
+  journey = @left.rehearsal.journeys[at]
   left = Term.value(journey, @left.start)
-  right = try @right.on_line(journey.sample.line)
+  (right, position) = try @right.on_line(journey.sample.line)
+  row = Row { line: journey.sample.line, left: at, right: position }
   was = @operator.compare(left.original(), right.original())
   for stage in 0..@stages {
-    now = @operator.answer(left.at(stage), right.at(stage))
-      else return :lapse(Lapse { line: journey.sample.line, stage })
+    now = @operator.answer(left.at(stage), right.at(stage)) else return :lapse(Lapse { row, stage })
     if now != was and not fixed.has(stage) {
       is_restored = @operator.answer(left.at(@stages - 1), right.at(@stages - 1)) == was
-      return :reversal(Reversal { line: journey.sample.line, stage, was, is_restored })
+      return :reversal(Reversal { row, stage, was, is_restored })
     }
   }
 
@@ -146,10 +147,14 @@ fn Trial.follow(self, journey: Journey, fixed: FixedStages) -> Event? {
 // One side of one row.
 type Term = threshold(read Value) | value(journey: read Journey, start: Size)
 
-fn Side.on_line(self, line: Size) -> Term? {
+// What this side is on a line, and that value's position, unless the cell was empty.
+fn Side.on_line(self, line: Size) -> (Term, Int?)? {
   match self {
-    :threshold(value) => :threshold(value)
-    :field(track) => :value(try track.rehearsal.on_line(line), track.start)
+    :threshold(value) => (:threshold(value), none)
+    :field(track) => {
+      position = try track.rehearsal.row_on(line)
+      (:value(track.rehearsal.journeys[position], track.start), position)
+    }
   }
 }
 
@@ -216,15 +221,27 @@ spec fn Trial.is_rejected_at(self, journey: Journey, stage: Int) -> Bool {
     and (left.held is :rejected or right.held is :rejected)
 }
 
-spec fn Trial.reverses_as(self, journey: Journey, reversal: Reversal) -> Bool {
-  journey.sample.line == reversal.line
+// The row's value on the left, if both of its positions are on its line.
+spec fn Trial.journey_of(self, row: Row) -> Journey? {
+  journey = try @left.rehearsal.journeys.get(row.left)
+  is_paired = match @right {
+    :threshold(_) => row.right is none
+    :field(track) =>
+      row.right is some(at) and track.rehearsal.journeys.get(at)?.sample.line == row.line
+  }
+
+  if is_paired and journey.sample.line == row.line { journey } else { none }
+}
+
+spec fn Trial.has_reversal(self, reversal: Reversal) -> Bool {
+  @journey_of(reversal.row) is some(journey)
     and @readings(journey, reversal.stage) is some((left, right))
     and is_reversal(left, @operator, right)
     and @operator.answer(left.original, right.original) == reversal.was
 }
 
-spec fn Trial.lapses_as(self, journey: Journey, lapse: Lapse) -> Bool {
-  journey.sample.line == lapse.line
+spec fn Trial.has_lapse(self, lapse: Lapse) -> Bool {
+  @journey_of(lapse.row) is some(journey)
     and @is_rejected_at(journey, lapse.stage)
     and every earlier in 0..lapse.stage { not @is_rejected_at(journey, earlier) }
 }
@@ -237,12 +254,12 @@ pub spec fn Trial.is_reversed(self, fixed: FixedStages) -> Bool {
 }
 
 spec fn Outcome.has_row(self, line: Int) -> Bool {
-  @reversals.any(each => each.line == line) or @lapses.any(each => each.line == line)
+  @reversals.any(each => each.row.line == line) or @lapses.any(each => each.row.line == line)
 }
 
 // Whether each list is in order of its lines, and no row is in both.
 spec fn Outcome.has_each_row_once(self) -> Bool {
-  (every at in 1..@reversals.size { @reversals[at - 1].line < @reversals[at].line })
-    and (every at in 1..@lapses.size { @lapses[at - 1].line < @lapses[at].line })
-    and every lapse in @lapses { @reversals.all(each => each.line != lapse.line) }
+  (every at in 1..@reversals.size { @reversals[at - 1].row.line < @reversals[at].row.line })
+    and (every at in 1..@lapses.size { @lapses[at - 1].row.line < @lapses[at].row.line })
+    and every lapse in @lapses { @reversals.all(each => each.row.line != lapse.row.line) }
 }
