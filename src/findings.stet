@@ -3,11 +3,12 @@ import ./advice { Advice }
 import ./answers { Originals }
 import ./collisions { Collision }
 import ./comparisons { Comparison }
+import ./excerpt { Excerpt, excerpt_of }
 import ./journey { Sample }
 import ./plan { Field, Plan }
 import ./planned { Planned }
 import ./rehearsal { Rehearsal }
-import ./reversals { Outcome, Track, Trial }
+import ./reversals { Lapse, Reversal, Side, Track, Trial }
 import ./room
 import ./selection { Selection, tries_offers }
 import ./spelling { Loss, keeps_spelling }
@@ -32,7 +33,19 @@ pub type Findings {
   }
 
 // How a comparison fares on the planned chains. `other` is the field on its right, if there is one.
-pub data Compared { comparison: Comparison, other: Frozen<Rehearsal>?, outcome: Outcome }
+// Only the rows to be listed are kept, since each of many comparisons may affect every row.
+pub data Compared {
+  comparison: Comparison,
+  other: Frozen<Rehearsal>?,
+  reversals: Excerpt<Reversal>,
+  lapses: Excerpt<Lapse>,
+}
+
+pub fn Compared.never_changes(self) -> Bool {
+  claim result == (@reversals.count + @lapses.count == 0)
+
+  @reversals.count == 0 and @lapses.count == 0
+}
 
 pub fn Findings.has_passed(self) -> Bool {
   claim result
@@ -44,7 +57,12 @@ pub fn Findings.has_passed(self) -> Bool {
 }
 
 // `columns` has the samples of each of the fields that the selection needs.
-pub fn gather(plan: Plan, selection: Selection, columns: [List<Sample>]) -> Survey {
+pub fn gather(
+  plan: Plan,
+  selection: Selection,
+  columns: [List<Sample>],
+  max_examples: Size,
+) -> Survey {
   require columns.size == selection.needed.size
 
   // Each named field is rehearsed with its own formats, on all of its own values.
@@ -60,7 +78,7 @@ pub fn gather(plan: Plan, selection: Selection, columns: [List<Sample>]) -> Surv
   // Its findings are about those same values, and those of every other field that was read.
   claim any Planned.rehearse(fields, samples) returned rehearsed {
     fields == selection.needed and samples == columns and every index, found in result.fields {
-      Findings.of(selection.named[index], plan, rehearsed, columns) returned found
+      Findings.of(selection.named[index], plan, rehearsed, columns, max_examples) returned found
     }
   }
 
@@ -70,12 +88,21 @@ pub fn gather(plan: Plan, selection: Selection, columns: [List<Sample>]) -> Surv
 
   planned = Planned.rehearse(selection.needed, columns)
   var gathered = List<Findings>()
-  for at in selection.named { gathered.push(Findings.of(at, plan, planned, columns)) }
+  for at in selection.named {
+    gathered.push(Findings.of(at, plan, planned, columns, max_examples))
+  }
+
   Survey { fields: gathered, left_out: selection.left_out }
 }
 
 // `at` is the field's position among those that were read, whose samples are in `columns`.
-fn Findings.of(at: Int, plan: Plan, planned: Planned, columns: [List<Sample>]) -> Findings {
+fn Findings.of(
+  at: Int,
+  plan: Plan,
+  planned: Planned,
+  columns: [List<Sample>],
+  max_examples: Size,
+) -> Findings {
   require 0 <= at < planned.fields.size, columns.size == planned.fields.size
   claim result.field == planned.fields[at] and result.rehearsal == planned.rehearsals[at]
 
@@ -90,7 +117,12 @@ fn Findings.of(at: Int, plan: Plan, planned: Planned, columns: [List<Sample>]) -
   // Each of its comparisons is tried.
   claim result.comparisons.size == result.field.comparisons.size
   claim every index, compared in result.comparisons {
-    Compared.of(result.rehearsal, result.field.comparisons[index], planned) returned compared
+    Compared.of(
+      result.rehearsal,
+      result.field.comparisons[index],
+      planned,
+      max_examples,
+    ) returned compared
   }
 
   claim result.cramped_stages
@@ -130,14 +162,19 @@ fn Findings.of(at: Int, plan: Plan, planned: Planned, columns: [List<Sample>]) -
     rehearsal,
     collisions: if field.identifier { collisions.find(rehearsal) } else { [] },
     losses: if field.identifier { spelling.find_losses(rehearsal) } else { [] },
-    comparisons: field.comparisons.map(each => Compared.of(rehearsal, each, planned)),
+    comparisons: field.comparisons.map(each => Compared.of(rehearsal, each, planned, max_examples)),
     cramped_stages: room.cramped_stages(field.formats, samples, field.headroom),
     warnings: warnings.find(field, rehearsal, advice.choice, planned, fixed),
     advice,
   }
 }
 
-fn Compared.of(left: Rehearsal, comparison: Comparison, planned: Planned) -> Compared {
+fn Compared.of(
+  left: Rehearsal,
+  comparison: Comparison,
+  planned: Planned,
+  max_examples: Size,
+) -> Compared {
   claim result.comparison == comparison
   claim result.other == match comparison.operand {
     :threshold(_) => none
@@ -146,7 +183,8 @@ fn Compared.of(left: Rehearsal, comparison: Comparison, planned: Planned) -> Com
 
   // It's tried at every stage, against its threshold or the other field's planned chain.
   claim any Trial.outcome(trial) returned found {
-    found == result.outcome
+    result.reversals == excerpt_of(found.reversals, max_examples)
+      and result.lapses == excerpt_of(found.lapses, max_examples)
       and trial.left == Track { rehearsal: left }
       and trial.operator == comparison.operator
       and trial.stages == left.chain.size
@@ -156,15 +194,19 @@ fn Compared.of(left: Rehearsal, comparison: Comparison, planned: Planned) -> Com
       }
   }
 
-  match comparison.operand {
-    :threshold(numeral) => {
-      trial = Trial.of(left, comparison.operator, :threshold(:verbatim(numeral)))
-      Compared { comparison, other: none, outcome: trial.outcome() }
-    }
+  (right, other): (Side, Frozen<Rehearsal>?) = match comparison.operand {
+    :threshold(numeral) => (:threshold(:verbatim(numeral)), none)
     :column(name) => {
-      other = planned.rehearsal_of(name)
-      trial = Trial.of(left, comparison.operator, :field(Track { rehearsal: other }))
-      Compared { comparison, other, outcome: trial.outcome() }
+      rehearsal = planned.rehearsal_of(name)
+      (:field(Track { rehearsal }), rehearsal)
     }
+  }
+
+  outcome = Trial.of(left, comparison.operator, right).outcome()
+  Compared {
+    comparison,
+    other,
+    reversals: excerpt_of(outcome.reversals, max_examples),
+    lapses: excerpt_of(outcome.lapses, max_examples),
   }
 }

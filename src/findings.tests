@@ -40,14 +40,15 @@ fn Case.survey(self, subject: Name, chain: Chain, rest: Str, fixed: Str = "") ->
   source = plan_of(stages, fields, fixed, offered: ["int8", "float", "double %g", "text"])
   columns = [@rows.map(row => row.0.text), @rows.map(row => row.1.text)]
   migration = Plan.parse(source)
-  gather(migration, Selection.of(migration, []), columns.map(cells => samples_of(cells.join(" "))))
+  samples = columns.map(cells => samples_of(cells.join(" ")))
+  gather(migration, Selection.of(migration, []), samples, max_examples: 5)
 }
 
 // Whether a second run finds nothing wrong, once the offer has been written into the plan.
 fn Case.works_with(self, subject: Name, chain: Chain) -> Bool {
   survey = @survey(subject, chain, "text")
   survey.fields.all(found => {
-    found.has_passed() and found.comparisons.all(each => each.outcome.is_empty())
+    found.has_passed() and found.comparisons.all(each => each.never_changes())
   })
 }
 
@@ -69,7 +70,7 @@ test "a fixed stage's changed answer is still reported, for the field on either 
   tied = Case { rows: [(cell, cell); 3], questions: [asked; 2] }
   subject = each(Name.all)
   survey = tied.survey(subject, chain_of("float %g double %g"), "text", fixed: "0")
-  outcome = survey.fields[0].comparisons[0].outcome
-  expect outcome.reversals.map(each => each.stage) == [0, 0, 0]
+  reversals = survey.fields[0].comparisons[0].reversals
+  expect reversals.examples.map(each => each.stage) == [0, 0, 0]
   expect survey.fields[Int(subject)].advice.choice is :recommended(chosen) and "{chosen}" == "text"
 }

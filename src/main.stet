@@ -28,7 +28,7 @@ Options is cli.Cli {
 fn run(options: Options) -> Bool {
   // The verdict and the report are both about all of the findings.
   claim if succeeds {
-    any findings.gather(_, _, _) returned survey {
+    any findings.gather(_, _, _, _) returned survey {
       result == (every field in survey.fields { field.has_passed() })
         and any report.render(_, shown, _) returned text {
           shown == survey and io.printed() == text
@@ -38,14 +38,14 @@ fn run(options: Options) -> Bool {
 
   // The findings are about the plan that was read, the fields that were named, and all that was
   // read of the columns that they need.
-  claim before findings.gather(migration, selected, columns) {
+  claim before findings.gather(migration, selected, columns, _) {
     Plan.parse returned migration
       and Selection.of(migration, options.only) returned selected
       and dataset.read_columns(_, selected.columns(), selected.named) returned columns
   }
 
   // No format is recommended in ignorance of a left-out field's comparison with it.
-  claim every findings.gather(migration, selected, _) returned survey {
+  claim every findings.gather(migration, selected, _, _) returned survey {
     every found in survey.fields {
       every other in migration.fields {
         if found.advice.choice is :recommended(_) and other.is_compared_with(found.field.column) {
@@ -67,7 +67,7 @@ fn run(options: Options) -> Bool {
   // this decoding keeps their names distinct.
   text = system.decode_file_name(io.reader_or_stdin(options.dataset.path()).read_all())
   columns = dataset.read_columns(text, selected.columns(), selected.named)
-  survey = findings.gather(migration, selected, columns)
+  survey = findings.gather(migration, selected, columns, options.examples)
   io.write_stdout(report.render(migration.stages, survey, options.examples))
   survey.fields.all(field => field.has_passed())
 }

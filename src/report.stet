@@ -3,6 +3,7 @@ import printf
 import ./advice { Choice }
 import ./answers { Culprit }
 import ./collisions { Collision }
+import ./excerpt { Excerpt }
 import ./findings { Compared, Findings, Survey }
 import ./journey { Chain, Journey, Sample }
 import ./offer
@@ -51,13 +52,20 @@ fn describe_left_out(count: Int) -> Text { "{count.with_noun("field", "fields")}
 fn Report.add_line(edit self, depth: Size, line: Str) {
   claim @text == "{old @text}{"  ".repeat(depth)}{printf.replace_control_chars(line)}\n"
 
-  @text.add("{"  ".repeat(depth)}{printf.replace_control_chars(line)}\n")
+  @text.add("  ".repeat(depth))
+  @text.add(printf.replace_control_chars(line))
+  @text.push('\n')
 }
 
 fn Report.add_examples<T>(edit self, items: [T], describe: fn(T) -> Text) {
-  for item in items.first_items(@max_examples) { @add_line(2, describe(item)) }
-  if items.size > @max_examples {
-    @add_line(2, "and {(items.size - @max_examples).with_commas()} more")
+  @add_excerpt(items.first_items(@max_examples), items.size, describe)
+}
+
+// Lists the first few of `count` items.
+fn Report.add_excerpt<T>(edit self, examples: [T], count: Size, describe: fn(T) -> Text) {
+  for item in examples { @add_line(2, describe(item)) }
+  if count > examples.size {
+    @add_line(2, "and {(count - examples.size).with_commas()} more")
   }
 }
 
@@ -182,28 +190,27 @@ fn Report.add_comparisons(edit self, findings: Findings) {
 
 fn Report.add_comparison(edit self, subject: Findings, compared: Compared) {
   // The all-clear needs there to be no rows of either kind.
-  claim (Report.add_all_clear called) == compared.outcome.is_empty()
+  claim (Report.add_all_clear called) == compared.never_changes()
 
-  // Every row that was found is counted, and is there to be listed.
+  // Every row that was found is counted, and the first few are listed.
   claim Report.add_rows<Reversal>(
     _,
     describe_effect(subject, compared, "changes"),
-    compared.outcome.reversals,
+    compared.reversals,
   ) called
   claim Report.add_rows<Lapse>(
     _,
     describe_effect(subject, compared, "loses"),
-    compared.outcome.lapses,
+    compared.lapses,
   ) called
 
   stages = @stages
-  outcome = compared.outcome
-  if outcome.is_empty() { @add_all_clear(subject, compared) }
-  @add_rows(describe_effect(subject, compared, "changes"), outcome.reversals, each => {
+  if compared.never_changes() { @add_all_clear(subject, compared) }
+  @add_rows(describe_effect(subject, compared, "changes"), compared.reversals, each => {
     describe_row(each.row, describe_reversal(each, stages), subject, compared)
   })
 
-  @add_rows(describe_effect(subject, compared, "loses"), outcome.lapses, each => {
+  @add_rows(describe_effect(subject, compared, "loses"), compared.lapses, each => {
     describe_row(each.row, "no answer at {stages[each.stage]}", subject, compared)
   })
 }
@@ -218,14 +225,14 @@ fn describe_effect(subject: Findings, compared: Compared, verb: Str) -> Text {
   "{subject.field.column} {compared.comparison} {verb} its answer"
 }
 
-fn Report.add_rows<T>(edit self, finding: Str, rows: [T], describe: fn(T) -> Text) {
-  claim rows.is_empty()
-    or (Report.add_line(_, 1, describe_rows(finding, rows.size)) called
-      and Report.add_examples<T>(_, rows) called)
+fn Report.add_rows<T>(edit self, finding: Str, rows: Excerpt<T>, describe: fn(T) -> Text) {
+  claim rows.count == 0
+    or (Report.add_line(_, 1, describe_rows(finding, rows.count)) called
+      and Report.add_excerpt<T>(_, rows.examples, rows.count) called)
 
-  if rows.is_empty() { return }
-  @add_line(1, describe_rows(finding, rows.size))
-  @add_examples(rows, describe)
+  if rows.count == 0 { return }
+  @add_line(1, describe_rows(finding, rows.count))
+  @add_excerpt(rows.examples, rows.count, describe)
 }
 
 fn describe_rows(finding: Str, count: Int) -> Text {

@@ -31,8 +31,6 @@ pub data Lapse { row: Row, stage: Int }
 // The rows that don't give their original answer at every stage.
 pub data Outcome { reversals: List<Reversal>, lapses: List<Lapse> }
 
-pub fn Outcome.is_empty(self) -> Bool { @reversals.is_empty() and @lapses.is_empty() }
-
 // Tries every stage of the left side's chain.
 pub fn Trial.of(left: Rehearsal, operator: Operator, take right: Side) -> Trial {
   Trial { left: Track { rehearsal: left }, operator, right, stages: left.chain.size }
@@ -43,7 +41,7 @@ pub fn Trial.outcome(self) -> Outcome {
   spec journeys = @left.rehearsal.journeys
 
   // There's only nothing to report if every row gives its original answer at every stage.
-  claim if result.is_empty() {
+  claim if result.reversals.is_empty() and result.lapses.is_empty() {
     every journey in journeys {
       every stage in 0..@stages { @keeps_answer_at(journey, stage) }
     }
@@ -112,7 +110,8 @@ pub fn Trial.first_reversal(self, fixed: FixedStages) -> Reversal? {
 type Event = reversal(Reversal) | lapse(Lapse)
 
 // Follows the row of one of the left side's values, until it's reversed at an open stage or lapses.
-fn Trial.follow(self, at: Int, fixed: FixedStages) -> Event? {
+// It's inline because a call for each row would cost as much as a short row's comparisons.
+inline fn Trial.follow(self, at: Int, fixed: FixedStages) -> Event? {
   require 0 <= at < @left.rehearsal.journeys.size
   spec followed = @left.rehearsal.journeys[at]
   claim every stage in 0..@stages {
